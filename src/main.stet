@@ -1,0 +1,44 @@
+// constants --listen HOST:PORT [--data DIR]
+//
+// A lookup console for a collaboration's physical constants. README.md describes the protocol.
+import cli
+import net
+import system
+import tasks
+import server/listener
+import server/rules
+import server/saved_state
+import ./state { database }
+import ./talk
+
+data Options is cli.Cli {
+  listen: net.Address,  // where clients connect
+  data: cli.File?,      // the folder that holds the editions (data by default)
+}
+
+fn run_listener(address: net.Address) {
+  has_listened = listener.serve(
+    address.host,
+    address.port,
+    talk.options,
+    port => Console.line("listening on {address.line_with_port(port)}"),
+    connection => talk.handle_connection(edit connection),
+    talk.send_goodbye,
+  )
+  if not has_listened { tasks.quit(1) }
+}
+
+// The exit code is 2 for a bad setting, 3 if the data is in use, 4 if it's damaged, and 1 for any
+// other failure.
+fn main() {
+  system.private_file_modes()
+  options = cli.read<Options>("constants")
+  data: Path = options.data?.path() else "data"
+  with saved_state.Store = database.open_in(data) {
+    if database.state().latest() == 0 {
+      database.change(rules.no_caller(), (state, tx) => state.publish_first(tx.now))
+    }
+
+    database.upkeep().run(() => run_listener(options.listen))
+  }
+}

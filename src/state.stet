@@ -1,0 +1,28 @@
+// The published editions, which are all that the server saves.
+import server/saved_state
+import server/store
+
+pub data Edition { title: Text, curator: Text, published: Moment }
+
+// Editions are numbered from 1, with no gaps.
+pub type State { pub readonly editions: store.Table<Int, Edition> = store.Table() }
+
+pub State is store.Tables
+
+pub const database = saved_state.Database<State>.new()
+
+pub State is saved_state.Stored {
+  // This runs after every change, and nothing is saved if a rule is broken.
+  fn rules(before: State, after: State, edit tx: saved_state.Tx) {
+    editions_are_fixed = after.editions.all_old_rows(before.editions, _ => false)
+    tx.guard_rule("a published edition is never changed or removed", editions_are_fixed)
+  }
+}
+
+// Returns the number of the latest edition, or 0 in a new store.
+pub fn State.latest(self) -> Size { @editions.size() }
+
+// Gives a new store its first edition.
+pub fn State.publish_first(edit self, now: Moment) {
+  @editions.insert(1, Edition { title: "Starting values", curator: "server", published: now })
+}
