@@ -1,0 +1,73 @@
+// Reads and writes numbers such as 299792458 and 6.6743e-11.
+import big { Integer }
+import scan { Scanner }
+import ./ratio { Ratio, Scientific }
+import ./refusal { Refusal }
+
+pub const digits = ascii_set("0123456789")
+
+// This only keeps a huge power from being worked out. `Ratio.bounded` has the real limit.
+const max_written_exponent = 9_999
+
+// Returns a failure that says what should have come next.
+pub fn expected(input: Scanner, what: Str) -> Refusal {
+  rest = input.rest.trim()
+  :syntax(
+    if rest.is_empty() {
+      "expected {what} at the end"
+    } else {
+      "expected {what} at \"{rest.first_bytes(20)}\""
+    }
+  )
+}
+
+pub fn skip_symbol(edit input: Scanner, symbol: Str) {
+  if not input.eat_token(symbol) { fail expected(input, symbol) }
+}
+
+// Reads a whole number with an optional sign. Returns none if it doesn't fit in an Int.
+pub fn read_integer(edit input: Scanner) -> Int? {
+  start = input.offset()
+  _ = input.eat("-") or input.eat("+")
+  if input.eat_while(digits).is_empty() { fail expected(input, "a whole number") }
+  input.text_since(start).to_int()
+}
+
+// Reads a number with no sign.
+pub fn read_number(edit input: Scanner) -> Ratio {
+  whole = input.eat_word(digits)
+  fraction = if input.eat(".") { input.eat_while(digits) } else { "" }
+  written = Integer.parse_decimal(whole + fraction) else fail expected(input, "a number")
+
+  var exponent = 0
+  if input.eat("e") or input.eat("E") {
+    exponent = read_integer(edit input) else fail Refusal.out_of_range
+    if not -max_written_exponent <= exponent <= max_written_exponent { fail Refusal.out_of_range }
+  }
+
+  number = Scientific { digits: written, exponent: exponent - fraction.size }.to_ratio()
+  number.bounded() else fail Refusal.out_of_range
+}
+
+// Rounds to `count` significant digits, and leaves out zeros at the end of a fraction.
+pub fn format(number: Ratio, count: Int) -> Text {
+  require count >= 1
+
+  if number.is_zero() { return "0" }
+  rounded = number.rounded(count)
+  all_digits = rounded.digits.magnitude.decimal()
+  order = rounded.exponent + all_digits.size - 1
+  significant = all_digits.trim_end_chars("0")
+  sign = if number.is_negative() { "-" } else { "" }
+
+  match order {
+    0..=11 => sign + with_point(significant, order + 1)
+    -3..=-1 => sign + with_point("0".repeat(-order) + significant, 1)
+    else => "{sign}{with_point(significant, 1)}e{order}"
+  }
+}
+
+fn with_point(significant: Str, whole_digits: Size) -> Text {
+  if significant.size <= whole_digits { return significant.pad_end(whole_digits, '0') }
+  "{significant[..whole_digits]}.{significant[whole_digits..]}"
+}
