@@ -1,11 +1,23 @@
 // Why a request was refused. A refused request changes nothing.
-pub type Refusal = syntax(problem: Text) | out_of_range
+import ./dimension { Dimension }
+
+pub type Refusal =
+  | syntax(problem: Text)
+  | mismatch(Dimension, Dimension)
+  | no_root_of(Dimension)
+  | exponent_too_large
+  | out_of_range
+  | division_by_zero
+  | root_of_negative
+  | root_of_uncertain_zero
 
 // The word after "ERR", which is for programs.
 pub fn Refusal.code(self) -> Str {
   match self {
     :syntax(_) => "syntax"
-    :out_of_range => "math"
+    :mismatch(_, _) | :no_root_of(_) => "dimension"
+    :exponent_too_large | :out_of_range | :division_by_zero => "math"
+    :root_of_negative | :root_of_uncertain_zero => "math"
   }
 }
 
@@ -13,6 +25,12 @@ pub fn Refusal.code(self) -> Str {
 pub fn Refusal.message(self) -> Text {
   match self {
     :syntax(problem) => problem
+    :mismatch(left, right) => "{left.in_units()} and {right.in_units()} are different dimensions"
+    :no_root_of(kind) => "{kind.in_units()} has no square root"
+    :exponent_too_large => "a power has to be from -99 to 99, and so does a unit's in a result"
     :out_of_range => "a number other than zero has to stay between 1e-1000 and 1e1000 in size"
+    :division_by_zero => "division by zero"
+    :root_of_negative => "a negative number has no square root"
+    :root_of_uncertain_zero => "an uncertainty can't be carried through the square root of zero"
   }
 }

@@ -1,0 +1,45 @@
+// What kind of thing a quantity is, as powers of the seven base quantities.
+import arrays
+
+pub const max_exponent = 99
+
+pub type Exponent = Int where -max_exponent <= it <= max_exponent
+
+// The powers are of mass, length, time, current, temperature, amount and luminous intensity.
+pub data Dimension { powers: [Exponent; 7] = [0; 7] }
+
+// The symbol of a unit for each base quantity, in the same order.
+pub type BaseUnits = [Str; 7]
+
+pub const si_units: BaseUnits = ["kg", "m", "s", "A", "K", "mol", "cd"]
+
+// Returns none if an exponent would be out of range.
+pub fn Dimension.times(self, other: Dimension) -> Dimension? {
+  var product = Dimension {}
+  for i, power in @powers { product.powers[i] = try Exponent.of(power + other.powers[i]) }
+  product
+}
+
+pub fn Dimension.inverse(self) -> Dimension {
+  Dimension { powers: arrays.map(@powers, power => -power) }
+}
+
+// Returns none if an exponent is odd.
+pub fn Dimension.sqrt(self) -> Dimension? {
+  if @powers.any(power => power % 2 != 0) { return none }
+  Dimension { powers: arrays.map(@powers, power => power / 2) }
+}
+
+// Returns units as a formula would have them, such as "[kg m^2 s^-1]".
+pub fn Dimension.in_units(self, symbols: BaseUnits = si_units) -> Text {
+  var factors = List<Text>()
+  for i, power in @powers {
+    if power == 1 { factors.push(symbols[i]) }
+    if power != 1 and power != 0 { factors.push("{symbols[i]}^{power}") }
+  }
+
+  if factors.is_empty() { "[1]" } else { "[{factors.join(" ")}]" }
+}
+
+expect Dimension {}.in_units() == "[1]"
+expect Dimension { powers: [1, 2, -1, 0, 0, 0, 0] }.in_units() == "[kg m^2 s^-1]"
