@@ -1,10 +1,12 @@
 // Reads and writes numbers such as 299792458 and 6.6743e-11.
 import big { Integer }
 import scan { Scanner }
+import ./dimension { Exponent }
 import ./ratio { Ratio, Scientific }
 import ./refusal { Refusal }
 
-pub const digits = ascii_set("0123456789")
+const digits = ascii_set("0123456789")
+pub const name_characters = ascii_set_where(c => c.is_letter() or c.is_digit() or c == '_')
 
 // This only keeps a huge power from being worked out. `Ratio.bounded` has the real limit.
 const max_written_exponent = 9_999
@@ -26,11 +28,23 @@ pub fn skip_symbol(edit input: Scanner, symbol: Str) {
 }
 
 // Reads a whole number with an optional sign. Returns none if it doesn't fit in an Int.
-pub fn read_integer(edit input: Scanner) -> Int? {
+fn read_integer(edit input: Scanner) -> Int? {
   start = input.offset()
   _ = input.eat("-") or input.eat("+")
   if input.eat_while(digits).is_empty() { fail expected(input, "a whole number") }
   input.text_since(start).to_int()
+}
+
+// Reads the whole number after a "^", which may be in parentheses.
+pub fn read_power(edit input: Scanner) -> Exponent {
+  is_enclosed = input.eat_token("(")
+  _ = input.skip_to_token()
+  power = read_integer(edit input) else fail Refusal.exponent_too_large
+  if input.peek_byte() == '.' or (is_enclosed and not input.eat_token(")")) {
+    fail Refusal.syntax("a power has to be a whole number")
+  }
+
+  Exponent.of(power) else fail Refusal.exponent_too_large
 }
 
 // Reads a number with no sign.

@@ -82,6 +82,10 @@ pub fn Scientific.to_ratio(self) -> Ratio {
   reduced(above, below)
 }
 
+pub fn ten_to(exponent: Int) -> Ratio {
+  Scientific { digits: Integer.from_int(1), exponent }.to_ratio()
+}
+
 // Rounds to `count` significant digits. A tie goes to the even digit.
 pub fn Ratio.rounded(self, count: Int) -> Scientific {
   require count >= 1

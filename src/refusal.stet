@@ -3,6 +3,8 @@ import ./dimension { Dimension }
 
 pub type Refusal =
   | syntax(problem: Text)
+  | too_deep
+  | unknown_unit(Text)
   | mismatch(Dimension, Dimension)
   | no_root_of(Dimension)
   | exponent_too_large
@@ -15,6 +17,8 @@ pub type Refusal =
 pub fn Refusal.code(self) -> Str {
   match self {
     :syntax(_) => "syntax"
+    :too_deep => "limit"
+    :unknown_unit(_) => "unknown"
     :mismatch(_, _) | :no_root_of(_) => "dimension"
     :exponent_too_large | :out_of_range | :division_by_zero => "math"
     :root_of_negative | :root_of_uncertain_zero => "math"
@@ -25,6 +29,8 @@ pub fn Refusal.code(self) -> Str {
 pub fn Refusal.message(self) -> Text {
   match self {
     :syntax(problem) => problem
+    :too_deep => "that's nested too deeply"
+    :unknown_unit(symbol) => "there's no unit named {symbol}"
     :mismatch(left, right) => "{left.in_units()} and {right.in_units()} are different dimensions"
     :no_root_of(kind) => "{kind.in_units()} has no square root"
     :exponent_too_large => "a power has to be from -99 to 99, and so does a unit's in a result"
