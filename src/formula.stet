@@ -1,0 +1,177 @@
+// Formulas, such as "2 * h * R_inf / (c * alpha^2)" and "9.81 [m/s^2]". A bare name is a constant,
+// and units go in brackets, so Planck's h is never taken for an hour.
+import scan { Scanner }
+import server/store
+import ./dimension { Exponent }
+import ./notation { expected, read_number, read_power, skip_symbol }
+import ./quantity { Quantity }
+import ./refusal { Refusal }
+import ./units
+
+const max_name_size = 64
+const pi_text = "3.14159265358979323846264338327950288419716939937510582097494"
+
+pub type Operator = plus | minus | times | over
+
+// A step takes its operands off a stack, and puts its result there.
+pub type Step =
+  | literal(Quantity)
+  | constant(name: Text)
+  | binary(Operator)
+  | negate
+  | power(Exponent)
+  | sqrt
+
+// The steps are in postfix order, so a long sum needs no deep recursion to work out or to save.
+pub type Formula { pub readonly steps: List<Step> }
+
+pub Formula is store.Row
+
+// Returns the constants that the formula names. One may come more than once.
+pub fn Formula.names(self) -> List<Text> {
+  @steps.filter_map(step => if step is :constant(name) { some(name) } else { none })
+}
+
+pub fn Formula.evaluate(self, look_up: fn(Str) -> Quantity fails Refusal) -> Quantity {
+  var stack = List<Quantity>()
+  for step in @steps {
+    outcome = match step {
+      :literal(literal) => literal
+      :constant(name) => look_up(name)
+      :binary(operator) => {
+        right = pop(edit stack)
+        operator.apply(pop(edit stack), right)
+      }
+      :negate => pop(edit stack).negated()
+      :power(exponent) => pop(edit stack).power(exponent)
+      :sqrt => pop(edit stack).sqrt()
+    }
+
+    stack.push(outcome)
+  }
+
+  pop(edit stack)
+}
+
+fn pop(edit stack: List<Quantity>) -> Quantity {
+  stack.pop() else panic("the parser puts each operand before the step that takes it")
+}
+
+fn Operator.apply(self, left: Quantity, right: Quantity) -> Quantity {
+  match self {
+    :plus => left.plus(right)
+    :minus => left.minus(right)
+    :times => left.times(right)
+    :over => left.over(right)
+  }
+}
+
+// ## Reading a formula
+
+// Reads as much as belongs to one formula, and leaves the rest.
+pub fn read(edit input: Scanner) -> Formula {
+  var steps = List<Step>()
+  read_sum(edit input, edit steps) catch TooDeep(_) { fail Refusal.too_deep }
+  Formula { steps }
+}
+
+// Reads the name of a constant.
+pub fn read_name(edit input: Scanner) -> Text {
+  if not (input.skip_to_token() is some(first) and first.is_letter()) {
+    fail expected(input, "a name")
+  }
+
+  name = input.eat_while(notation.name_characters)
+  if name is "pi" | "sqrt" or name.equals_no_case_ascii("in") {
+    fail Refusal.syntax("{name} can't be the name of a constant")
+  }
+
+  if name.size > max_name_size {
+    fail Refusal.syntax("a name may have {max_name_size} characters")
+  }
+
+  name
+}
+
+fn read_sum(edit input: Scanner, edit steps: List<Step>) {
+  max_depth 64
+
+  read_product(edit input, edit steps)
+  loop {
+    // Read as arithmetic, "5 +- 0.1" would quietly be 4.9.
+    if input.eat_token("+-") { fail Refusal.syntax("only MEASURE takes an uncertainty") }
+    operator: Operator = if input.eat("+") {
+      :plus
+    } else if input.eat("-") {
+      :minus
+    } else {
+      return
+    }
+
+    read_product(edit input, edit steps)
+    steps.push(:binary(operator))
+  }
+}
+
+fn read_product(edit input: Scanner, edit steps: List<Step>) {
+  read_factor(edit input, edit steps)
+  loop {
+    _ = input.skip_to_token()
+    operator: Operator = if input.eat("*") {
+      :times
+    } else if input.eat("/") {
+      :over
+    } else {
+      return
+    }
+
+    read_factor(edit input, edit steps)
+    steps.push(:binary(operator))
+  }
+}
+
+fn read_factor(edit input: Scanner, edit steps: List<Step>) {
+  is_negated = input.eat_token("-")
+  read_operand(edit input, edit steps)
+  if input.eat_token("^") { steps.push(:power(read_power(edit input))) }
+  if is_negated { steps.push(:negate) }
+}
+
+fn read_operand(edit input: Scanner, edit steps: List<Step>) {
+  if input.eat_keyword("pi", notation.name_characters) {
+    var digits = scan.new(pi_text)
+    return steps.push(:literal(Quantity.exact(read_number(edit digits))))
+  }
+
+  if input.eat_keyword("sqrt", notation.name_characters) {
+    read_enclosed(edit input, edit steps)
+    return steps.push(:sqrt)
+  }
+
+  match input.skip_to_token() {
+    some('(') => read_enclosed(edit input, edit steps)
+    some('[') => steps.push(:literal(units.read(edit input)))
+    some('0'..='9' | '.') => steps.push(:literal(read_amount(edit input)))
+    some('a'..='z' | 'A'..='Z') => steps.push(:constant(read_name(edit input)))
+    else => fail expected(input, "a number, a name, [units] or (")
+  }
+}
+
+fn read_enclosed(edit input: Scanner, edit steps: List<Step>) {
+  skip_symbol(edit input, "(")
+  read_sum(edit input, edit steps)
+  skip_symbol(edit input, ")")
+}
+
+// Reads a number and any units after it.
+fn read_amount(edit input: Scanner) -> Quantity {
+  number = Quantity.exact(read_number(edit input))
+  if input.skip_to_token() != '[' { return number }
+
+  amount = number.times(units.read(edit input))
+  if input.skip_to_token() == '^' {
+    fail Refusal.syntax("write 2 [m^2] or (2 [m])^2, since 2 [m]^2 could mean either")
+  }
+
+  amount
+}

@@ -1,0 +1,105 @@
+import ./ratio { Ratio }
+
+// Works out a formula in which a is 3 +- 1, b is 5 +- 2 and c is 7 +- 3.
+fn evaluate(text: Str) -> Quantity {
+  var input = scan.new(text)
+  formula = read(edit input)
+  if input.skip_to_token() is not none { fail expected(input, "the end") }
+
+  formula.evaluate(name => match name {
+    "a" => Quantity.measured(name, Ratio.whole(3), Ratio.whole(1))
+    "b" => Quantity.measured(name, Ratio.whole(5), Ratio.whole(2))
+    else => Quantity.measured(name, Ratio.whole(7), Ratio.whole(3))
+  })
+}
+
+fn value(text: Str) -> Text { notation.format(evaluate(text).value, 12) }
+
+expect value("1 + 2 * 3") == "7"
+expect value("10 - 2 - 3") == "5"
+expect value("24 / 2 / 3 * 2") == "8"
+expect value("-a^2") == "-9"
+expect value("2 * -b - -1") == "-9"
+expect value("(a + 1)^-2") == "0.0625"
+expect value("sqrt(a^2 + 16) * pi") == "15.7079632679"
+expect value("pin + sqrt2") == "14"
+expect value("1 [km] + 50 [cm] + [m]") == "1001.5"
+expect value("6 / 2 [ms]") == "3000"
+
+expect value("1 [m] + 1 [s]") fails :mismatch(_, _)
+expect value("5 +- 0.1") fails :syntax("only MEASURE takes an uncertainty")
+expect value("2 [m]^2") fails :syntax(_)
+expect value("2^3^2") fails :syntax("expected the end at \"^2\"")
+expect value("2 a") fails :syntax("expected the end at \"a\"")
+expect value("(a") fails :syntax("expected ) at the end")
+expect value("a *") fails :syntax("expected a number, a name, [units] or ( at the end")
+expect value("a".repeat(65)) fails :syntax("a name may have 64 characters")
+expect value("(".repeat(100)) fails :too_deep
+expect value("1" + "+1".repeat(2_000)) == "2001"
+
+// ## Generated formulas
+
+type Leaf = a | b | c
+
+type Tree =
+  | leaf(Leaf)
+  | sum(Tree, Tree)
+  | difference(Tree, Tree)
+  | product(Tree, Tree)
+  | quotient(Tree, Tree)
+  | root(Tree)
+
+// Divisors and roots are kept above 1, so that every tree has a value.
+fn Tree.written(self) -> Text {
+  match self {
+    :leaf(leaf) => leaf.name
+    :sum(left, right) => "({left.written()} + {right.written()})"
+    :difference(left, right) => "({left.written()} - {right.written()})"
+    :product(left, right) => "({left.written()} * {right.written()})"
+    :quotient(left, right) => "({left.written()} / (1 + {right.written()}^2))"
+    :root(inner) => "sqrt(1 + {inner.written()}^2)"
+  }
+}
+
+// A model in floats, which knows nothing of derivatives.
+fn Tree.at(self, point: [F64; 3]) -> F64 {
+  match self {
+    :leaf(leaf) => point[Int(leaf)]
+    :sum(left, right) => left.at(point) + right.at(point)
+    :difference(left, right) => left.at(point) - right.at(point)
+    :product(left, right) => left.at(point) * right.at(point)
+    :quotient(left, right) => left.at(point) / (1.0 + right.at(point).powi(2))
+    :root(inner) => (1.0 + inner.at(point).powi(2)).sqrt()
+  }
+}
+
+fn to_float(number: Ratio) -> F64 {
+  notation.format(number, 17).to_float() else panic("a number")
+}
+
+test "each measurement's effect is how far the value moves when it's nudged" (tree: Tree) {
+  found = evaluate(tree.written())
+  center = [3.0, 5.0, 7.0]
+  size = 1.0 + tree.at(center).abs()
+  expect (to_float(found.value) - tree.at(center)).abs() <= 1e-9 * size
+
+  for i, leaf in Leaf.all {
+    var above = copy center, below = copy center
+    above[i] += F64(i + 1) * 1e-6
+    below[i] -= F64(i + 1) * 1e-6
+    moved = (tree.at(above) - tree.at(below)) / 2e-6
+    effect = to_float(found.sources.get(leaf.name) else Ratio.whole(0))
+    expect (effect - moved).abs() <= 1e-5 * (size + moved.abs())
+  }
+}
+
+test "any formula minus itself is exactly zero" (tree: Tree) {
+  expect evaluate("{tree.written()} - {tree.written()}") == Quantity.exact(Ratio.whole(0))
+}
+
+test "a jumble of tokens is worked out or refused" (picks: List<u8>) {
+  tokens = [
+    "a", "1", "0", "[m]", "[", "]", "(", ")", "+", "-", "*", "/", "^", "sqrt", " ", "e", "é",
+  ]
+  _ = evaluate(picks.map(pick => tokens[pick % tokens.size]).join("")) catch _ { return }
+}
