@@ -12,16 +12,24 @@ pub type Refusal =
   | division_by_zero
   | root_of_negative
   | root_of_uncertain_zero
+  | unknown_constant(Text)
+  | cycle(path: List<Text>)
+  | changes_dimension(name: Text, from: Dimension, to: Dimension)
+  | breaks(dependent: Text, reason: Refusal)
+  | in_use(name: Text, user: Text)
+  | full(max_constants: Int)
 
 // The word after "ERR", which is for programs.
 pub fn Refusal.code(self) -> Str {
   match self {
     :syntax(_) => "syntax"
-    :too_deep => "limit"
-    :unknown_unit(_) => "unknown"
-    :mismatch(_, _) | :no_root_of(_) => "dimension"
+    :too_deep | :full(_) => "limit"
+    :unknown_unit(_) | :unknown_constant(_) => "unknown"
+    :mismatch(_, _) | :no_root_of(_) | :changes_dimension(_, _, _) => "dimension"
     :exponent_too_large | :out_of_range | :division_by_zero => "math"
     :root_of_negative | :root_of_uncertain_zero => "math"
+    :cycle(_) => "cycle"
+    :breaks(_, _) | :in_use(_, _) => "dependent"
   }
 }
 
@@ -38,5 +46,11 @@ pub fn Refusal.message(self) -> Text {
     :division_by_zero => "division by zero"
     :root_of_negative => "a negative number has no square root"
     :root_of_uncertain_zero => "an uncertainty can't be carried through the square root of zero"
+    :unknown_constant(name) => "there's no constant named {name}"
+    :cycle(path) => "a constant can't depend on itself: {path.join(" -> ")}"
+    :changes_dimension(name, from, to) => "{name} is in {from.in_units()}, not {to.in_units()}"
+    :breaks(dependent, reason) => "{dependent} couldn't be worked out: {reason.message()}"
+    :in_use(name, user) => "{user} depends on {name}"
+    :full(max_constants) => "an edition may have {max_constants} constants"
   }
 }

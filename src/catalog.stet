@@ -1,0 +1,110 @@
+// A set of constants, each with its definition and the quantity that it comes to.
+import server/store
+import ./definition { Definition }
+import ./formula { Formula }
+import ./quantity { Quantity }
+import ./refusal { Refusal }
+
+const max_constants = 2_000
+
+pub data Constant {
+  definition: Definition,
+  quantity: Quantity,
+  rank: Size,  // This is its position in the catalog.
+}
+
+// Each constant comes after those that its formula names, so none can depend on itself.
+pub type Catalog { pub readonly constants: Map<Text, Constant> = Map() }
+
+pub Catalog is store.Row
+
+pub fn Catalog.new() -> Catalog { Catalog {} }
+
+pub fn Catalog.constant(self, name: Str) -> read Constant fails Refusal {
+  @constants.get(name) else fail Refusal.unknown_constant(name)
+}
+
+pub fn Catalog.evaluate(self, formula: Formula) -> Quantity {
+  formula.evaluate(name => @constant(name).quantity)
+}
+
+// Returns a catalog in which a constant is added or replaced, and all that depend on it are worked
+// out again.
+pub fn Catalog.with_constant(self, name: Str, definition: Definition) -> Catalog {
+  affected = @affected_by(name)
+  if definition.inputs().first_where(input => affected.has(input)) is some(input) {
+    fail Refusal.cycle(path_back(name, input, affected))
+  }
+
+  var revised = @only(other => not affected.has(other))
+  if revised.constants.size + affected.size > max_constants { fail Refusal.full(max_constants) }
+
+  quantity = revised.work_out(name, definition)
+  if @constants.get(name) is some(earlier) and earlier.quantity.dimension != quantity.dimension {
+    fail Refusal.changes_dimension(name, earlier.quantity.dimension, quantity.dimension)
+  }
+
+  revised.append(name, definition, quantity)
+  for dependent, constant in @constants {
+    if dependent == name or not affected.has(dependent) { continue }
+    moved = revised.work_out(dependent, constant.definition) catch reason {
+      fail Refusal.breaks(dependent, reason)
+    }
+
+    revised.append(dependent, constant.definition, moved)
+  }
+
+  revised
+}
+
+// Returns a catalog without a constant, which nothing may depend on.
+pub fn Catalog.without(self, name: Str) -> Catalog {
+  _ = @constant(name)
+  if @affected_by(name).keys().get(1) is some(user) { fail Refusal.in_use(name, user) }
+  @only(other => other != name)
+}
+
+fn Catalog.work_out(self, name: Str, definition: Definition) -> Quantity {
+  match definition.origin {
+    :measured(value, uncertainty, unit) => Quantity.measured(name, value, uncertainty).times(unit)
+    :derived(formula) => @evaluate(formula)
+  }
+}
+
+// This is the only function that puts a constant in a catalog.
+fn Catalog.append(edit self, name: Str, take definition: Definition, take quantity: Quantity) {
+  require not @constants.has(name)
+  require definition.inputs().all(input => @constants.has(input))
+
+  rank = @constants.size
+  @constants[name] = Constant { definition, quantity, rank }
+}
+
+// Copies some of the constants, which have to include their own inputs.
+fn Catalog.only(self, is_kept: fn(Str) -> Bool) -> Catalog {
+  var kept = Catalog {}
+  for name, constant in @constants {
+    if is_kept(name) { kept.append(name, constant.definition, constant.quantity) }
+  }
+
+  kept
+}
+
+// Returns `name`, and then each constant that depends on it, with the input that makes it do so.
+fn Catalog.affected_by(self, name: Str) -> Map<Text, Text?> {
+  var affected = Map<Text, Text?>()
+  affected[name] = none
+  for other, constant in @constants {
+    inputs = constant.definition.inputs()
+    if inputs.first_where(input => affected.has(input)) is some(input) { affected[other] = input }
+  }
+
+  affected
+}
+
+// Returns the chain of constants that would lead from `name` back to itself.
+fn path_back(name: Str, input: Str, affected: Map<Text, Text?>) -> List<Text> {
+  var path: List<Text> = [name, input]
+  while affected[path[path.size - 1]] is some(next) { path.push(next) }
+  path
+}
