@@ -8,12 +8,25 @@ import tasks
 import server/listener
 import server/rules
 import server/saved_state
-import ./state { database }
+import ./first_edition
+import ./state { database, Edition }
 import ./talk
 
 data Options is cli.Cli {
   listen: net.Address,  // where clients connect
   data: cli.File?,      // the folder that holds the editions (data by default)
+}
+
+fn publish_first_edition() {
+  catalog = Frozen.of(first_edition.build())
+  _ = database.change(rules.no_caller(), (state, tx) => {
+    state.publish(0, Edition {
+      title: first_edition.title,
+      curator: "server",
+      published: tx.now,
+      catalog,
+    })
+  })
 }
 
 fn run_listener(address: net.Address) {
@@ -35,10 +48,7 @@ fn main() {
   options = cli.read<Options>("constants")
   data: Path = options.data?.path() else "data"
   with saved_state.Store = database.open_in(data) {
-    if database.state().latest() == 0 {
-      database.change(rules.no_caller(), (state, tx) => state.publish_first(tx.now))
-    }
-
+    if database.state().latest() == 0 { publish_first_edition() }
     database.upkeep().run(() => run_listener(options.listen))
   }
 }

@@ -103,7 +103,7 @@ fn Quantity.check_same_dimension(self, other: Quantity) {
   if @dimension != other.dimension { fail Refusal.mismatch(@dimension, other.dimension) }
 }
 
-fn bounded(number: Ratio) -> Ratio { number.bounded() else fail Refusal.out_of_range }
+fn bounded(take number: Ratio) -> Ratio { number.bounded() else fail Refusal.out_of_range }
 
 // Works out each measurement's effect on a result from its effects on the two operands.
 fn combine(

@@ -118,7 +118,7 @@ const max_exact_bits = 2_048  // This is a little over 600 digits.
 
 // Keeps a chain of results from growing without end. A very long fraction is rounded to
 // `working_digits`, and one that's too large or too near zero gives none.
-pub fn Ratio.bounded(self) -> Ratio? {
+pub fn Ratio.bounded(take self) -> Ratio? {
   if @is_zero() { return self }
   above = @numerator.magnitude.bit_length()
   below = @denominator.bit_length()

@@ -18,6 +18,7 @@ pub type Refusal =
   | breaks(dependent: Text, reason: Refusal)
   | in_use(name: Text, user: Text)
   | full(max_constants: Int)
+  | stale(latest: Int)
 
 // The word after "ERR", which is for programs.
 pub fn Refusal.code(self) -> Str {
@@ -30,6 +31,7 @@ pub fn Refusal.code(self) -> Str {
     :root_of_negative | :root_of_uncertain_zero => "math"
     :cycle(_) => "cycle"
     :breaks(_, _) | :in_use(_, _) => "dependent"
+    :stale(_) => "stale"
   }
 }
 
@@ -52,5 +54,6 @@ pub fn Refusal.message(self) -> Text {
     :breaks(dependent, reason) => "{dependent} couldn't be worked out: {reason.message()}"
     :in_use(name, user) => "{user} depends on {name}"
     :full(max_constants) => "an edition may have {max_constants} constants"
+    :stale(latest) => "only the latest edition can be revised, and that's now {latest}"
   }
 }

@@ -1,8 +1,11 @@
 // The published editions, which are all that the server saves.
 import server/saved_state
 import server/store
+import ./catalog { Catalog }
+import ./refusal { Refusal }
 
-pub data Edition { title: Text, curator: Text, published: Moment }
+// Every session that uses an edition shares its catalog.
+pub data Edition { title: Text, curator: Text, published: Moment, catalog: Frozen<Catalog> }
 
 // Editions are numbered from 1, with no gaps.
 pub type State { pub readonly editions: store.Table<Int, Edition> = store.Table() }
@@ -22,7 +25,9 @@ pub State is saved_state.Stored {
 // Returns the number of the latest edition, or 0 in a new store.
 pub fn State.latest(self) -> Size { @editions.size() }
 
-// Gives a new store its first edition.
-pub fn State.publish_first(edit self, now: Moment) {
-  @editions.insert(1, Edition { title: "Starting values", curator: "server", published: now })
+// Adds an edition, and returns its number. `base` is the one that it revises, or 0 for the first.
+pub fn State.publish(edit self, base: Int, take edition: Edition) -> Int {
+  if base != @latest() { fail Refusal.stale(@latest()) }
+  @editions.insert(base + 1, edition)
+  base + 1
 }

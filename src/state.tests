@@ -1,7 +1,16 @@
+fn empty_edition() -> Edition {
+  Edition {
+    title: "empty",
+    curator: "ann",
+    published: Moment.epoch(),
+    catalog: Frozen.of(Catalog.new()),
+  }
+}
+
 // Returns whether the store's rules allow this edit of a State that has one edition.
 fn is_allowed(make_edit: fn(edit State)) -> Bool {
   var before = State {}
-  before.publish_first(Moment.epoch())
+  _ = before.publish(0, empty_edition())
 
   var after = copy before, tx = saved_state.fake_tx("", Moment.epoch())
   make_edit(edit after)
@@ -10,10 +19,17 @@ fn is_allowed(make_edit: fn(edit State)) -> Bool {
 }
 
 test "an edition can be added, but not changed or removed" {
-  expect is_allowed(state => state.editions.insert(2, state.editions.all().values()[0]))
+  expect is_allowed(state => state.editions.insert(2, empty_edition()))
   expect not is_allowed(state => {
     _ = state.editions.update(1, first => { first.title = "x" })
   })
 
   expect not is_allowed(state => state.editions.remove(1))
+}
+
+test "only a revision of the latest edition can be published" {
+  var state = State {}
+  expect state.publish(0, empty_edition()) == 1
+  expect state.publish(1, empty_edition()) == 2
+  expect state.publish(each(0, 1, 3), empty_edition()) fails :stale(2)
 }
