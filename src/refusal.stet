@@ -3,7 +3,9 @@ import ./dimension { Dimension }
 
 pub type Refusal =
   | syntax(problem: Text)
+  | unknown_command
   | too_deep
+  | unknown_system(Text)
   | unknown_unit(Text)
   | mismatch(Dimension, Dimension)
   | no_root_of(Dimension)
@@ -24,8 +26,9 @@ pub type Refusal =
 pub fn Refusal.code(self) -> Str {
   match self {
     :syntax(_) => "syntax"
+    :unknown_command => "command"
     :too_deep | :full(_) => "limit"
-    :unknown_unit(_) | :unknown_constant(_) => "unknown"
+    :unknown_system(_) | :unknown_unit(_) | :unknown_constant(_) => "unknown"
     :mismatch(_, _) | :no_root_of(_) | :changes_dimension(_, _, _) => "dimension"
     :exponent_too_large | :out_of_range | :division_by_zero => "math"
     :root_of_negative | :root_of_uncertain_zero => "math"
@@ -39,6 +42,8 @@ pub fn Refusal.code(self) -> Str {
 pub fn Refusal.message(self) -> Text {
   match self {
     :syntax(problem) => problem
+    :unknown_command => "there's no such command, and HELP lists them"
+    :unknown_system(name) => "there's no system named {name}, and UNITS lists them"
     :too_deep => "that's nested too deeply"
     :unknown_unit(symbol) => "there's no unit named {symbol}"
     :mismatch(left, right) => "{left.in_units()} and {right.in_units()} are different dimensions"

@@ -1,0 +1,90 @@
+// Parses a line into a request. README.md describes the commands.
+import scan { Scanner }
+import ./formula { Formula }
+import ./notation { expected }
+import ./refusal { Refusal }
+import ./units { System }
+
+pub type Request =
+  | help
+  | editions
+  | units
+  | use(edition: Int?, system: System)  // With no number, it's the latest.
+  | query(Query)
+  | quit
+
+pub type Query = list | show(name: Text) | get(Question)
+
+// A formula, and what to give its value in if not the session's units.
+pub data Question { formula: Formula, target: Target? }
+pub data Target { formula: Formula, written: Text }
+
+pub table Command | arguments: Str         | purpose: Str {
+  help            | ""                     | "lists the commands"
+  editions        | ""                     | "lists the published editions"
+  units           | ""                     | "lists the systems, units and prefixes"
+  use             | "number|latest system" | "chooses an edition and a system of units"
+  list            | ""                     | "lists the constants"
+  show            | "name"                 | "gives a constant's definition"
+  get             | "formula [IN formula]" | "gives a value, as in GET m_e * c^2 IN [MeV]"
+  quit            | ""                     | "closes the connection"
+}
+
+pub fn Command.usage(self) -> Text { "{@name.upper_ascii()} {@arguments}".trim_end() }
+
+pub fn parse(line: [u8]) -> Request {
+  text = line.utf8_lossy().replace("\t", " ")
+  (word, after) = text.trim().cut(' ')
+  command = Command.from_name(word.lower_ascii()) else fail Refusal.unknown_command
+
+  // Parts of a line can end up on other people's terminals.
+  if line.utf8() is none or text.char_list().any(char => char.is_unsafe_to_print()) {
+    fail Refusal.syntax("a line has to be UTF-8, with no control characters")
+  }
+
+  rest = (after else "").trim()
+  if rest.is_empty() != command.arguments.is_empty() { fail misuse(command) }
+
+  match command {
+    :help => :help
+    :editions => :editions
+    :units => :units
+    :use => parse_use(rest) else fail misuse(command)
+    :list => :query(:list)
+    :show => :query(:show(parse_name(rest)))
+    :get => :query(:get(parse_question(rest)))
+    :quit => :quit
+  }
+}
+
+fn misuse(command: Command) -> Refusal { :syntax("write {command.usage()}") }
+
+fn parse_use(text: Str) -> Request? {
+  [edition, name] = text.words().list()[..] else return none
+  system = System.from_name(name.lower_ascii()) else fail Refusal.unknown_system(name)
+  if edition.equals_no_case_ascii("latest") { return :use(none, system) }
+  :use(try edition.parse_digits(10), system)
+}
+
+fn parse_name(text: Str) -> Text {
+  var input = scan.new(text)
+  name = formula.read_name(edit input)
+  check_at_end(edit input)
+  name
+}
+
+fn parse_question(text: Str) -> Question {
+  var input = scan.new(text), target: Target? = none
+  asked = formula.read(edit input)
+  if ["IN", "in"].any(word => input.eat_keyword(word, notation.name_characters)) {
+    written: Text = input.rest.trim()
+    target = Target { formula: formula.read(edit input), written }
+  }
+
+  check_at_end(edit input)
+  Question { formula: asked, target }
+}
+
+fn check_at_end(edit input: Scanner) {
+  if input.skip_to_token() is not none { fail expected(input, "the end of the line") }
+}

@@ -1,0 +1,16 @@
+expect parse("USE 12 cgs") == :use(12, :cgs)
+expect parse(" use\tLatest  SI ") == :use(none, :si)
+expect parse("GET 1 [ft] in [in]") is :query(:get(asked)) and asked.target?.written == "[in]"
+
+expect parse("USE 1") fails :syntax("write USE number|latest system")
+expect parse("USE -1 SI") fails :syntax("write USE number|latest system")
+expect parse("USE 1 mks") fails :unknown_system("mks")
+expect parse("LIST all") fails :syntax("write LIST")
+expect parse("SHOW") fails :syntax("write SHOW name")
+expect parse("GET c INCH") fails :syntax("expected the end of the line at \"INCH\"")
+expect parse("GET \u{1b}[2J") fails :syntax("a line has to be UTF-8, with no control characters")
+expect parse("FETCH c") fails :unknown_command
+
+test "any line is parsed or refused" (command: Command, rest: List<u8>) {
+  _ = parse(concat([command.name, " ", rest])) catch _ { return }
+}

@@ -1,0 +1,31 @@
+// What the server sends back, and how it writes a quantity.
+import ./notation
+import ./quantity { Quantity }
+import ./refusal { Refusal }
+import ./units { Scale, System }
+
+// A value has more digits than a double can hold, so every program rounds it to the same one.
+const value_digits = 20
+const uncertainty_digits = 6
+
+pub type Reply = ok(Text) | lines(List<Text>) | refused(Refusal) | goodbye
+
+pub fn Reply.encode(self) -> Text {
+  match self {
+    :ok(line) => "OK {line}\n"
+    :lines(lines) => "LINES {lines.size}\n" + lines.map(line => line + "\n").join("")
+    :refused(reason) => "ERR {reason.code()} {reason.message()}\n"
+    :goodbye => "OK goodbye\n"
+  }
+}
+
+// Returns a text such as "6.6743e-11 +- 1.5e-15 [kg^-1 m^3 s^-2]".
+pub fn in_scale(quantity: Quantity, scale: Scale) -> Text {
+  number = quantity.in_terms_of(scale.unit)
+  value = notation.format(number.value, value_digits)
+  "{value} +- {notation.format(number.uncertainty(), uncertainty_digits)} {scale.label}"
+}
+
+pub fn in_system(quantity: Quantity, system: System) -> Text {
+  in_scale(quantity, system.scale_for(quantity.dimension))
+}
