@@ -44,7 +44,7 @@ pub fn Ratio.plus(self, other: Ratio) -> Ratio { @minus(other.negated()) }
 
 pub fn Ratio.minus(self, other: Ratio) -> Ratio {
   left = @numerator.mul(other.denominator.to_integer())
-  right = other.numerator.mul(@denominator.to_integer())
+  right = other.numerator.mul((copy @denominator).to_integer())
   reduced(left.sub(right), @denominator.mul(other.denominator))
 }
 

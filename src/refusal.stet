@@ -21,20 +21,26 @@ pub type Refusal =
   | in_use(name: Text, user: Text)
   | full(max_constants: Int)
   | stale(latest: Int)
+  | unknown_edition(Int)
+  | no_edition_chosen
+  | too_costly
+  | busy
 
 // The word after "ERR", which is for programs.
 pub fn Refusal.code(self) -> Str {
   match self {
     :syntax(_) => "syntax"
     :unknown_command => "command"
-    :too_deep | :full(_) => "limit"
-    :unknown_system(_) | :unknown_unit(_) | :unknown_constant(_) => "unknown"
+    :too_deep | :full(_) | :too_costly => "limit"
+    :unknown_edition(_) | :unknown_system(_) | :unknown_unit(_) | :unknown_constant(_) => "unknown"
     :mismatch(_, _) | :no_root_of(_) | :changes_dimension(_, _, _) => "dimension"
     :exponent_too_large | :out_of_range | :division_by_zero => "math"
     :root_of_negative | :root_of_uncertain_zero => "math"
     :cycle(_) => "cycle"
     :breaks(_, _) | :in_use(_, _) => "dependent"
     :stale(_) => "stale"
+    :no_edition_chosen => "state"
+    :busy => "busy"
   }
 }
 
@@ -60,5 +66,9 @@ pub fn Refusal.message(self) -> Text {
     :in_use(name, user) => "{user} depends on {name}"
     :full(max_constants) => "an edition may have {max_constants} constants"
     :stale(latest) => "only the latest edition can be revised, and that's now {latest}"
+    :unknown_edition(number) => "there's no edition {number}"
+    :no_edition_chosen => "choose an edition and units first, as in USE latest SI"
+    :too_costly => "that takes too much time or memory to work out"
+    :busy => "try again later"
   }
 }

@@ -1,7 +1,10 @@
 // Handles one connection: it reads each line, and sends the reply.
 import net
 import server/listener
-import ./state { database }
+import ./protocol
+import ./reply { Reply }
+import ./session { Session }
+import ./work
 
 const max_line_size = 4_096
 
@@ -12,25 +15,27 @@ pub const options: listener.Options = listener.Options {
 }
 
 pub fn handle_connection(edit connection: listener.Connection) {
+  var session = Session.new()
   loop {
     connection.mark_idle()  // A shutdown doesn't wait for a connection that is between requests.
     line = connection.read_line(max_line_size)
+    if line.trim().is_empty() { continue }
 
-    // The client may be speaking another protocol, so its later lines mustn't run as commands.
-    if line != "EDITIONS" {
-      return connection.send("ERR command there's no such command\n")
-    }
-
-    connection.send("{list_editions()}\n")
+    reply = session.respond(work.run(() => protocol.parse(line))) catch reason { :refused(reason) }
+    connection.send(reply.encode())
+    if is_last(reply, session) { return }
   }
 }
 
-fn list_editions() -> Text {
-  lines = database.state().editions.all().to_list().map(((number, edition)) => {
-    "\n{number} {edition.published} {edition.curator}: {edition.title}"
-  })
+fn is_last(reply: Reply, session: Session) -> Bool {
+  match reply {
+    :goodbye => true
 
-  "OK {lines.size}{lines.join("")}"
+    // Until its USE, the client may be speaking another protocol, whose later lines mustn't run as
+    // commands. After it, this is only a typing mistake.
+    :refused(:unknown_command) => not session.has_agreed()
+    :ok(_) | :lines(_) | :refused(_) => false
+  }
 }
 
 pub fn send_goodbye(socket: net.Conn, reason: listener.EndReason) {
