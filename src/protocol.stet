@@ -13,7 +13,7 @@ pub type Request =
   | query(Query)
   | quit
 
-pub type Query = list | show(name: Text) | get(Question)
+pub type Query = list | show(name: Text) | get(Question) | sources(Question)
 
 // A formula, and what to give its value in if not the session's units.
 pub data Question { formula: Formula, target: Target? }
@@ -27,6 +27,7 @@ pub table Command | arguments: Str         | purpose: Str {
   list            | ""                     | "lists the constants"
   show            | "name"                 | "gives a constant's definition"
   get             | "formula [IN formula]" | "gives a value, as in GET m_e * c^2 IN [MeV]"
+  sources         | "formula [IN formula]" | "lists the measurements behind a value's uncertainty"
   quit            | ""                     | "closes the connection"
 }
 
@@ -53,6 +54,7 @@ pub fn parse(line: [u8]) -> Request {
     :list => :query(:list)
     :show => :query(:show(parse_name(rest)))
     :get => :query(:get(parse_question(rest)))
+    :sources => :query(:sources(parse_question(rest)))
     :quit => :quit
   }
 }

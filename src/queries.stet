@@ -1,7 +1,9 @@
 // Answers questions about one catalog.
 import ./catalog { Catalog }
+import ./notation
 import ./protocol { Query, Question }
-import ./quantity { Quantity }
+import ./quantity { Quantity, variance_from }
+import ./ratio { Ratio }
 import ./reply { Reply }
 import ./units { Scale, System }
 
@@ -15,6 +17,10 @@ pub fn answer(catalog: Catalog, system: System, query: Query) -> Reply {
       (quantity, scale) = work_out(catalog, system, question)
       :ok(reply.in_scale(quantity, scale))
     }
+    :sources(question) => {
+      (quantity, scale) = work_out(catalog, system, question)
+      :lines(list_sources(quantity.in_terms_of(scale.unit), scale.label))
+    }
   }
 }
 
@@ -26,4 +32,22 @@ fn work_out(catalog: Catalog, system: System, question: Question) -> (Quantity, 
   }
 
   (quantity, scale)
+}
+
+data Source { name: Text, effect: Ratio, variance: Ratio }
+
+// Lists each measurement's effect and its share of the variance, with the largest first.
+fn list_sources(number: Quantity, label: Str) -> List<Text> {
+  per_variance = number.variance().inverse() else return []
+  var sources = number.sources.keys().sorted().map(name => {
+    effect = number.sources[name]
+    Source { name, effect, variance: variance_from(effect) }
+  })
+
+  sources.sort_with((a, b) => b.variance.minus(a.variance).is_negative())
+  sources.map(source => {
+    effect = notation.format(source.effect, reply.uncertainty_digits)
+    percent = source.variance.times(per_variance).times(Ratio.whole(100))
+    "{source.name} {effect} {label} {notation.format(percent, 3)}%"
+  })
 }

@@ -24,3 +24,11 @@ test "shared sources cancel exactly" {
 expect ask("SHOW hbar") == "OK DEFINE hbar = h / (2 * pi) # reduced Planck constant"
 expect ask("SHOW HBAR") fails :unknown_constant("HBAR")
 expect ask("LIST").starts_with("LINES 29\nAr_e 5.485799090441e-4 +- 9.7e-15 [1]\nAr_n ")
+
+test "an uncertainty is traced to the original measurements, largest first" {
+  expect ask("SOURCES m_e * c^2 IN [MeV]").lines()
+    == ["LINES 2", "alpha -1.54056e-10 [MeV] 100%", "R_inf 5.58788e-13 [MeV] 0.00132%"]
+  expect ask("SOURCES m_n / m_u - m_p / m_u").lines()
+    == ["LINES 2", "Ar_n 4e-10 [1] 100%", "Ar_p -8.3e-12 [1] 0.043%"]
+  expect ask("SOURCES hbar") == "LINES 0"
+}

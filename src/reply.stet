@@ -6,7 +6,7 @@ import ./units { Scale, System }
 
 // A value has more digits than a double can hold, so every program rounds it to the same one.
 const value_digits = 20
-const uncertainty_digits = 6
+pub const uncertainty_digits = 6
 
 pub type Reply = ok(Text) | lines(List<Text>) | refused(Refusal) | goodbye
 
