@@ -1,10 +1,13 @@
 // constants --listen HOST:PORT [--data DIR]
 //
 // A lookup console for a collaboration's physical constants. README.md describes the protocol.
+// CURATORS lists who may publish, as name:token pairs. Without it, nobody may.
 import cli
 import net
+import settings
 import system
 import tasks
+import server/config
 import server/listener
 import server/rules
 import server/saved_state
@@ -29,13 +32,13 @@ fn publish_first_edition() {
   })
 }
 
-fn run_listener(address: net.Address) {
+fn run_listener(address: net.Address, curators: config.Tokens) {
   has_listened = listener.serve(
     address.host,
     address.port,
     talk.options,
     port => Console.line("listening on {address.line_with_port(port)}"),
-    connection => talk.handle_connection(edit connection),
+    connection => talk.handle_connection(edit connection, curators),
     talk.send_goodbye,
   )
   if not has_listened { tasks.quit(1) }
@@ -46,9 +49,15 @@ fn run_listener(address: net.Address) {
 fn main() {
   system.private_file_modes()
   options = cli.read<Options>("constants")
+  curators = if settings.has("CURATORS") {
+    config.tokens_from_env("CURATORS")
+  } else {
+    config.empty_tokens()
+  }
+
   data: Path = options.data?.path() else "data"
   with saved_state.Store = database.open_in(data) {
     if database.state().latest() == 0 { publish_first_edition() }
-    database.upkeep().run(() => run_listener(options.listen))
+    database.upkeep().run(() => run_listener(options.listen, curators))
   }
 }

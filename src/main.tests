@@ -3,8 +3,11 @@ import server/scenarios { power_loss, start, wait, write_bytes }
 
 with scenarios
 
+fn token_of(curator: Str) -> Text { "{curator}-0123456789abcdef" }
+
 fn with_server(scenario: fn()) {
-  scenarios.run(main, settings: ["--listen", "127.0.0.1:8090"], scenario)
+  curators = "CURATORS=ann:{token_of("ann")},bo:{token_of("bo")}"
+  scenarios.run(main, settings: ["--listen", "127.0.0.1:8090", curators], scenario)
 }
 
 // Sends a request on the named connection, which stays open. Returns the reply, which is empty if
@@ -72,5 +75,67 @@ test "a line that's too long closes the connection" {
     reply = write_bytes("client", "GET {"1".repeat(5_000)}\n", 1s)
     expect reply.bytes() == "ERR limit a line may have 4096 bytes\n"
     expect reply.is_closed()
+  })
+}
+
+// ## Revising
+
+const old_g = "OK 6.6743e-11 +- 1.5e-15 [kg^-1 m^3 s^-2]"
+const new_g = "OK 6.6746e-11 +- 1e-15 [kg^-1 m^3 s^-2]"
+
+// Starts a draft of edition 1 in which G has changed, on a connection named for the curator.
+fn draft_new_g(curator: Str) {
+  expect send(curator, "USE 1 SI") == "OK edition 1 SI"
+  expect send(curator, "REVISE {token_of(curator)}") == "OK revising edition 1 as {curator}"
+  expect send(curator, "MEASURE G = 6.6746e-11 +- 1e-15 [m^3/kg/s^2]") == "OK drafted"
+}
+
+test "only its curator sees a draft, and DISCARD drops it" {
+  with_server(() => {
+    draft_new_g("ann")
+    expect send("ann", "REMOVE t_P") == "OK drafted"
+    expect send("ann", "GET G") == new_g
+    expect send("reader", "USE latest SI\nGET G") == "OK edition 1 SI\n{old_g}"
+
+    expect send("ann", "USE 1 CGS") == "ERR state PUBLISH or DISCARD your draft first"
+    expect send("ann", "REVISE {token_of("ann")}")
+      == "ERR state PUBLISH or DISCARD your draft first"
+    expect send("ann", "DISCARD") == "OK discarded"
+    expect send("ann", "GET G") == old_g
+  })
+}
+
+test "a refused change leaves the draft as it was" {
+  with_server(() => {
+    draft_new_g("ann")
+    before = send("ann", "LIST")
+    expect send("ann", "DEFINE G = t_P^2 * c^5 / hbar")
+      == "ERR cycle a constant can't depend on itself: G -> t_P -> l_P -> G"
+    expect send("ann", "MEASURE G = -1 +- 1 [m^3/kg/s^2]")
+      == "ERR dependent l_P couldn't be worked out: a negative number has no square root"
+    expect send("ann", "MEASURE G = 1 +- 1 [m]")
+      == "ERR dimension G is in [kg^-1 m^3 s^-2], not [m]"
+    expect send("ann", "REMOVE G") == "ERR dependent l_P depends on G"
+    expect send("ann", "LIST") == before
+  })
+}
+
+test "nothing can be changed without a curator's token" {
+  with_server(() => {
+    expect send("reader", "USE 1 SI") == "OK edition 1 SI"
+    for request in ["DEFINE x = 1", "MEASURE x = 1 +- 1", "REMOVE t_P", "DISCARD"] {
+      expect send("reader", request) == "ERR state that needs a draft, which REVISE starts"
+    }
+
+    reply = write_bytes("reader", "REVISE {token_of("eve")}\nDEFINE x = 1\n", 1s)
+    expect reply.bytes() == "ERR denied that isn't a curator's token\n"
+    expect reply.is_closed()
+  })
+}
+
+test "a server with no curators can only be read" {
+  scenarios.run(main, settings: ["--listen", "127.0.0.1:8090"], () => {
+    expect send("ann", "USE 1 SI\nGET G") == "OK edition 1 SI\n{old_g}"
+    expect send("ann", "REVISE {token_of("ann")}") == "ERR denied that isn't a curator's token"
   })
 }

@@ -1,8 +1,10 @@
 // Parses a line into a request. README.md describes the commands.
 import scan { Scanner }
+import ./definition { Definition }
 import ./formula { Formula }
 import ./notation { expected }
 import ./refusal { Refusal }
+import ./revision { Change }
 import ./units { System }
 
 pub type Request =
@@ -11,6 +13,9 @@ pub type Request =
   | units
   | use(edition: Int?, system: System)  // With no number, it's the latest.
   | query(Query)
+  | revise(token: Text)
+  | change(Change)
+  | discard
   | quit
 
 pub type Query = list | show(name: Text) | get(Question) | sources(Question)
@@ -19,16 +24,21 @@ pub type Query = list | show(name: Text) | get(Question) | sources(Question)
 pub data Question { formula: Formula, target: Target? }
 pub data Target { formula: Formula, written: Text }
 
-pub table Command | arguments: Str         | purpose: Str {
-  help            | ""                     | "lists the commands"
-  editions        | ""                     | "lists the published editions"
-  units           | ""                     | "lists the systems, units and prefixes"
-  use             | "number|latest system" | "chooses an edition and a system of units"
-  list            | ""                     | "lists the constants"
-  show            | "name"                 | "gives a constant's definition"
-  get             | "formula [IN formula]" | "gives a value, as in GET m_e * c^2 IN [MeV]"
-  sources         | "formula [IN formula]" | "lists the measurements behind a value's uncertainty"
-  quit            | ""                     | "closes the connection"
+pub table Command | arguments: Str          | purpose: Str {
+  help            | ""                      | "lists the commands"
+  editions        | ""                      | "lists the published editions"
+  units           | ""                      | "lists the systems, units and prefixes"
+  use             | "number|latest system"  | "chooses an edition and a system of units"
+  list            | ""                      | "lists the constants"
+  show            | "name"                  | "gives a constant's definition"
+  get             | "formula [IN formula]"  | "gives a value, as in GET m_e * c^2 IN [MeV]"
+  sources         | "formula [IN formula]"  | "lists the measurements behind a value's uncertainty"
+  revise          | "token"                 | "starts a curator's draft of the next edition"
+  measure         | "name = value +- uncertainty [units] # note" | "enters a measurement in the draft"
+  define          | "name = formula # note" | "enters an exact or derived constant"
+  remove          | "name"                  | "takes a constant out of the draft"
+  discard         | ""                      | "drops the draft"
+  quit            | ""                      | "closes the connection"
 }
 
 pub fn Command.usage(self) -> Text { "{@name.upper_ascii()} {@arguments}".trim_end() }
@@ -55,11 +65,18 @@ pub fn parse(line: [u8]) -> Request {
     :show => :query(:show(parse_name(rest)))
     :get => :query(:get(parse_question(rest)))
     :sources => :query(:sources(parse_question(rest)))
+    :revise => :revise(rest)
+    :measure => entering(definition.read_measured(rest))
+    :define => entering(definition.read_derived(rest))
+    :remove => :change(:remove(parse_name(rest)))
+    :discard => :discard
     :quit => :quit
   }
 }
 
 fn misuse(command: Command) -> Refusal { :syntax("write {command.usage()}") }
+
+fn entering(named: (Text, Definition)) -> Request { :change(:enter(named.0, named.1)) }
 
 fn parse_use(text: Str) -> Request? {
   [edition, name] = text.words().list()[..] else return none

@@ -23,6 +23,9 @@ pub type Refusal =
   | stale(latest: Int)
   | unknown_edition(Int)
   | no_edition_chosen
+  | not_revising
+  | already_revising
+  | wrong_token
   | too_costly
   | busy
 
@@ -39,7 +42,8 @@ pub fn Refusal.code(self) -> Str {
     :cycle(_) => "cycle"
     :breaks(_, _) | :in_use(_, _) => "dependent"
     :stale(_) => "stale"
-    :no_edition_chosen => "state"
+    :no_edition_chosen | :not_revising | :already_revising => "state"
+    :wrong_token => "denied"
     :busy => "busy"
   }
 }
@@ -68,6 +72,9 @@ pub fn Refusal.message(self) -> Text {
     :stale(latest) => "only the latest edition can be revised, and that's now {latest}"
     :unknown_edition(number) => "there's no edition {number}"
     :no_edition_chosen => "choose an edition and units first, as in USE latest SI"
+    :not_revising => "that needs a draft, which REVISE starts"
+    :already_revising => "PUBLISH or DISCARD your draft first"
+    :wrong_token => "that isn't a curator's token"
     :too_costly => "that takes too much time or memory to work out"
     :busy => "try again later"
   }

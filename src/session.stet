@@ -4,6 +4,7 @@ import ./protocol { Command, Request }
 import ./queries
 import ./refusal { Refusal }
 import ./reply { Reply }
+import ./revision { Revision }
 import ./state { database }
 import ./units { System }
 import ./work
@@ -12,13 +13,18 @@ import ./work
 // the store, where a later edition may have arrived.
 data Agreement { edition: Int, catalog: Frozen<Catalog>, system: System }
 
-pub type Session { agreement: Agreement? = none }
+pub type Session { agreement: Agreement? = none, revision: Revision? = none }
 
 pub fn Session.new() -> Session { Session {} }
 
 pub fn Session.has_agreed(self) -> Bool { @agreement is not none }
 
-pub fn Session.respond(edit self, request: Request) -> Reply {
+// `identify` returns the name of the curator that a token belongs to.
+pub fn Session.respond(
+  edit self,
+  request: Request,
+  identify: fn(Str) -> Text fails Refusal,
+) -> Reply {
   match request {
     :help => :lines(Command.all.map(command => "{command.usage()} - {command.purpose}"))
     :editions => :lines(list_editions())
@@ -26,7 +32,19 @@ pub fn Session.respond(edit self, request: Request) -> Reply {
     :use(edition, system) => @use(edition, system)
     :query(query) => {
       agreed = @agreed()
-      work.run(() => queries.answer(agreed.catalog.value, agreed.system, query))
+      catalog = @revision?.draft else agreed.catalog
+      work.run(() => queries.answer(catalog.value, agreed.system, query))
+    }
+    :revise(token) => @revise(identify(token))
+    :change(change) => {
+      current = @revising()
+      @revision = work.run(() => current.after(change))
+      :ok("drafted")
+    }
+    :discard => {
+      _ = @revising()
+      @revision = none
+      :ok("discarded")
     }
     :quit => :goodbye
   }
@@ -34,12 +52,25 @@ pub fn Session.respond(edit self, request: Request) -> Reply {
 
 fn Session.agreed(self) -> Agreement { @agreement else fail Refusal.no_edition_chosen }
 
+fn Session.revising(self) -> Revision { @revision else fail Refusal.not_revising }
+
 fn Session.use(edit self, wanted: Int?, system: System) -> Reply {
+  if @revision is not none { fail Refusal.already_revising }
   saved = database.state()
   number = wanted else saved.latest()
   edition = saved.editions.get(number) else fail Refusal.unknown_edition(number)
   @agreement = Agreement { edition: number, catalog: edition.catalog, system }
   :ok("edition {number} {system.name.upper_ascii()}")
+}
+
+fn Session.revise(edit self, curator: Str) -> Reply {
+  if @revision is not none { fail Refusal.already_revising }
+  agreed = @agreed()
+
+  // Publishing checks this again. Here it saves the curator from wasted work.
+  database.state().check_is_latest(agreed.edition)
+  @revision = Revision.new(curator, agreed.catalog)
+  :ok("revising edition {agreed.edition} as {curator}")
 }
 
 fn list_editions() -> List<Text> {

@@ -25,9 +25,13 @@ pub State is saved_state.Stored {
 // Returns the number of the latest edition, or 0 in a new store.
 pub fn State.latest(self) -> Size { @editions.size() }
 
+pub fn State.check_is_latest(self, number: Int) {
+  if number != @latest() { fail Refusal.stale(@latest()) }
+}
+
 // Adds an edition, and returns its number. `base` is the one that it revises, or 0 for the first.
 pub fn State.publish(edit self, base: Int, take edition: Edition) -> Int {
-  if base != @latest() { fail Refusal.stale(@latest()) }
+  @check_is_latest(base)
   @editions.insert(base + 1, edition)
   base + 1
 }

@@ -1,7 +1,10 @@
 // Handles one connection: it reads each line, and sends the reply.
 import net
+import server/auth_throttle
+import server/config
 import server/listener
 import ./protocol
+import ./refusal { Refusal }
 import ./reply { Reply }
 import ./session { Session }
 import ./work
@@ -14,22 +17,34 @@ pub const options: listener.Options = listener.Options {
   shutdown_timeout: 4s,
 }
 
-pub fn handle_connection(edit connection: listener.Connection) {
+pub fn handle_connection(edit connection: listener.Connection, curators: config.Tokens) {
   var session = Session.new()
   loop {
     connection.mark_idle()  // A shutdown doesn't wait for a connection that is between requests.
     line = connection.read_line(max_line_size)
     if line.trim().is_empty() { continue }
 
-    reply = session.respond(work.run(() => protocol.parse(line))) catch reason { :refused(reason) }
+    reply = respond(edit session, line, connection.socket, curators) catch reason {
+      :refused(reason)
+    }
+
     connection.send(reply.encode())
     if is_last(reply, session) { return }
   }
 }
 
+fn respond(edit session: Session, line: [u8], socket: net.Conn, curators: config.Tokens) -> Reply {
+  request = work.run(() => protocol.parse(line))
+  session.respond(request, token => match auth_throttle.verify_token_text(socket, token, curators) {
+    :valid(curator) => curator
+    :invalid => fail Refusal.wrong_token
+    :try_later => fail Refusal.busy
+  })
+}
+
 fn is_last(reply: Reply, session: Session) -> Bool {
   match reply {
-    :goodbye => true
+    :goodbye | :refused(:wrong_token) => true
 
     // Until its USE, the client may be speaking another protocol, whose later lines mustn't run as
     // commands. After it, this is only a typing mistake.

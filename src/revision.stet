@@ -1,0 +1,20 @@
+// A curator's draft of the next edition. It lives in their session, and nobody else sees it.
+import ./catalog { Catalog }
+import ./definition { Definition }
+
+pub type Change = enter(name: Text, definition: Definition) | remove(name: Text)
+
+pub type Revision { pub readonly curator: Text, pub readonly draft: Frozen<Catalog> }
+
+pub fn Revision.new(curator: Str, original: Frozen<Catalog>) -> Revision {
+  Revision { curator, draft: original }
+}
+
+pub fn Revision.after(self, change: Change) -> Revision {
+  draft = match change {
+    :enter(name, definition) => @draft.value.with_constant(name, definition)
+    :remove(name) => @draft.value.without(name)
+  }
+
+  Revision { ..self, draft: Frozen.of(draft) }
+}
