@@ -105,6 +105,14 @@ test "only its curator sees a draft, and DISCARD drops it" {
   })
 }
 
+test "a preview lists the measurement, and the values that move with it" {
+  with_server(() => {
+    draft_new_g("ann")
+    expect send("ann", "PREVIEW").lines().map(line => line.words().list()[..2].join(" "))
+      == ["LINES 4", "edited G", "moved l_P", "moved m_P", "moved t_P"]
+  })
+}
+
 test "a refused change leaves the draft as it was" {
   with_server(() => {
     draft_new_g("ann")
@@ -123,7 +131,7 @@ test "a refused change leaves the draft as it was" {
 test "nothing can be changed without a curator's token" {
   with_server(() => {
     expect send("reader", "USE 1 SI") == "OK edition 1 SI"
-    for request in ["DEFINE x = 1", "MEASURE x = 1 +- 1", "REMOVE t_P", "DISCARD"] {
+    for request in ["DEFINE x = 1", "MEASURE x = 1 +- 1", "REMOVE t_P", "PREVIEW", "DISCARD"] {
       expect send("reader", request) == "ERR state that needs a draft, which REVISE starts"
     }
 

@@ -15,6 +15,7 @@ pub type Request =
   | query(Query)
   | revise(token: Text)
   | change(Change)
+  | preview
   | discard
   | quit
 
@@ -37,6 +38,7 @@ pub table Command | arguments: Str          | purpose: Str {
   measure         | "name = value +- uncertainty [units] # note" | "enters a measurement in the draft"
   define          | "name = formula # note" | "enters an exact or derived constant"
   remove          | "name"                  | "takes a constant out of the draft"
+  preview         | ""                      | "lists every constant that the draft changes or moves"
   discard         | ""                      | "drops the draft"
   quit            | ""                      | "closes the connection"
 }
@@ -69,6 +71,7 @@ pub fn parse(line: [u8]) -> Request {
     :measure => entering(definition.read_measured(rest))
     :define => entering(definition.read_derived(rest))
     :remove => :change(:remove(parse_name(rest)))
+    :preview => :preview
     :discard => :discard
     :quit => :quit
   }

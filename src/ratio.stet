@@ -40,6 +40,8 @@ pub fn Ratio.is_negative(self) -> Bool { @numerator.negative }
 
 pub fn Ratio.negated(self) -> Ratio { Ratio { ..self, numerator: @numerator.neg() } }
 
+pub fn Ratio.abs(self) -> Ratio { Ratio { ..self, numerator: @numerator.abs() } }
+
 pub fn Ratio.plus(self, other: Ratio) -> Ratio { @minus(other.negated()) }
 
 pub fn Ratio.minus(self, other: Ratio) -> Ratio {

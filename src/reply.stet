@@ -21,11 +21,18 @@ pub fn Reply.encode(self) -> Text {
 
 // Returns a text such as "6.6743e-11 +- 1.5e-15 [kg^-1 m^3 s^-2]".
 pub fn in_scale(quantity: Quantity, scale: Scale) -> Text {
-  number = quantity.in_terms_of(scale.unit)
-  value = notation.format(number.value, value_digits)
-  "{value} +- {notation.format(number.uncertainty(), uncertainty_digits)} {scale.label}"
+  labeled(quantity.in_terms_of(scale.unit), scale.label)
 }
 
+// This is for listings. A value that's out of range in the system is given in SI, so that it
+// doesn't hide all the others.
 pub fn in_system(quantity: Quantity, system: System) -> Text {
-  in_scale(quantity, system.scale_for(quantity.dimension))
+  in_scale(quantity, system.scale_for(quantity.dimension)) catch :out_of_range {
+    labeled(quantity, quantity.dimension.in_units())
+  }
+}
+
+fn labeled(number: Quantity, label: Str) -> Text {
+  value = notation.format(number.value, value_digits)
+  "{value} +- {notation.format(number.uncertainty(), uncertainty_digits)} {label}"
 }

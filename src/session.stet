@@ -41,6 +41,11 @@ pub fn Session.respond(
       @revision = work.run(() => current.after(change))
       :ok("drafted")
     }
+    :preview => {
+      current = @revising()
+      system = @agreed().system
+      :lines(work.run(() => current.preview(system)))
+    }
     :discard => {
       _ = @revising()
       @revision = none

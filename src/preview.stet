@@ -1,0 +1,51 @@
+// Compares a draft with the edition that it revises.
+import ./catalog { Catalog, Constant }
+import ./notation
+import ./quantity { Quantity }
+import ./reply
+import ./units { System }
+
+// A constant differs even if only its wording, or the sources of its uncertainty, have changed.
+pub fn differs(before: Catalog, after: Catalog, name: Str) -> Bool {
+  was = before.constants.get(name) else return after.constants.has(name)
+  now = after.constants.get(name) else return true
+  was.quantity != now.quantity or was.definition != now.definition
+}
+
+pub fn changed_names(before: Catalog, after: Catalog) -> List<Text> {
+  added = after.constants.keys().filter(name => not before.constants.has(name))
+  (before.constants.keys() + added).filter(name => differs(before, after, name))
+}
+
+// Returns a line for each constant that differs, in order of name.
+pub fn describe(before: Catalog, after: Catalog, system: System) -> List<Text> {
+  changed_names(before, after).sorted().map(name => {
+    now = after.constants.get(name)
+      else return "removed {name} {reply.in_system(before.constants[name].quantity, system)}"
+
+    if before.constants.get(name) is some(was) { return describe_change(name, was, now, system) }
+    "added {name} {reply.in_system(now.quantity, system)}; {now.definition.as_command(name)}"
+  })
+}
+
+fn describe_change(name: Str, was: Constant, now: Constant, system: System) -> Text {
+  values = "{reply.in_system(was.quantity, system)} -> {reply.in_system(now.quantity, system)}"
+  movement = "{name} {values} ({describe_shift(was.quantity, now.quantity)})"
+  if was.definition == now.definition { return "moved {movement}" }
+  "edited {movement}; {now.definition.as_command(name)}"
+}
+
+// Says how far a value moved, as a fraction of its old size and in its old standard uncertainties.
+fn describe_shift(was: Quantity, now: Quantity) -> Text {
+  if was.dimension != now.dimension { return "new dimension" }
+  shift = now.value.minus(was.value)
+  if shift.is_zero() { return "same value" }
+
+  var parts: List<Text> = [if shift.is_negative() { "down" } else { "up" }]
+  for (yardstick, label) in [(was.value, "relative"), (was.uncertainty(), "sigma")] {
+    times = shift.times(yardstick.inverse() else continue)
+    parts.push("{notation.format(times.abs(), 3)} {label}")
+  }
+
+  parts.join(", ")
+}
