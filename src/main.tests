@@ -1,5 +1,6 @@
 // These tests run the real main on a simulated network, disk and clock.
-import server/scenarios { power_loss, start, wait, write_bytes }
+import tasks
+import server/scenarios { power_loss, set_disk_fault, start, wait, write_bytes }
 
 with scenarios
 
@@ -131,7 +132,9 @@ test "a refused change leaves the draft as it was" {
 test "nothing can be changed without a curator's token" {
   with_server(() => {
     expect send("reader", "USE 1 SI") == "OK edition 1 SI"
-    for request in ["DEFINE x = 1", "MEASURE x = 1 +- 1", "REMOVE t_P", "PREVIEW", "DISCARD"] {
+    for request in [
+      "DEFINE x = 1", "MEASURE x = 1 +- 1", "REMOVE t_P", "PREVIEW", "PUBLISH mine", "DISCARD",
+    ] {
       expect send("reader", request) == "ERR state that needs a draft, which REVISE starts"
     }
 
@@ -145,5 +148,94 @@ test "a server with no curators can only be read" {
   scenarios.run(main, settings: ["--listen", "127.0.0.1:8090"], () => {
     expect send("ann", "USE 1 SI\nGET G") == "OK edition 1 SI\n{old_g}"
     expect send("ann", "REVISE {token_of("ann")}") == "ERR denied that isn't a curator's token"
+  })
+}
+
+// ## Publishing
+
+fn review_new_g(curator: Str) {
+  draft_new_g(curator)
+  expect send(curator, "PREVIEW").starts_with("LINES 4\n")
+}
+
+test "a session keeps its edition when someone else publishes" {
+  with_server(() => {
+    expect send("reader", "USE latest SI") == "OK edition 1 SI"
+    before = send("reader", "LIST")
+    review_new_g("ann")
+    expect send("ann", "PUBLISH New G") == "OK published edition 2"
+
+    expect send("reader", "LIST") == before
+    expect send("ann", "GET G") == new_g
+    expect send("reader", "USE latest SI\nGET G") == "OK edition 2 SI\n{new_g}"
+    expect send("reader", "USE 1 SI\nLIST") == "OK edition 1 SI\n{before}"
+    expect send("reader", "EDITIONS").ends_with("Z ann: New G")
+  })
+}
+
+test "a draft can't be published until its last change has been previewed" {
+  with_server(() => {
+    draft_new_g("ann")
+    expect send("ann", "PUBLISH early") == "ERR state PREVIEW the draft as it is now first"
+    _ = send("ann", "PREVIEW\nDEFINE two = 2")
+    expect send("ann", "PUBLISH early") == "ERR state PREVIEW the draft as it is now first"
+    expect send("ann", "PREVIEW\nPUBLISH ready").ends_with("\nOK published edition 2")
+
+    _ = send("ann", "REVISE {token_of("ann")}")
+    expect send("ann", "PREVIEW\nPUBLISH again") == "LINES 0\nERR state the draft changes nothing"
+  })
+}
+
+test "when two curators publish at once, one is told to start again" {
+  with_server(() => {
+    for curator in ["ann", "bo"] { review_new_g(curator) }
+    replies = simulate(only: [], () => tasks.map(["ann", "bo"], name => send(name, "PUBLISH mine")))
+    stale = "ERR stale only the latest edition can be revised, and that's now 2"
+    expect replies.sorted() == [stale, "OK published edition 2"]
+    expect send("late", "USE 1 SI\nREVISE {token_of("bo")}") == "OK edition 1 SI\n{stale}"
+  })
+}
+
+test "editions survive a power failure, and can be revised again" {
+  with_server(() => {
+    review_new_g("ann")
+    expect send("ann", "PUBLISH New G") == "OK published edition 2"
+    before = send("ann", "LIST")
+
+    power_loss()
+    start([])
+    expect send("after", "USE 1 SI\nGET G") == "OK edition 1 SI\n{old_g}"
+    expect send("after", "USE latest SI\nLIST") == "OK edition 2 SI\n{before}"
+    _ = send("after", "REVISE {token_of("bo")}\nMEASURE G = 6.6743e-11 +- 1.5e-15 [m^3/kg/s^2]")
+    expect send("after", "LIST") == send("first", "USE 1 SI\nLIST").trim_prefix("OK edition 1 SI\n")
+  })
+}
+
+test "a draft that can't be saved is kept, and nobody else sees it" {
+  with_server(() => {
+    review_new_g("ann")
+    set_disk_fault(:full)
+    expect send("ann", "PUBLISH New G")
+      == "ERR unsaved the server couldn't save the edition, but your draft is kept"
+    expect send("reader", "USE latest SI") == "OK edition 1 SI"
+
+    set_disk_fault(:ok)
+    expect send("ann", "PUBLISH New G") == "OK published edition 2"
+  })
+}
+
+test "whatever fails, an edition is published whole or not at all, and a confirmed one is kept" {
+  with_server(() => {
+    review_new_g("ann")
+    draft = send("ann", "LIST")
+    reply = simulate(() => send("ann", "PUBLISH New G"))
+
+    if send("reader", "USE latest SI") == "OK edition 2 SI" {
+      expect send("reader", "LIST") == draft
+      expect not reply.starts_with("ERR unsaved")
+    } else {
+      expect send("reader", "GET G") == old_g
+      expect not reply.starts_with("OK")
+    }
   })
 }

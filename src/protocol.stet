@@ -16,6 +16,7 @@ pub type Request =
   | revise(token: Text)
   | change(Change)
   | preview
+  | publish(title: Text)
   | discard
   | quit
 
@@ -39,6 +40,7 @@ pub table Command | arguments: Str          | purpose: Str {
   define          | "name = formula # note" | "enters an exact or derived constant"
   remove          | "name"                  | "takes a constant out of the draft"
   preview         | ""                      | "lists every constant that the draft changes or moves"
+  publish         | "title"                 | "makes the previewed draft the next edition"
   discard         | ""                      | "drops the draft"
   quit            | ""                      | "closes the connection"
 }
@@ -72,6 +74,7 @@ pub fn parse(line: [u8]) -> Request {
     :define => entering(definition.read_derived(rest))
     :remove => :change(:remove(parse_name(rest)))
     :preview => :preview
+    :publish => :publish(rest)
     :discard => :discard
     :quit => :quit
   }

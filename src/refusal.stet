@@ -1,4 +1,4 @@
-// Why a request was refused. A refused request changes nothing.
+// Why a request was refused. A refused request changes nothing, except as `maybe_saved` says.
 import ./dimension { Dimension }
 
 pub type Refusal =
@@ -26,6 +26,10 @@ pub type Refusal =
   | not_revising
   | already_revising
   | wrong_token
+  | unreviewed
+  | nothing_to_publish
+  | not_saved
+  | maybe_saved
   | too_costly
   | busy
 
@@ -43,6 +47,9 @@ pub fn Refusal.code(self) -> Str {
     :breaks(_, _) | :in_use(_, _) => "dependent"
     :stale(_) => "stale"
     :no_edition_chosen | :not_revising | :already_revising => "state"
+    :unreviewed | :nothing_to_publish => "state"
+    :not_saved => "unsaved"
+    :maybe_saved => "unconfirmed"
     :wrong_token => "denied"
     :busy => "busy"
   }
@@ -75,6 +82,10 @@ pub fn Refusal.message(self) -> Text {
     :not_revising => "that needs a draft, which REVISE starts"
     :already_revising => "PUBLISH or DISCARD your draft first"
     :wrong_token => "that isn't a curator's token"
+    :unreviewed => "PREVIEW the draft as it is now first"
+    :nothing_to_publish => "the draft changes nothing"
+    :not_saved => "the server couldn't save the edition, but your draft is kept"
+    :maybe_saved => "the edition may have been saved, so look at EDITIONS"
     :too_costly => "that takes too much time or memory to work out"
     :busy => "try again later"
   }

@@ -2,14 +2,20 @@
 import ./catalog { Catalog }
 import ./definition { Definition }
 import ./preview
+import ./refusal { Refusal }
+import ./state { Edition }
 import ./units { System }
 
 pub type Change = enter(name: Text, definition: Definition) | remove(name: Text)
 
+// What a preview of the draft, as it is now, has shown.
+type Review = not_done | no_changes | done
+
 pub type Revision {
-  pub readonly curator: Text,
+  curator: Text,
   original: Frozen<Catalog>,
   pub readonly draft: Frozen<Catalog>,
+  review: Review = :not_done,
 }
 
 pub fn Revision.new(curator: Str, original: Frozen<Catalog>) -> Revision {
@@ -22,9 +28,20 @@ pub fn Revision.after(self, change: Change) -> Revision {
     :remove(name) => @draft.value.without(name)
   }
 
-  Revision { ..self, draft: Frozen.of(draft) }
+  Revision { ..self, draft: Frozen.of(draft), review: :not_done }
 }
 
-pub fn Revision.preview(self, system: System) -> List<Text> {
-  preview.describe(@original.value, @draft.value, system)
+// Returns the lines to show the curator, and the revision as it is once they've been shown.
+pub fn Revision.preview(self, system: System) -> (List<Text>, Revision) {
+  lines = preview.describe(@original.value, @draft.value, system)
+  review: Review = if lines.is_empty() { :no_changes } else { :done }
+  (lines, Revision { ..self, review })
+}
+
+pub fn Revision.to_edition(self, title: Str, now: Moment) -> Edition {
+  match @review {
+    :not_done => fail Refusal.unreviewed
+    :no_changes => fail Refusal.nothing_to_publish
+    :done => Edition { title, curator: @curator, published: now, catalog: @draft }
+  }
 }

@@ -1,4 +1,6 @@
 // Carries out one caller's requests.
+import error
+import server/rules
 import ./catalog { Catalog }
 import ./protocol { Command, Request }
 import ./queries
@@ -44,8 +46,11 @@ pub fn Session.respond(
     :preview => {
       current = @revising()
       system = @agreed().system
-      :lines(work.run(() => current.preview(system)))
+      (lines, reviewed) = work.run(() => current.preview(system))
+      @revision = reviewed
+      :lines(lines)
     }
+    :publish(title) => @publish(title)
     :discard => {
       _ = @revising()
       @revision = none
@@ -76,6 +81,23 @@ fn Session.revise(edit self, curator: Str) -> Reply {
   database.state().check_is_latest(agreed.edition)
   @revision = Revision.new(curator, agreed.catalog)
   :ok("revising edition {agreed.edition} as {curator}")
+}
+
+// Replies once the edition is on disk. If the outcome is unknown it's safe to try again, because a
+// draft that was saved is then stale.
+fn Session.publish(edit self, title: Str) -> Reply {
+  current = @revising()
+  agreed = @agreed()
+  number = database.change(rules.no_caller(), (state, tx) => {
+    state.publish(agreed.edition, current.to_edition(title, tx.now))
+  }) catch error.Error(failure) {
+    Log.line("can't save an edition: {failure}")
+    fail if failure.had_no_effect() { Refusal.not_saved } else { Refusal.maybe_saved }
+  }
+
+  @agreement = Agreement { ..agreed, edition: number, catalog: current.draft }
+  @revision = none
+  :ok("published edition {number}")
 }
 
 fn list_editions() -> List<Text> {
