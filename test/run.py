@@ -1,0 +1,123 @@
+#!/usr/bin/env python3
+"""Tries the built server at its largest sizes, with many callers, and across a kill.
+
+The test runner sets PROGRAM and PORT, and starts this in an empty folder.
+"""
+import os
+import socket
+import subprocess
+import time
+from concurrent.futures import ThreadPoolExecutor
+
+PORT = int(os.environ["PORT"])
+TOKEN = "0123456789abcdef0123456789abcdef"
+
+
+def start_server():
+    server = subprocess.Popen(
+        [os.environ["PROGRAM"], "--listen", f"127.0.0.1:{PORT}", "--data", "data"],
+        env={**os.environ, "CURATORS": f"ann:{TOKEN}"},
+        stdout=subprocess.PIPE,
+    )
+    assert server.stdout.readline().startswith(b"listening"), "the server didn't start"
+    return server
+
+
+class Client:
+    def __init__(self):
+        self.socket = socket.create_connection(("127.0.0.1", PORT), timeout=100)
+        self.replies = self.socket.makefile(encoding="utf-8")
+        assert self.ask("USE latest SI").startswith("OK edition")
+
+    def send(self, line):
+        self.socket.sendall(line.encode() + b"\n")
+
+    def receive(self):
+        """Returns one line, or a list of them for a listing."""
+        first = self.replies.readline().rstrip("\n")
+        if not first.startswith("LINES "):
+            return first
+        return [self.replies.readline().rstrip("\n") for _ in range(int(first[6:]))]
+
+    def ask(self, line):
+        self.send(line)
+        return self.receive()
+
+    def expect(self, line, wanted):
+        reply = self.ask(line)
+        assert reply == wanted, f"{line[:60]} gave {reply}"
+
+
+def try_the_longest_lines():
+    client = Client()
+    client.expect("GET 11" + "+1" * 2045, "OK 2056 +- 0 [1]")
+    client.expect("GET 0." + "3" * 4090, "OK 0.33333333333333333333 +- 0 [1]")
+    client.expect("GET " + "(" * 4092, "ERR limit that's nested too deeply")
+    client.expect("GET " + "(" * 63 + "[" + "(" * 63 + "m" + ")" * 63 + "]" + ")" * 63, "OK 1 +- 0 [m]")
+    client.expect("GET 111" + "+1" * 2045, "ERR limit a line may have 4096 bytes")
+
+
+def try_a_costly_formula():
+    """It's stopped, and meanwhile other callers are answered."""
+    costly, other = Client(), Client()
+    costly.expect(f"REVISE {TOKEN}", "OK revising edition 1 as ann")
+    for i in range(800):
+        costly.expect(f"MEASURE y{i} = 0.001{i}37 +- 1e-9", "OK drafted")
+    costly.expect("DEFINE total = " + "+".join(f"y{i}" for i in range(800)), "OK drafted")
+    assert len(costly.ask("SOURCES total")) == 800
+
+    costly.send("GET " + "+".join(["(sqrt(total)^9)^99"] * 200))
+    time.sleep(0.5)
+    began = time.monotonic()
+    other.expect("GET c", "OK 299792458 +- 0 [m s^-1]")
+    assert time.monotonic() - began < 3, "a lookup waited for someone else's formula"
+    reply = costly.receive()
+    assert reply == "ERR limit that takes too much time or memory to work out", reply
+    costly.expect("GET 1 + 1", "OK 2 +- 0 [1]")
+
+
+def publish_the_largest_edition():
+    """Fills an edition with one long chain, and then moves all of it."""
+    curator = Client()
+    curator.expect(f"REVISE {TOKEN}", "OK revising edition 1 as ann")
+    links = 2000 - len(curator.ask("LIST")) - 1
+    curator.expect("MEASURE x0 = 1 +- 0.5 [kg]", "OK drafted")
+    for i in range(1, links + 1):
+        curator.expect(f"DEFINE x{i} = x{i - 1} + m_p", "OK drafted")
+    curator.expect("DEFINE more = 1", "ERR limit an edition may have 2000 constants")
+    assert curator.ask(f"DEFINE x0 = x{links}").count("->") == links + 1
+    assert len(curator.ask("PREVIEW")) == links + 1
+    curator.expect("PUBLISH A long chain", "OK published edition 2")
+
+    readers = [Client() for _ in range(200)]
+    curator.expect(f"REVISE {TOKEN}", "OK revising edition 2 as ann")
+    curator.expect("MEASURE x0 = 2 +- 0.25 [kg]", "OK drafted")
+    assert len(curator.ask("PREVIEW")) == links + 1
+
+    def read_repeatedly(reader):
+        for _ in range(20):
+            reader.expect(f"GET x{links} - {links} * m_p", "OK 1 +- 0.5 [kg]")
+
+    with ThreadPoolExecutor(len(readers)) as pool:
+        reading = pool.map(read_repeatedly, readers)
+        curator.expect("PUBLISH A new first link", "OK published edition 3")
+        list(reading)
+    read_repeatedly(readers[0])
+    return curator.ask("LIST")
+
+
+server = start_server()
+try:
+    try_the_longest_lines()
+    try_a_costly_formula()
+    listing = publish_the_largest_edition()
+
+    server.kill()
+    server.wait()
+    server = start_server()
+    assert len(listing) == 2000 and Client().ask("LIST") == listing, "a kill changed the edition"
+
+    server.terminate()
+    assert server.wait(20) == 0, "the server didn't stop cleanly"
+finally:
+    server.kill()
