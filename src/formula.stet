@@ -58,6 +58,11 @@ fn pop(edit stack: List<Quantity>) -> Quantity {
 }
 
 fn Operator.apply(self, left: Quantity, right: Quantity) -> Quantity {
+  claim if self is :plus | :minus and left.dimension != right.dimension { fails }
+  claim if self is :minus and left == right {
+    succeeds and result.value.is_zero() and result.sources.is_empty()
+  }
+
   match self {
     :plus => left.plus(right)
     :minus => left.minus(right)

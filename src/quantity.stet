@@ -32,6 +32,10 @@ pub fn Quantity.measured(name: Str, value: Ratio, uncertainty: Ratio) -> Quantit
 // ## Arithmetic
 
 pub fn Quantity.plus(self, other: Quantity) -> Quantity {
+  // Different dimensions are never added, and the same ones are never refused as different.
+  claim (fails :mismatch(_, _)) == (@dimension != other.dimension)
+  claim if succeeds { result.dimension == @dimension }
+
   @check_same_dimension(other)
   Quantity {
     value: bounded(@value.plus(other.value)),
@@ -41,6 +45,14 @@ pub fn Quantity.plus(self, other: Quantity) -> Quantity {
 }
 
 pub fn Quantity.minus(self, other: Quantity) -> Quantity {
+  claim (fails :mismatch(_, _)) == (@dimension != other.dimension)
+  claim if succeeds { result.dimension == @dimension }
+
+  // A quantity minus itself is exactly zero, with no uncertainty.
+  claim if self == other {
+    succeeds and result.value.is_zero() and result.sources.is_empty()
+  }
+
   @check_same_dimension(other)
   Quantity {
     value: bounded(@value.minus(other.value)),
@@ -95,6 +107,8 @@ pub fn Quantity.sqrt(self) -> Quantity {
 
 // Returns how many of `unit` this is, as a plain number.
 pub fn Quantity.in_terms_of(self, unit: Quantity) -> Quantity {
+  claim if succeeds { @dimension == unit.dimension }
+
   @check_same_dimension(unit)
   @over(unit)
 }

@@ -45,6 +45,8 @@ pub fn Ratio.abs(self) -> Ratio { Ratio { ..self, numerator: @numerator.abs() } 
 pub fn Ratio.plus(self, other: Ratio) -> Ratio { @minus(other.negated()) }
 
 pub fn Ratio.minus(self, other: Ratio) -> Ratio {
+  claim if self == other { result.is_zero() }
+
   left = @numerator.mul(other.denominator.to_integer())
   right = other.numerator.mul((copy @denominator).to_integer())
   reduced(left.sub(right), @denominator.mul(other.denominator))
