@@ -15,6 +15,12 @@ pub data Constant {
 
 // Each constant comes after those that its formula names, so none can depend on itself.
 pub type Catalog { pub readonly constants: Map<Text, Constant> = Map() }
+  claim every _, constant in @constants { constant.rank < @constants.size }
+  claim every _, constant in @constants {
+    every input in constant.definition.inputs() {
+      @constants.get(input) is some(earlier) and earlier.rank < constant.rank
+    }
+  }
 
 pub Catalog is store.Row
 
@@ -71,7 +77,8 @@ fn Catalog.work_out(self, name: Str, definition: Definition) -> Quantity {
   }
 }
 
-// This is the only function that puts a constant in a catalog.
+// This is the only function that puts a constant in a catalog. The proof of the Catalog's claims
+// rests on these two checks, which run on every call.
 fn Catalog.append(edit self, name: Str, take definition: Definition, take quantity: Quantity) {
   require not @constants.has(name)
   require definition.inputs().all(input => @constants.has(input))
@@ -107,4 +114,36 @@ fn path_back(name: Str, input: Str, affected: Map<Text, Text?>) -> List<Text> {
   var path: List<Text> = [name, input]
   while affected[path[path.size - 1]] is some(next) { path.push(next) }
   path
+}
+
+// ## No constant depends on itself
+
+// True if the formula for `user` has a step that looks up `used`.
+pub spec fn Catalog.names_directly(self, user: Text, used: Text) -> Bool {
+  @constants.get(user) is some(constant)
+    and constant.definition.origin is :derived(formula)
+    and any step in formula.steps { step is :constant(name) and name == used }
+}
+
+// In any catalog, a chain of constants that each name the next never ends where it began.
+pub proof fn no_constant_depends_on_itself(catalog: Catalog, chain: [Text]) {
+  require chain.size >= 2
+  require every i in 1..chain.size { catalog.names_directly(chain[i - 1], chain[i]) }
+
+  claim chain[0] != chain[chain.size - 1]
+
+  ranks_fall_along(catalog, chain, chain.size - 1)
+}
+
+proof fn ranks_fall_along(catalog: Catalog, chain: [Text], end: Int) {
+  require 1 <= end < chain.size
+  require every i in 1..chain.size { catalog.names_directly(chain[i - 1], chain[i]) }
+
+  claim catalog.constants.get(chain[0]) is some(first)
+    and catalog.constants.get(chain[end]) is some(last)
+    and last.rank < first.rank
+
+  prove catalog.names_directly(chain[end - 1], chain[end])
+
+  if end > 1 { ranks_fall_along(catalog, chain, end - 1) }
 }

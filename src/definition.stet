@@ -15,6 +15,8 @@ pub data Definition {
 
 // Returns the constants that this one is worked out from directly.
 pub fn Definition.inputs(self) -> List<Text> {
+  claim if @origin is :derived(rule) { result == rule.names() }
+
   match @origin {
     :measured(_, _, _) => []
     :derived(rule) => rule.names()

@@ -29,6 +29,10 @@ pub Formula is store.Row
 
 // Returns the constants that the formula names. One may come more than once.
 pub fn Formula.names(self) -> List<Text> {
+  claim every step in @steps {
+    if step is :constant(name) { result.has(name) }
+  }
+
   @steps.filter_map(step => if step is :constant(name) { some(name) } else { none })
 }
 
