@@ -6,19 +6,28 @@ import ./reply
 import ./units { System }
 
 // A constant differs even if only its wording, or the sources of its uncertainty, have changed.
-pub fn differs(before: Catalog, after: Catalog, name: Str) -> Bool {
+fn differs(before: Catalog, after: Catalog, name: Str) -> Bool {
   was = before.constants.get(name) else return after.constants.has(name)
   now = after.constants.get(name) else return true
   was.quantity != now.quantity or was.definition != now.definition
 }
 
-pub fn changed_names(before: Catalog, after: Catalog) -> List<Text> {
+fn changed_names(before: Catalog, after: Catalog) -> List<Text> {
+  // No constant is added, removed or moved unlisted.
+  claim every name, now in after.constants {
+    result.has(name) or (before.constants.get(name) is some(was) and was.quantity == now.quantity)
+  }
+
+  claim every name, _ in before.constants { result.has(name) or after.constants.has(name) }
+
   added = after.constants.keys().filter(name => not before.constants.has(name))
   (before.constants.keys() + added).filter(name => differs(before, after, name))
 }
 
 // Returns a line for each constant that differs, in order of name.
 pub fn describe(before: Catalog, after: Catalog, system: System) -> List<Text> {
+  claim if succeeds { result.size == changed_names(before, after).size }
+
   changed_names(before, after).sorted().map(name => {
     now = after.constants.get(name)
       else return "removed {name} {reply.in_system(before.constants[name].quantity, system)}"

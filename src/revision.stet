@@ -19,10 +19,14 @@ pub type Revision {
 }
 
 pub fn Revision.new(curator: Str, original: Frozen<Catalog>) -> Revision {
+  claim result.review is :not_done
+
   Revision { curator, original, draft: original }
 }
 
 pub fn Revision.after(self, change: Change) -> Revision {
+  claim if succeeds { result.review is :not_done }
+
   draft = match change {
     :enter(name, definition) => @draft.value.with_constant(name, definition)
     :remove(name) => @draft.value.without(name)
@@ -33,12 +37,18 @@ pub fn Revision.after(self, change: Change) -> Revision {
 
 // Returns the lines to show the curator, and the revision as it is once they've been shown.
 pub fn Revision.preview(self, system: System) -> (List<Text>, Revision) {
+  claim if succeeds { identical(result.1.draft, @draft) }
+
   lines = preview.describe(@original.value, @draft.value, system)
   review: Review = if lines.is_empty() { :no_changes } else { :done }
   (lines, Revision { ..self, review })
 }
 
 pub fn Revision.to_edition(self, title: Str, now: Moment) -> Edition {
+  // What's published is the draft that was previewed.
+  claim succeeds == (@review is :done)
+  claim if succeeds { identical(result.catalog, @draft) }
+
   match @review {
     :not_done => fail Refusal.unreviewed
     :no_changes => fail Refusal.nothing_to_publish

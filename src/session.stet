@@ -1,6 +1,7 @@
 // Carries out one caller's requests.
 import error
 import server/rules
+import server/saved_state
 import ./catalog { Catalog }
 import ./protocol { Command, Request }
 import ./queries
@@ -27,6 +28,14 @@ pub fn Session.respond(
   request: Request,
   identify: fn(Str) -> Text fails Refusal,
 ) -> Reply {
+  // A session's edition, constants and units change only when it asks, and not if it's refused.
+  claim if fails or request is not :use(_, _) | :publish(_) {
+    identical(@agreement, old @agreement)
+  }
+
+  // An answer comes from the session's own catalog, and can't read what others have published.
+  claim if request is :query(_) { saved_state.Database.state never called }
+
   match request {
     :help => :lines(Command.all.map(command => "{command.usage()} - {command.purpose}"))
     :editions => :lines(list_editions())

@@ -18,7 +18,8 @@ pub State is saved_state.Stored {
   // This runs after every change, and nothing is saved if a rule is broken.
   fn rules(before: State, after: State, edit tx: saved_state.Tx) {
     editions_are_fixed = after.editions.all_old_rows(before.editions, _ => false)
-    tx.guard_rule("a published edition is never changed or removed", editions_are_fixed)
+    kept = tx.keeps_rule("a published edition is never changed or removed", editions_are_fixed)
+    proved require kept
   }
 }
 
@@ -31,6 +32,10 @@ pub fn State.check_is_latest(self, number: Int) {
 
 // Adds an edition, and returns its number. `base` is the one that it revises, or 0 for the first.
 pub fn State.publish(edit self, base: Int, take edition: Edition) -> Int {
+  // A draft that began before someone else's edition can't go on top of it.
+  claim succeeds == (base == old @editions.size())
+  claim if succeeds { result == base + 1 and @editions.size() == result }
+
   @check_is_latest(base)
   @editions.insert(base + 1, edition)
   base + 1
