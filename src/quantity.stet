@@ -101,8 +101,10 @@ pub fn Quantity.sqrt(self) -> Quantity {
   root = bounded(@value.sqrt() else fail Refusal.root_of_negative)
   if @sources.is_empty() { return Quantity { value: root, dimension } }
 
-  slope = root.plus(root).inverse() else fail Refusal.root_of_uncertain_zero
-  Quantity { value: root, dimension, sources: scale(@sources, slope) }
+  // The slope is root / (2 * value), and not 1 / (2 * root). That halves each relative effect
+  // exactly even if the root is rounded, so sources still cancel in a product of roots.
+  half_inverse = @value.plus(@value).inverse() else fail Refusal.root_of_uncertain_zero
+  Quantity { value: root, dimension, sources: scale(@sources, root.times(half_inverse)) }
 }
 
 // Returns how many of `unit` this is, as a plain number.

@@ -32,3 +32,5 @@ test "an uncertainty is traced to the original measurements, largest first" {
     == ["LINES 2", "Ar_n 4e-10 [1] 100%", "Ar_p -8.3e-12 [1] 0.043%"]
   expect ask("SOURCES hbar") == "LINES 0"
 }
+
+expect ask("SOURCES l_P * m_P") == "LINES 0"  // G cancels, though each root is rounded.
