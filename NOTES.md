@@ -8,6 +8,10 @@
   a measurement of its own, and derives the others from it.
 - **What if two curators revise at once?** The first to publish wins. The other is refused and
   starts again from the new edition, since a merge would publish values that nobody had reviewed.
+- **Which constants should a new server have?** Edition 1 is src/first_edition.txt. Its figures were
+  entered without the CODATA tables at hand, so check them before relying on them. It leaves out
+  CODATA's correlations, so a derived uncertainty can differ from theirs, by about a tenth for
+  `m_p / m_e`.
 
 ## Rules that must always hold
 1. Quantities with different dimensions are never added or subtracted.
@@ -17,3 +21,24 @@
 5. A published edition is never changed or lost.
 6. Nothing is published until its curator has been shown every value that moves.
 7. Publishing never undoes another curator's edition unseen.
+
+## Other rules
+- A constant keeps its dimension, so a slip in the units is refused. To change it, remove the
+  constant and add it again.
+- A change is refused if any constant that depends on it could no longer be worked out.
+- A draft that changes nothing can't be published.
+- A draft is lost when its connection ends. `USE` is refused while there's a draft.
+- Commands and systems may be in either case, but the names of constants and units are exact. A name
+  is an ASCII letter and up to 63 more letters, digits or underscores, and isn't `pi`, `sqrt` or `in`.
+- `+-` in a formula is refused, and so is `2 [m]^2`, since each is easy to misread.
+- CGS only changes the units of mass and length. It keeps the ampere, and isn't the Gaussian system.
+- There are no units with an offset, such as degrees Celsius. `yr` is the Julian year, and `cal` is
+  the thermochemical calorie.
+- `LIST` and `PREVIEW` give a value in SI if it's out of range in the session's units.
+- A value that goes through a rounded root can be previewed as moving by about 1e-60 of itself.
+- A blank line gets no reply. A line that isn't UTF-8, or has control characters, is refused.
+- The connection is closed after a wrong token, a line of over 4,096 bytes, an hour of silence, or
+  an unknown command before the first `USE`.
+- An edition may have 2,000 constants. Powers run from -99 to 99, and numbers other than zero from
+  about 1e-1000 to 1e1000 in size. A formula may nest 63 pairs of parentheses. Reading a request, and
+  working it out, may each take 10 s of processor time and 256 MB.

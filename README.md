@@ -1,3 +1,98 @@
 # Shared constants with units
 
-A TCP console for a collaboration's physical constants. SPEC.md says what it's for.
+A TCP console for a collaboration's physical constants. It converts units, follows each uncertainty
+back to the original measurements, and shows a curator what a revision would move before it's
+published as a new edition. A new server starts with 29 constants from the SI and CODATA 2022.
+
+    stet build
+    CURATORS=ann:3f9c1e7a5b2d4c6e8a0b tmp/main --listen 127.0.0.1:9000 --data data
+
+`CURATORS` is a comma-separated list of `name:token` pairs, so make each token from 16 random bytes.
+Without it, the server can only be read. Nothing is encrypted, so use a trusted network or a tunnel.
+
+## A session
+
+Connect with any line-based client, such as netcat. What you type is marked `>` here.
+
+    > USE latest SI
+    OK edition 1 SI
+    > GET G
+    OK 6.6743e-11 +- 1.5e-15 [kg^-1 m^3 s^-2]
+    > GET m_e * c^2 IN [MeV]
+    OK 0.51099895069727148782 +- 1.54057e-10 [MeV]
+    > GET e^2 / (4 * pi * epsilon_0 * hbar * c) - alpha
+    OK 0 +- 0 [1]
+    > GET c + 1 [kg]
+    ERR dimension [m s^-1] and [kg] are different dimensions
+    > SOURCES m_e
+    LINES 2
+    alpha -2.74629e-40 [kg] 100%
+    R_inf 9.9613e-43 [kg] 0.00132%
+    > REVISE 3f9c1e7a5b2d4c6e8a0b
+    OK revising edition 1 as ann
+    > MEASURE Ar_n = 1.0086649165 +- 3e-10 # our new result
+    OK drafted
+    > PREVIEW
+    LINES 2
+    edited Ar_n 1.00866491606 +- 4e-10 [1] -> 1.0086649165 +- 3e-10 [1] (up, 4.36e-10 relative, 1.1 sigma); MEASURE Ar_n = 1.0086649165 +- 3e-10 # our new result
+    moved m_n 1.6749275005803862568e-27 +- 8.34891e-37 [kg] -> 1.6749275013110234471e-27 +- 7.09948e-37 [kg] (up, 4.36e-10 relative, 0.875 sigma)
+    > PUBLISH A new neutron mass
+    OK published edition 2
+
+## Commands
+
+| Command | What it does |
+|-|-|
+| `USE number system`, `USE latest system` | Chooses an edition, and SI, CGS, FPS or ASTRO units. It has to come before any lookup. |
+| `GET formula [IN formula]` | Gives a value and its standard uncertainty, in the session's units or as a multiple of the second formula, as in `GET m_p IN m_e`. |
+| `SOURCES formula [IN formula]` | Lists the measurements behind the uncertainty, each with its signed effect and its share of the variance. |
+| `LIST`, `SHOW name` | Give every constant's value, or one's definition. |
+| `EDITIONS`, `UNITS`, `HELP`, `QUIT` | These need no edition. |
+| `REVISE token` | Starts a draft of the session's edition, which has to be the latest. That session's lookups then read the draft. |
+| `MEASURE name = value +- uncertainty [units] # note` | Adds or replaces an independent measurement. The units and the note are optional. |
+| `DEFINE name = formula # note` | Adds or replaces an exact or derived constant. |
+| `REMOVE name` | Removes a constant that no other depends on. |
+| `PREVIEW` | Lists each constant that's `added`, `removed`, `edited` or `moved`, and how far it went, relative to its old value and its old uncertainty. |
+| `PUBLISH title` | Saves the draft as the next edition, and moves this session to it. It needs a `PREVIEW` since the last change. |
+| `DISCARD` | Drops the draft. |
+
+A reply is `OK …`, or `LINES n` and then n lines, or `ERR code message`. The codes are `command`,
+`syntax`, `unknown`, `dimension`, `math`, `cycle`, `dependent`, `state`, `stale`, `denied`, `limit`,
+`busy`, `unsaved` and `unconfirmed`. A refused request changes nothing, except that after
+`unconfirmed` an edition may have been saved. Sending `PUBLISH` again never saves it twice.
+
+## Formulas
+
+A formula has numbers, constants, `+ - * /`, parentheses, whole powers such as `x^-2`, `sqrt(…)` and
+`pi`. Units go in square brackets, so `h` is Planck's constant and `[h]` is an hour. They belong to
+the number before them, so `1/2 [s]` is half a hertz. Write `[J/(kg K)]`, since `[J/kg K]` is
+refused as ambiguous.
+
+Arithmetic is on exact fractions, apart from `pi`, irrational roots and fractions of over 600 digits,
+which keep 60 digits. A reply rounds a value to 20 digits and an uncertainty to 6. Uncertainty is
+carried to first order, which suits one that's small beside its value: the square of 0 +- 1 comes out
+as 0 +- 0.
+
+## What's proved
+
+- A formula's `+` and `-` refuse quantities of different dimensions, and so does a conversion.
+  Working out the dimension of a product or a unit is only tested.
+- Subtracting a quantity from an equal one succeeds, and gives exactly zero with no source of
+  uncertainty.
+- No edition or draft has a constant that depends on itself, however long the chain. That rests on
+  a check that runs whenever a constant is added. That a curator's attempt gets `ERR cycle`, and
+  that every other definition is accepted, is only tested.
+- A session's edition and units change only by its own `USE` or `PUBLISH`, and its lookups don't
+  read the store.
+- No change to the store alters or removes a published edition. That's also checked before each save.
+- The store accepts a new edition exactly when it's said to revise the latest one. That the session
+  passes the right number is only tested.
+- A preview has a line for every constant that's added, removed, or has a new value or uncertainty.
+  A new or changed draft counts as unreviewed, and can't be made into an edition. What the lines
+  say, and that only a preview counts as a review, are only tested.
+
+The proofs about the store take its library at its word. Everything else is only tested: the
+arithmetic against a floating-point model and CODATA's derived values, revisions against a model
+that starts afresh each time, tokens, curators who publish at once, and crashes and disk faults in
+simulation. test/run.py tries the built server with the longest lines, a full edition, 200 callers
+and a kill.
