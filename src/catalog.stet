@@ -50,6 +50,7 @@ pub fn Catalog.with_constant(self, name: Str, definition: Definition) -> Catalog
     fail Refusal.changes_dimension(name, earlier.quantity.dimension, quantity.dimension)
   }
 
+  // allow(slow-guard): it only looks up each name in one formula.
   revised.append(name, definition, quantity)
   for dependent, constant in @constants {
     if dependent == name or not affected.has(dependent) { continue }
@@ -57,6 +58,7 @@ pub fn Catalog.with_constant(self, name: Str, definition: Definition) -> Catalog
       fail Refusal.breaks(dependent, reason)
     }
 
+    // allow(slow-guard): it only looks up each name in one formula.
     revised.append(dependent, constant.definition, moved)
   }
 
@@ -91,6 +93,7 @@ fn Catalog.append(edit self, name: Str, take definition: Definition, take quanti
 fn Catalog.only(self, is_kept: fn(Str) -> Bool) -> Catalog {
   var kept = Catalog {}
   for name, constant in @constants {
+    // allow(slow-guard): it only looks up each name in one formula.
     if is_kept(name) { kept.append(name, constant.definition, constant.quantity) }
   }
 
