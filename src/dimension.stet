@@ -1,5 +1,4 @@
 // What kind of thing a quantity is, as powers of the seven base quantities.
-import arrays
 
 pub const max_exponent = 99
 
@@ -21,13 +20,20 @@ pub fn Dimension.times(self, other: Dimension) -> Dimension? {
 }
 
 pub fn Dimension.inverse(self) -> Dimension {
-  Dimension { powers: arrays.map(@powers, power => -power) }
+  var inverse = Dimension {}
+  for i, power in @powers { inverse.powers[i] = -power }
+  inverse
 }
 
 // Returns none if an exponent is odd.
 pub fn Dimension.sqrt(self) -> Dimension? {
-  if @powers.any(power => power % 2 != 0) { return none }
-  Dimension { powers: arrays.map(@powers, power => power / 2) }
+  var root = Dimension {}
+  for i, power in @powers {
+    if power % 2 != 0 { return none }
+    root.powers[i] = power / 2
+  }
+
+  root
 }
 
 // Returns units as a formula would have them, such as "[kg m^2 s^-1]".
