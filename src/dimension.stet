@@ -14,12 +14,19 @@ pub const si_units: BaseUnits = ["kg", "m", "s", "A", "K", "mol", "cd"]
 
 // Returns none if an exponent would be out of range.
 pub fn Dimension.times(self, other: Dimension) -> Dimension? {
+  claim (result is not none) == every i in 0..7 { (@powers[i] + other.powers[i]).abs() <= 99 }
+  claim if result is some(product) {
+    every i in 0..7 { product.powers[i] == @powers[i] + other.powers[i] }
+  }
+
   var product = Dimension {}
   for i, power in @powers { product.powers[i] = try Exponent.of(power + other.powers[i]) }
   product
 }
 
 pub fn Dimension.inverse(self) -> Dimension {
+  claim every i in 0..7 { result.powers[i] == -@powers[i] }
+
   var inverse = Dimension {}
   for i, power in @powers { inverse.powers[i] = -power }
   inverse
@@ -27,6 +34,11 @@ pub fn Dimension.inverse(self) -> Dimension {
 
 // Returns none if an exponent is odd.
 pub fn Dimension.sqrt(self) -> Dimension? {
+  claim (result is not none) == every i in 0..7 { @powers[i] % 2 == 0 }
+  claim if result is some(root) {
+    every i in 0..7 { 2 * root.powers[i] == @powers[i] }
+  }
+
   var root = Dimension {}
   for i, power in @powers {
     if power % 2 != 0 { return none }

@@ -1,3 +1,4 @@
+import ./dimension { Dimension }
 import ./ratio { Ratio }
 
 // Works out a formula in which a is 3 +- 1, b is 5 +- 2 and c is 7 +- 3.
@@ -102,4 +103,98 @@ test "a jumble of tokens is worked out or refused" (picks: List<u8>) {
     "a", "1", "0", "[m]", "[", "]", "(", ")", "+", "-", "*", "/", "^", "sqrt", " ", "e", "é",
   ]
   _ = evaluate(picks.map(pick => tokens[pick % tokens.size]).join("")) catch _ { return }
+}
+
+// ## Generated formulas with units
+
+// There are few of these, so that the two sides of a sum often match.
+table Amount | written: Str     | length: Int | time: Int {
+  plain      | "a"              | 0           | 0
+  distance   | "(b * [km])"     | 1           | 0
+  area       | "(3 [ft^2])"     | 2           | 0
+  speed      | "(c * 1 [mi/h])" | 1           | -1
+}
+
+type SmallPower = Int where -2 <= it <= 2
+
+type Term =
+  | amount(Amount)
+  | sum(Term, Term)
+  | difference(Term, Term)
+  | product(Term, Term)
+  | quotient(Term, Term)
+  | power(Term, SmallPower)
+  | root(Term)
+
+// Every part is kept above zero, so that only its units can have it refused.
+fn Term.written(self) -> Text {
+  match self {
+    :amount(amount) => amount.written
+    :sum(left, right) => "({left.written()} + {right.written()})"
+    :difference(left, right) => "({left.written()} - -{right.written()})"
+    :product(left, right) => "({left.written()} * {right.written()})"
+    :quotient(left, right) => "({left.written()} / {right.written()})"
+    :power(base, exponent) => "({base.written()}^{exponent})"
+    :root(inner) => "sqrt({inner.written()})"
+  }
+}
+
+fn Term.depth(self) -> Int {
+  match self {
+    :amount(_) => 0
+    :sum(left, right) | :difference(left, right) | :product(left, right) | :quotient(left, right) =>
+      1 + max(left.depth(), right.depth())
+    :power(inner, _) | :root(inner) => 1 + inner.depth()
+  }
+}
+
+// At this depth, no power of a unit can pass 99.
+type ShallowTerm { term: Term } where term.depth() <= 5
+
+type UnitsError = unlike_terms | odd_root
+
+// Returns the powers of length and time, as they'd be worked out by hand.
+fn Term.powers(self) -> (Int, Int) fails UnitsError {
+  match self {
+    :amount(amount) => (amount.length, amount.time)
+    :sum(left, right) | :difference(left, right) => {
+      powers = left.powers()
+      if powers == right.powers() { powers } else { fail UnitsError.unlike_terms }
+    }
+    :product(left, right) => {
+      (first, second) = (left.powers(), right.powers())
+      (first.0 + second.0, first.1 + second.1)
+    }
+    :quotient(left, right) => {
+      (above, below) = (left.powers(), right.powers())
+      (above.0 - below.0, above.1 - below.1)
+    }
+    :power(base, exponent) => {
+      (length, time) = base.powers()
+      (length * exponent, time * exponent)
+    }
+    :root(inner) => {
+      (length, time) = inner.powers()
+      if length % 2 != 0 or time % 2 != 0 { fail UnitsError.odd_root }
+      (length / 2, time / 2)
+    }
+  }
+}
+
+test "a formula is refused exactly when its units don't work out" (drawn: ShallowTerm) {
+  text = drawn.term.written()
+  (length, time) = drawn.term.powers() catch problem {
+    match problem {
+      :unlike_terms => expect evaluate(text) fails :mismatch(_, _)
+      :odd_root => expect evaluate(text) fails :no_root_of(_)
+    }
+
+    return
+  }
+
+  kind = Dimension { powers: [0, length, time, 0, 0, 0, 0] }
+  expect evaluate(text).dimension == kind
+  expect evaluate("{text} + [m^{length} s^{time}]").dimension == kind
+  expect evaluate("{text} + [kg m^{length} s^{time}]") fails :mismatch(_, _)
+  expect evaluate("{text} - {text}") == Quantity.exact(Ratio.whole(0), kind)
 }

@@ -29,6 +29,9 @@ pub fn Quantity.measured(name: Str, value: Ratio, uncertainty: Ratio) -> Quantit
   measured
 }
 
+// The power of one of the seven base quantities in this one's dimension.
+pub spec fn Quantity.power_of(self, base: Int) -> Int { @dimension.powers.get(base) else 0 }
+
 // ## Arithmetic
 
 pub fn Quantity.plus(self, other: Quantity) -> Quantity {
@@ -62,10 +65,16 @@ pub fn Quantity.minus(self, other: Quantity) -> Quantity {
 }
 
 pub fn Quantity.negated(self) -> Quantity {
+  claim if succeeds { result.dimension == @dimension }
+
   Quantity { ..self, value: @value.negated(), sources: scale(@sources, Ratio.whole(-1)) }
 }
 
 pub fn Quantity.times(self, other: Quantity) -> Quantity {
+  claim if succeeds {
+    every i in 0..7 { result.power_of(i) == @power_of(i) + other.power_of(i) }
+  }
+
   Quantity {
     value: bounded(@value.times(other.value)),
     dimension: @dimension.times(other.dimension) else fail Refusal.exponent_too_large,
@@ -76,6 +85,10 @@ pub fn Quantity.times(self, other: Quantity) -> Quantity {
 }
 
 pub fn Quantity.over(self, other: Quantity) -> Quantity {
+  claim if succeeds {
+    every i in 0..7 { result.power_of(i) == @power_of(i) - other.power_of(i) }
+  }
+
   inverse = other.value.inverse() else fail Refusal.division_by_zero
   quotient = @value.times(inverse)
   Quantity {
@@ -88,8 +101,16 @@ pub fn Quantity.over(self, other: Quantity) -> Quantity {
 }
 
 pub fn Quantity.power(self, exponent: Exponent) -> Quantity {
+  claim if succeeds {
+    every i in 0..7 { result.power_of(i) == exponent * @power_of(i) }
+  }
+
   var product = Quantity.exact(Ratio.whole(1))
-  for _ in 0..exponent.abs() {
+  for done in 0..exponent.abs() {
+    invariant every i in 0..7 {
+      product.power_of(i) == (if exponent < 0 { -done } else { done }) * @power_of(i)
+    }
+
     product = if exponent < 0 { product.over(self) } else { product.times(self) }
   }
 
@@ -97,6 +118,10 @@ pub fn Quantity.power(self, exponent: Exponent) -> Quantity {
 }
 
 pub fn Quantity.sqrt(self) -> Quantity {
+  claim if succeeds {
+    every i in 0..7 { 2 * result.power_of(i) == @power_of(i) }
+  }
+
   dimension = @dimension.sqrt() else fail Refusal.no_root_of(@dimension)
   root = bounded(@value.sqrt() else fail Refusal.root_of_negative)
   if @sources.is_empty() { return Quantity { value: root, dimension } }
