@@ -2,6 +2,7 @@
 // and units go in brackets, so Planck's h is never taken for an hour.
 import scan { Scanner }
 import server/store
+import ./by_hand { powers_after }
 import ./dimension { Exponent }
 import ./notation { expected, read_number, read_power, skip_symbol }
 import ./quantity { Quantity }
@@ -37,8 +38,35 @@ pub fn Formula.names(self) -> List<Text> {
 }
 
 pub fn Formula.evaluate(self, look_up: fn(Str) -> Quantity fails Refusal) -> Quantity {
+  // Unlike dimensions are never added or subtracted, anywhere in the formula, and the result has
+  // the dimension that the formula's units give.
+  claim if succeeds {
+    every base in 0..7 {
+      powers_after(@steps, base, look_up) is some(powers) and powers.last() == result.power_of(base)
+    }
+  }
+
+  // A formula whose units work out is never refused for them.
+  claim if fails :mismatch(_, _) | :no_root_of(_) {
+    any base in 0..7 { powers_after(@steps, base, look_up) is none }
+  }
+
   var stack = List<Quantity>()
-  for step in @steps {
+  for done, step in @steps {
+    invariant every base in 0..7 {
+      powers_after(@steps[..done], base, look_up) is some(powers)
+        and powers.size == stack.size
+        and every i in 0..stack.size { powers[i] == stack[i].power_of(base) }
+    }
+
+    prove every base in 0..7 {
+      if powers_after(@steps[..done + 1], base, look_up) is none {
+        powers_after(@steps, base, look_up) is none
+      }
+    } by {
+      by_hand.mistakes_stay(@steps, done + 1, base, look_up)
+    }
+
     outcome = match step {
       :literal(literal) => literal
       :constant(name) => look_up(name)
@@ -62,7 +90,7 @@ fn pop(edit stack: List<Quantity>) -> Quantity {
 }
 
 fn Operator.apply(self, left: Quantity, right: Quantity) -> Quantity {
-  claim if self is :plus | :minus and left.dimension != right.dimension { fails }
+  claim (fails :mismatch(_, _)) == (self is :plus | :minus and left.dimension != right.dimension)
   claim if self is :minus and left == right {
     succeeds and result.value.is_zero() and result.sources.is_empty()
   }

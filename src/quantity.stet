@@ -35,6 +35,8 @@ pub spec fn Quantity.power_of(self, base: Int) -> Int { @dimension.powers.get(ba
 // ## Arithmetic
 
 pub fn Quantity.plus(self, other: Quantity) -> Quantity {
+  claim if fails { fails :mismatch(_, _) | :out_of_range }
+
   // Different dimensions are never added, and the same ones are never refused as different.
   claim (fails :mismatch(_, _)) == (@dimension != other.dimension)
   claim if succeeds { result.dimension == @dimension }
@@ -48,6 +50,7 @@ pub fn Quantity.plus(self, other: Quantity) -> Quantity {
 }
 
 pub fn Quantity.minus(self, other: Quantity) -> Quantity {
+  claim if fails { fails :mismatch(_, _) | :out_of_range }
   claim (fails :mismatch(_, _)) == (@dimension != other.dimension)
   claim if succeeds { result.dimension == @dimension }
 
@@ -65,12 +68,14 @@ pub fn Quantity.minus(self, other: Quantity) -> Quantity {
 }
 
 pub fn Quantity.negated(self) -> Quantity {
+  claim if fails { fails :out_of_range }
   claim if succeeds { result.dimension == @dimension }
 
   Quantity { ..self, value: @value.negated(), sources: scale(@sources, Ratio.whole(-1)) }
 }
 
 pub fn Quantity.times(self, other: Quantity) -> Quantity {
+  claim if fails { fails :out_of_range | :exponent_too_large }
   claim if succeeds {
     every i in 0..7 { result.power_of(i) == @power_of(i) + other.power_of(i) }
   }
@@ -85,6 +90,10 @@ pub fn Quantity.times(self, other: Quantity) -> Quantity {
 }
 
 pub fn Quantity.over(self, other: Quantity) -> Quantity {
+  claim if fails {
+    fails :out_of_range | :exponent_too_large | :division_by_zero
+  }
+
   claim if succeeds {
     every i in 0..7 { result.power_of(i) == @power_of(i) - other.power_of(i) }
   }
@@ -101,6 +110,10 @@ pub fn Quantity.over(self, other: Quantity) -> Quantity {
 }
 
 pub fn Quantity.power(self, exponent: Exponent) -> Quantity {
+  claim if fails {
+    fails :out_of_range | :exponent_too_large | :division_by_zero
+  }
+
   claim if succeeds {
     every i in 0..7 { result.power_of(i) == exponent * @power_of(i) }
   }
@@ -118,6 +131,11 @@ pub fn Quantity.power(self, exponent: Exponent) -> Quantity {
 }
 
 pub fn Quantity.sqrt(self) -> Quantity {
+  claim if fails {
+    fails :no_root_of(_) | :root_of_negative | :root_of_uncertain_zero | :out_of_range
+  }
+
+  claim (fails :no_root_of(_)) == any i in 0..7 { @power_of(i) % 2 != 0 }
   claim if succeeds {
     every i in 0..7 { 2 * result.power_of(i) == @power_of(i) }
   }
