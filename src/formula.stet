@@ -2,7 +2,7 @@
 // and units go in brackets, so Planck's h is never taken for an hour.
 import scan { Scanner }
 import server/store
-import ./by_hand { powers_after }
+import ./by_hand { is_minus_itself, powers_after, powers_in, stack_after, step_powers, take_step }
 import ./dimension { Exponent }
 import ./notation { expected, read_number, read_power, skip_symbol }
 import ./quantity { Quantity }
@@ -38,6 +38,13 @@ pub fn Formula.names(self) -> List<Text> {
 }
 
 pub fn Formula.evaluate(self, look_up: fn(Str) -> Quantity fails Refusal) -> Quantity {
+  // It gives what the steps come to, and is refused only if one of them is.
+  claim if succeeds {
+    stack_after(@steps, look_up) returns stack and identical(stack.last(), some(result))
+  }
+
+  claim if fails { stack_after(@steps, look_up) fails _ }
+
   // Unlike dimensions are never added or subtracted, anywhere in the formula, and the result has
   // the dimension that the formula's units give.
   claim if succeeds {
@@ -51,12 +58,24 @@ pub fn Formula.evaluate(self, look_up: fn(Str) -> Quantity fails Refusal) -> Qua
     any base in 0..7 { powers_after(@steps, base, look_up) is none }
   }
 
+  // Any formula that has a value, minus itself, is exactly zero with no uncertainty.
+  claim if is_minus_itself(@steps, look_up) { succeeds and result.is_exactly_zero() }
+
+  proof by_hand.ends_on_equal_operands(@steps, look_up)
   var stack = List<Quantity>()
   for done, step in @steps {
+    invariant stack_after(@steps[..done], look_up) returns expected and identical(expected, stack)
     invariant every base in 0..7 {
-      powers_after(@steps[..done], base, look_up) is some(powers)
-        and powers.size == stack.size
-        and every i in 0..stack.size { powers[i] == stack[i].power_of(base) }
+      powers_after(@steps[..done], base, look_up) == powers_in(stack, base)
+    }
+
+    invariant if done == @steps.size and is_minus_itself(@steps, look_up) {
+      stack.last() is some(top) and top.is_exactly_zero()
+    }
+
+    proof by_hand.refusals_stay(@steps, done + 1, look_up)
+    proof if done + 1 < @steps.size {
+      by_hand.refusals_stay(@steps[..@steps.size - 1], done + 1, look_up)
     }
 
     prove every base in 0..7 {
@@ -67,22 +86,49 @@ pub fn Formula.evaluate(self, look_up: fn(Str) -> Quantity fails Refusal) -> Qua
       by_hand.mistakes_stay(@steps, done + 1, base, look_up)
     }
 
-    outcome = match step {
-      :literal(literal) => literal
-      :constant(name) => look_up(name)
-      :binary(operator) => {
-        right = pop(edit stack)
-        operator.apply(pop(edit stack), right)
-      }
-      :negate => pop(edit stack).negated()
-      :power(exponent) => pop(edit stack).power(exponent)
-      :sqrt => pop(edit stack).sqrt()
-    }
-
-    stack.push(outcome)
+    step.apply(edit stack, look_up)
   }
 
   pop(edit stack)
+}
+
+fn Step.apply(self, edit stack: List<Quantity>, look_up: fn(Str) -> Quantity fails Refusal) {
+  claim if succeeds {
+    take_step(old stack, self, look_up) returns next and identical(next, stack)
+  }
+
+  claim if fails { take_step(old stack, self, look_up) fails _ }
+  claim if self is :binary(:minus)
+      and old stack.size == 2
+      and identical((old stack)[0], (old stack)[1]) {
+    succeeds and stack.last() is some(top) and top.is_exactly_zero()
+  }
+
+  claim if succeeds {
+    every base in 0..7 {
+      step_powers(powers_in(old stack, base), self, base, look_up) == powers_in(stack, base)
+    }
+  }
+
+  claim if fails :mismatch(_, _) | :no_root_of(_) {
+    any base in 0..7 {
+      step_powers(powers_in(old stack, base), self, base, look_up) is none
+    }
+  }
+
+  outcome = match self {
+    :literal(literal) => literal
+    :constant(name) => look_up(name)
+    :binary(operator) => {
+      right = pop(edit stack)
+      operator.apply(pop(edit stack), right)
+    }
+    :negate => pop(edit stack).negated()
+    :power(exponent) => pop(edit stack).power(exponent)
+    :sqrt => pop(edit stack).sqrt()
+  }
+
+  stack.push(outcome)
 }
 
 fn pop(edit stack: List<Quantity>) -> Quantity {
@@ -91,9 +137,7 @@ fn pop(edit stack: List<Quantity>) -> Quantity {
 
 fn Operator.apply(self, left: Quantity, right: Quantity) -> Quantity {
   claim (fails :mismatch(_, _)) == (self is :plus | :minus and left.dimension != right.dimension)
-  claim if self is :minus and left == right {
-    succeeds and result.value.is_zero() and result.sources.is_empty()
-  }
+  claim if self is :minus and left == right { succeeds and result.is_exactly_zero() }
 
   match self {
     :plus => left.plus(right)

@@ -32,6 +32,8 @@ pub fn Quantity.measured(name: Str, value: Ratio, uncertainty: Ratio) -> Quantit
 // The power of one of the seven base quantities in this one's dimension.
 pub spec fn Quantity.power_of(self, base: Int) -> Int { @dimension.powers.get(base) else 0 }
 
+pub spec fn Quantity.is_exactly_zero(self) -> Bool { @value.is_zero() and @sources.is_empty() }
+
 // ## Arithmetic
 
 pub fn Quantity.plus(self, other: Quantity) -> Quantity {
