@@ -1,31 +1,33 @@
 // What a formula's steps come to, as they'd be worked out by hand. Only claims use this, so keep it
 // apart from the code that it checks.
-import ./formula { Step }
+import ./formula { Operator, Scope, Step }
 import ./quantity { Quantity }
 import ./refusal { Refusal }
 
-// Gives the quantity that a constant's name stands for.
-pub type LookUp = fn(Str) -> Quantity fails Refusal
-
 // ## Dimensions
+
+// True if the steps never add or subtract unlike dimensions, or take a root that has none.
+pub spec fn units_work_out<S: Scope>(steps: [Step], scope: S) -> Bool {
+  every base in 0..7 { powers_after(steps, base, scope) is not none }
+}
 
 // Follows the power of one base quantity, such as length, through some steps, and returns the stack
 // of those powers. Returns none if the steps add or subtract unlike powers, or halve an odd one.
-pub spec fn powers_after(steps: [Step], base: Int, look_up: LookUp) -> [Int]? {
+pub spec fn powers_after<S: Scope>(steps: [Step], base: Int, scope: S) -> [Int]? {
   step = steps.last() else return some([])
-  step_powers(try powers_after(steps[..steps.size - 1], base, look_up), step, base, look_up)
+  step_powers(try powers_after(steps[..steps.size - 1], base, scope), step, base, scope)
 }
 
 pub spec fn powers_in(stack: [Quantity], base: Int) -> [Int] {
   stack.map(each => each.power_of(base))
 }
 
-pub spec fn step_powers(stack: [Int], step: Step, base: Int, look_up: LookUp) -> [Int]? {
+pub spec fn step_powers<S: Scope>(stack: [Int], step: Step, base: Int, scope: S) -> [Int]? {
   opaque
 
   match step {
     :literal(literal) => stack + [literal.power_of(base)]
-    :constant(name) => if look_up(name) returns found {
+    :constant(name) => if scope.look_up(name) returns found {
       stack + [found.power_of(base)]
     } else {
       none
@@ -52,30 +54,31 @@ pub spec fn step_powers(stack: [Int], step: Step, base: Int, look_up: LookUp) ->
 }
 
 // Later steps can't make up for a mistake in the units.
-pub proof fn mistakes_stay(steps: [Step], done: Int, base: Int, look_up: LookUp) {
+pub proof fn mistakes_stay<S: Scope>(steps: [Step], done: Int, base: Int, scope: S) {
   require 0 <= done <= steps.size
 
-  claim if powers_after(steps[..done], base, look_up) is none {
-    powers_after(steps, base, look_up) is none
+  claim if powers_after(steps[..done], base, scope) is none {
+    powers_after(steps, base, scope) is none
   }
 
-  if done < steps.size { mistakes_stay(steps[..steps.size - 1], done, base, look_up) }
+  if done < steps.size { mistakes_stay(steps[..steps.size - 1], done, base, scope) }
 }
 
 // ## Values
 
 // Returns the stack of quantities that some steps leave.
-pub spec fn stack_after(steps: [Step], look_up: LookUp) -> [Quantity] fails Refusal {
+pub spec fn stack_after<S: Scope>(steps: [Step], scope: S) -> [Quantity] fails Refusal {
   step = steps.last() else return []
-  take_step(stack_after(steps[..steps.size - 1], look_up), step, look_up)
+  take_step(stack_after(steps[..steps.size - 1], scope), step, scope)
 }
 
-pub spec fn take_step(stack: [Quantity], step: Step, look_up: LookUp) -> [Quantity] fails Refusal {
+pub spec fn take_step<S: Scope>(stack: [Quantity], step: Step, scope: S) -> [Quantity]
+    fails Refusal {
   opaque
 
   kept = stack.size - operand_count(step)
   if kept < 0 { fail :syntax("an operand is missing") }
-  stack[..kept] + [work_out(step, stack[kept..], look_up)]
+  stack[..kept] + [work_out(step, stack[kept..], scope)]
 }
 
 spec fn operand_count(step: Step) -> Int {
@@ -86,59 +89,67 @@ spec fn operand_count(step: Step) -> Int {
   }
 }
 
-spec fn work_out(step: Step, operands: [Quantity], look_up: LookUp) -> Quantity fails Refusal {
+spec fn work_out<S: Scope>(step: Step, operands: [Quantity], scope: S) -> Quantity fails Refusal {
   require operands.size == operand_count(step)
 
   match step {
     :literal(literal) => literal
-    :constant(name) => look_up(name)
-    :binary(:plus) => operands[0].plus(operands[1])
-    :binary(:minus) => operands[0].minus(operands[1])
-    :binary(:times) => operands[0].times(operands[1])
-    :binary(:over) => operands[0].over(operands[1])
+    :constant(name) => scope.look_up(name)
+    :binary(operator) => combined(operands[0], operator, operands[1])
     :negate => operands[0].negated()
     :power(exponent) => operands[0].power(exponent)
     :sqrt => operands[0].sqrt()
   }
 }
 
+pub spec fn combined(left: Quantity, operator: Operator, right: Quantity) -> Quantity
+    fails Refusal {
+  opaque
+
+  match operator {
+    :plus => left.plus(right)
+    :minus => left.minus(right)
+    :times => left.times(right)
+    :over => left.over(right)
+  }
+}
+
 // Once a step is refused, so is the whole formula.
-pub proof fn refusals_stay(steps: [Step], done: Int, look_up: LookUp) {
+pub proof fn refusals_stay<S: Scope>(steps: [Step], done: Int, scope: S) {
   require 0 <= done <= steps.size
 
-  claim if stack_after(steps[..done], look_up) fails _ { stack_after(steps, look_up) fails _ }
+  claim if stack_after(steps[..done], scope) fails _ { stack_after(steps, scope) fails _ }
 
-  if done < steps.size { refusals_stay(steps[..steps.size - 1], done, look_up) }
+  if done < steps.size { refusals_stay(steps[..steps.size - 1], done, scope) }
 }
 
 // ## A formula minus itself
 
 // True of the steps of "(f) - (f)", for any formula f that has a value.
-pub spec fn is_minus_itself(steps: [Step], look_up: LookUp) -> Bool {
+pub spec fn is_minus_itself<S: Scope>(steps: [Step], scope: S) -> Bool {
   half = steps[..steps.size / 2]
   identical(steps, half + half + [:binary(:minus)])
-    and stack_after(half, look_up) returns stack
+    and stack_after(half, scope) returns stack
     and stack.size == 1
 }
 
-pub proof fn ends_on_equal_operands(steps: [Step], look_up: LookUp) {
-  claim if is_minus_itself(steps, look_up) {
+pub proof fn ends_on_equal_operands<S: Scope>(steps: [Step], scope: S) {
+  claim if is_minus_itself(steps, scope) {
     steps.last() is some(:binary(:minus))
-      and stack_after(steps[..steps.size - 1], look_up) returns stack
+      and stack_after(steps[..steps.size - 1], scope) returns stack
       and stack.size == 2
       and identical(stack[0], stack[1])
   }
 
   half = steps[..steps.size / 2]
-  steps_stack_up(half, half, look_up)
-  prove if is_minus_itself(steps, look_up) { identical(steps[..steps.size - 1], half + half) }
+  steps_stack_up(half, half, scope)
+  prove if is_minus_itself(steps, scope) { identical(steps[..steps.size - 1], half + half) }
 }
 
 // Steps that have a value by themselves put it on top of whatever came before them.
-proof fn steps_stack_up(first: [Step], second: [Step], look_up: LookUp) {
-  claim if stack_after(first, look_up) returns below
-      and stack_after(second, look_up) returns above {
-    stack_after(first + second, look_up) returns both and identical(both, below + above)
+proof fn steps_stack_up<S: Scope>(first: [Step], second: [Step], scope: S) {
+  claim if stack_after(first, scope) returns below and stack_after(second, scope) returns above {
+    stack_after(first + second, scope) returns both and identical(both, below + above)
   }
 
   if second.size > 0 {
@@ -146,6 +157,6 @@ proof fn steps_stack_up(first: [Step], second: [Step], look_up: LookUp) {
       (first + second)[..first.size + second.size - 1],
       first + second[..second.size - 1],
     )
-    steps_stack_up(first, second[..second.size - 1], look_up)
+    steps_stack_up(first, second[..second.size - 1], scope)
   }
 }

@@ -1,7 +1,7 @@
 // A set of constants, each with its definition and the quantity that it comes to.
 import server/store
 import ./definition { Definition }
-import ./formula { Formula }
+import ./formula { Scope }
 import ./quantity { Quantity }
 import ./refusal { Refusal }
 
@@ -30,8 +30,8 @@ pub fn Catalog.constant(self, name: Str) -> read Constant fails Refusal {
   @constants.get(name) else fail Refusal.unknown_constant(name)
 }
 
-pub fn Catalog.evaluate(self, formula: Formula) -> Quantity {
-  formula.evaluate(name => @constant(name).quantity)
+pub Catalog is Scope {
+  fn look_up(self, name: Str) -> Quantity fails Refusal { @constant(name).quantity }
 }
 
 // Returns a catalog in which a constant is added or replaced, and all that depend on it are worked
@@ -75,7 +75,7 @@ pub fn Catalog.without(self, name: Str) -> Catalog {
 fn Catalog.work_out(self, name: Str, definition: Definition) -> Quantity {
   match definition.origin {
     :measured(value, uncertainty, unit) => Quantity.measured(name, value, uncertainty).times(unit)
-    :derived(formula) => @evaluate(formula)
+    :derived(formula) => formula.evaluate(self)
   }
 }
 

@@ -37,67 +37,68 @@ pub fn Formula.names(self) -> List<Text> {
   @steps.filter_map(step => if step is :constant(name) { some(name) } else { none })
 }
 
-pub fn Formula.evaluate(self, look_up: fn(Str) -> Quantity fails Refusal) -> Quantity {
+// Gives the quantities that the names in a formula stand for.
+pub trait Scope { look_up(self, name: Str) -> Quantity fails Refusal }
+
+pub fn Formula.evaluate<S: Scope>(self, scope: S) -> Quantity {
   // It gives what the steps come to, and is refused only if one of them is.
   claim if succeeds {
-    stack_after(@steps, look_up) returns stack and identical(stack.last(), some(result))
+    stack_after(@steps, scope) returns stack and identical(stack.last(), some(result))
   }
 
-  claim if fails { stack_after(@steps, look_up) fails _ }
+  claim if fails { stack_after(@steps, scope) fails _ }
 
   // Unlike dimensions are never added or subtracted, anywhere in the formula, and the result has
   // the dimension that the formula's units give.
   claim if succeeds {
     every base in 0..7 {
-      powers_after(@steps, base, look_up) is some(powers) and powers.last() == result.power_of(base)
+      powers_after(@steps, base, scope) is some(powers) and powers.last() == result.power_of(base)
     }
   }
 
   // A formula whose units work out is never refused for them.
-  claim if fails :mismatch(_, _) | :no_root_of(_) {
-    any base in 0..7 { powers_after(@steps, base, look_up) is none }
-  }
+  claim if fails :mismatch(_, _) | :no_root_of(_) { not by_hand.units_work_out(@steps, scope) }
 
   // Any formula that has a value, minus itself, is exactly zero with no uncertainty.
-  claim if is_minus_itself(@steps, look_up) { succeeds and result.is_exactly_zero() }
+  claim if is_minus_itself(@steps, scope) { succeeds and result.is_exactly_zero() }
 
-  proof by_hand.ends_on_equal_operands(@steps, look_up)
+  proof by_hand.ends_on_equal_operands(@steps, scope)
   var stack = List<Quantity>()
   for done, step in @steps {
-    invariant stack_after(@steps[..done], look_up) returns expected and identical(expected, stack)
+    invariant stack_after(@steps[..done], scope) returns expected and identical(expected, stack)
     invariant every base in 0..7 {
-      powers_after(@steps[..done], base, look_up) == powers_in(stack, base)
+      powers_after(@steps[..done], base, scope) == powers_in(stack, base)
     }
 
-    invariant if done == @steps.size and is_minus_itself(@steps, look_up) {
+    invariant if done == @steps.size and is_minus_itself(@steps, scope) {
       stack.last() is some(top) and top.is_exactly_zero()
     }
 
-    proof by_hand.refusals_stay(@steps, done + 1, look_up)
+    proof by_hand.refusals_stay(@steps, done + 1, scope)
     proof if done + 1 < @steps.size {
-      by_hand.refusals_stay(@steps[..@steps.size - 1], done + 1, look_up)
+      by_hand.refusals_stay(@steps[..@steps.size - 1], done + 1, scope)
     }
 
     prove every base in 0..7 {
-      if powers_after(@steps[..done + 1], base, look_up) is none {
-        powers_after(@steps, base, look_up) is none
+      if powers_after(@steps[..done + 1], base, scope) is none {
+        powers_after(@steps, base, scope) is none
       }
     } by {
-      by_hand.mistakes_stay(@steps, done + 1, base, look_up)
+      by_hand.mistakes_stay(@steps, done + 1, base, scope)
     }
 
-    step.apply(edit stack, look_up)
+    step.apply(edit stack, scope)
   }
 
   pop(edit stack)
 }
 
-fn Step.apply(self, edit stack: List<Quantity>, look_up: fn(Str) -> Quantity fails Refusal) {
+fn Step.apply<S: Scope>(self, edit stack: List<Quantity>, scope: S) {
   claim if succeeds {
-    take_step(old stack, self, look_up) returns next and identical(next, stack)
+    take_step(old stack, self, scope) returns next and identical(next, stack)
   }
 
-  claim if fails { take_step(old stack, self, look_up) fails _ }
+  claim if fails { take_step(old stack, self, scope) fails _ }
   claim if self is :binary(:minus)
       and old stack.size == 2
       and identical((old stack)[0], (old stack)[1]) {
@@ -106,19 +107,19 @@ fn Step.apply(self, edit stack: List<Quantity>, look_up: fn(Str) -> Quantity fai
 
   claim if succeeds {
     every base in 0..7 {
-      step_powers(powers_in(old stack, base), self, base, look_up) == powers_in(stack, base)
+      step_powers(powers_in(old stack, base), self, base, scope) == powers_in(stack, base)
     }
   }
 
   claim if fails :mismatch(_, _) | :no_root_of(_) {
     any base in 0..7 {
-      step_powers(powers_in(old stack, base), self, base, look_up) is none
+      step_powers(powers_in(old stack, base), self, base, scope) is none
     }
   }
 
   outcome = match self {
     :literal(literal) => literal
-    :constant(name) => look_up(name)
+    :constant(name) => scope.look_up(name)
     :binary(operator) => {
       right = pop(edit stack)
       operator.apply(pop(edit stack), right)
@@ -136,6 +137,11 @@ fn pop(edit stack: List<Quantity>) -> Quantity {
 }
 
 fn Operator.apply(self, left: Quantity, right: Quantity) -> Quantity {
+  claim if succeeds {
+    by_hand.combined(left, self, right) returns found and identical(found, result)
+  }
+
+  claim if fails { by_hand.combined(left, self, right) fails _ }
   claim (fails :mismatch(_, _)) == (self is :plus | :minus and left.dimension != right.dimension)
   claim if self is :minus and left == right { succeeds and result.is_exactly_zero() }
 

@@ -1,17 +1,25 @@
 import ./dimension { Dimension }
 import ./ratio { Ratio }
 
+type Letters {}
+
+Letters is Scope {
+  fn look_up(self, name: Str) -> Quantity fails Refusal {
+    match name {
+      "a" => Quantity.measured(name, Ratio.whole(3), Ratio.whole(1))
+      "b" => Quantity.measured(name, Ratio.whole(5), Ratio.whole(2))
+      else => Quantity.measured(name, Ratio.whole(7), Ratio.whole(3))
+    }
+  }
+}
+
 // Works out a formula in which a is 3 +- 1, b is 5 +- 2 and c is 7 +- 3.
 fn evaluate(text: Str) -> Quantity {
   var input = scan.new(text)
   formula = read(edit input)
   if input.skip_to_token() is not none { fail expected(input, "the end") }
 
-  formula.evaluate(name => match name {
-    "a" => Quantity.measured(name, Ratio.whole(3), Ratio.whole(1))
-    "b" => Quantity.measured(name, Ratio.whole(5), Ratio.whole(2))
-    else => Quantity.measured(name, Ratio.whole(7), Ratio.whole(3))
-  })
+  formula.evaluate(Letters {})
 }
 
 fn value(text: Str) -> Text { notation.format(evaluate(text).value, 12) }

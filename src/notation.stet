@@ -67,6 +67,8 @@ pub fn read_number(edit input: Scanner) -> Ratio {
 pub fn format(number: Ratio, count: Int) -> Text {
   require count >= 1
 
+  claim if number.is_zero() { result == "0" }
+
   if number.is_zero() { return "0" }
   rounded = number.rounded(count)
   all_digits = rounded.digits.magnitude.decimal()

@@ -155,6 +155,7 @@ pub fn Quantity.sqrt(self) -> Quantity {
 // Returns how many of `unit` this is, as a plain number.
 pub fn Quantity.in_terms_of(self, unit: Quantity) -> Quantity {
   claim if succeeds { @dimension == unit.dimension }
+  claim if succeeds and @is_exactly_zero() { result.is_exactly_zero() }
 
   @check_same_dimension(unit)
   @over(unit)

@@ -1,4 +1,5 @@
 // Answers questions about one catalog.
+import ./by_hand { is_minus_itself, units_work_out }
 import ./catalog { Catalog }
 import ./notation
 import ./protocol { Query, Question }
@@ -8,6 +9,19 @@ import ./reply { Reply }
 import ./units { Scale, System }
 
 pub fn answer(catalog: Catalog, system: System, query: Query) -> Reply {
+  // A formula is answered only if its units work out, and so do those of any formula after IN.
+  claim if succeeds and query is :get(question) | :sources(question) {
+    units_work_out(question.formula.steps, catalog)
+      and (if question.target is some(target) { units_work_out(target.formula.steps, catalog) })
+  }
+
+  // A formula minus itself is given as zero, in any units.
+  claim if succeeds
+      and query is :get(question)
+      and is_minus_itself(question.formula.steps, catalog) {
+    result is :ok(line) and line.starts_with("0 +- 0 ")
+  }
+
   match query {
     :list => :lines(catalog.constants.keys().sorted().map(name => {
       "{name} {reply.in_system(catalog.constant(name).quantity, system)}"
@@ -25,9 +39,9 @@ pub fn answer(catalog: Catalog, system: System, query: Query) -> Reply {
 }
 
 fn work_out(catalog: Catalog, system: System, question: Question) -> (Quantity, Scale) {
-  quantity = catalog.evaluate(question.formula)
+  quantity = question.formula.evaluate(catalog)
   scale = match question.target {
-    some(target) => Scale { unit: catalog.evaluate(target.formula), label: target.written }
+    some(target) => Scale { unit: target.formula.evaluate(catalog), label: target.written }
     none => system.scale_for(quantity.dimension)
   }
 

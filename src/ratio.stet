@@ -45,7 +45,7 @@ pub fn Ratio.abs(self) -> Ratio { Ratio { ..self, numerator: @numerator.abs() } 
 pub fn Ratio.plus(self, other: Ratio) -> Ratio { @minus(other.negated()) }
 
 pub fn Ratio.minus(self, other: Ratio) -> Ratio {
-  claim if self == other { result.is_zero() }
+  claim if self == other or (@is_zero() and other.is_zero()) { result.is_zero() }
 
   left = @numerator.mul(other.denominator.to_integer())
   right = other.numerator.mul((copy @denominator).to_integer())
@@ -53,6 +53,8 @@ pub fn Ratio.minus(self, other: Ratio) -> Ratio {
 }
 
 pub fn Ratio.times(self, other: Ratio) -> Ratio {
+  claim if @is_zero() or other.is_zero() { result.is_zero() }
+
   reduced(@numerator.mul(other.numerator), @denominator.mul(other.denominator))
 }
 
@@ -70,7 +72,10 @@ pub fn Ratio.inverse(self) -> Ratio? {
 // Returns none for a negative number. The root is exact if it's a fraction, and otherwise has at
 // least `working_digits` digits right.
 pub fn Ratio.sqrt(self) -> Ratio? {
+  claim if @is_zero() { result is some(root) and root.is_zero() }
+
   if @is_negative() { return none }
+  if @is_zero() { return self }
 
   // The root of n / d is the root of n * d, over d.
   scale = power_of_ten(working_digits)

@@ -21,6 +21,9 @@ pub fn Reply.encode(self) -> Text {
 
 // Returns a text such as "6.6743e-11 +- 1.5e-15 [kg^-1 m^3 s^-2]".
 pub fn in_scale(quantity: Quantity, scale: Scale) -> Text {
+  claim if succeeds { quantity.dimension == scale.unit.dimension }
+  claim if succeeds and quantity.is_exactly_zero() { result == "0 +- 0 {scale.label}" }
+
   labeled(quantity.in_terms_of(scale.unit), scale.label)
 }
 
@@ -33,6 +36,8 @@ pub fn in_system(quantity: Quantity, system: System) -> Text {
 }
 
 fn labeled(number: Quantity, label: Str) -> Text {
+  claim if number.is_exactly_zero() { result == "0 +- 0 {label}" }
+
   value = notation.format(number.value, value_digits)
   "{value} +- {notation.format(number.uncertainty(), uncertainty_digits)} {label}"
 }
