@@ -16,6 +16,7 @@ pub data Constant {
 // Each constant comes after those that its formula names, so none can depend on itself.
 pub type Catalog { pub readonly constants: Map<Text, Constant> = Map() }
   claim every _, constant in @constants { constant.rank < @constants.size }
+  claim every position, entry in @constants.entry_list() { entry.value.rank == position }
   claim every _, constant in @constants {
     every input in constant.definition.inputs() {
       @constants.get(input) is some(earlier) and earlier.rank < constant.rank
@@ -37,12 +38,25 @@ pub Catalog is Scope {
 // Returns a catalog in which a constant is added or replaced, and all that depend on it are worked
 // out again.
 pub fn Catalog.with_constant(self, name: Str, definition: Definition) -> Catalog {
-  affected = @affected_by(name)
-  if definition.inputs().first_where(input => affected.has(input)) is some(input) {
-    fail Refusal.cycle(path_back(name, input, affected))
+  // It's refused as a cycle exactly when it would make one, and the refusal shows a real one.
+  claim every path: List<Text> {
+    if @would_be_cycle(name, definition, path) { fails :cycle(_) }
   }
 
-  var revised = @only(other => not affected.has(other))
+  claim if fails :cycle(path) { @would_be_cycle(name, definition, path) }
+
+  affected = @affected_by(name)
+  prove every path: List<Text> {
+    if @would_be_cycle(name, definition, path) { affected.has(path[1]) }
+  } by {
+    spreads_along(self, affected, path, 1)
+  }
+
+  if definition.inputs().first_where(input => affected.has(input)) is some(input) {
+    fail Refusal.cycle(@path_back(name, input, affected))
+  }
+
+  var revised = @all_except(affected)
   if revised.constants.size + affected.size > max_constants { fail Refusal.full(max_constants) }
 
   quantity = revised.work_out(name, definition)
@@ -50,15 +64,19 @@ pub fn Catalog.with_constant(self, name: Str, definition: Definition) -> Catalog
     fail Refusal.changes_dimension(name, earlier.quantity.dimension, quantity.dimension)
   }
 
-  // allow(slow-guard): it only looks up each name in one formula.
   revised.append(name, definition, quantity)
   for dependent, constant in @constants {
+    invariant every other: Text {
+      revised.constants.has(other)
+        == (other == name
+          or (@constants.has(other) and not (affected.has(other) and _rest.has(other))))
+    }
+
     if dependent == name or not affected.has(dependent) { continue }
     moved = revised.work_out(dependent, constant.definition) catch reason {
       fail Refusal.breaks(dependent, reason)
     }
 
-    // allow(slow-guard): it only looks up each name in one formula.
     revised.append(dependent, constant.definition, moved)
   }
 
@@ -67,44 +85,79 @@ pub fn Catalog.with_constant(self, name: Str, definition: Definition) -> Catalog
 
 // Returns a catalog without a constant, which nothing may depend on.
 pub fn Catalog.without(self, name: Str) -> Catalog {
+  claim succeeds
+    == (@constants.has(name) and every user, _ in @constants { not @names_directly(user, name) })
+
   _ = @constant(name)
-  if @affected_by(name).keys().get(1) is some(user) { fail Refusal.in_use(name, user) }
-  @only(other => other != name)
+  affected = @affected_by(name)
+  if affected.keys().get(1) is some(user) { fail Refusal.in_use(name, user) }
+  @all_except(affected)
 }
 
 fn Catalog.work_out(self, name: Str, definition: Definition) -> Quantity {
+  claim if succeeds {
+    every input in definition.inputs() { @constants.has(input) }
+  }
+
+  claim never fails :cycle(_)
+
   match definition.origin {
     :measured(value, uncertainty, unit) => Quantity.measured(name, value, uncertainty).times(unit)
     :derived(formula) => formula.evaluate(self)
   }
 }
 
-// This is the only function that puts a constant in a catalog. The proof of the Catalog's claims
-// rests on these two checks, which run on every call.
+// This is the only function that puts a constant in a catalog.
 fn Catalog.append(edit self, name: Str, take definition: Definition, take quantity: Quantity) {
-  require not @constants.has(name)
-  require definition.inputs().all(input => @constants.has(input))
+  proved require not @constants.has(name)
+  proved require every input in definition.inputs() { @constants.has(input) }
 
   rank = @constants.size
   @constants[name] = Constant { definition, quantity, rank }
 }
 
-// Copies some of the constants, which have to include their own inputs.
-fn Catalog.only(self, is_kept: fn(Str) -> Bool) -> Catalog {
+// One constant and all that depend on it. Each of those has the input that makes it do so.
+type Affected = Map<Text, Text?>
+
+// Copies the constants that aren't affected.
+fn Catalog.all_except(self, affected: Affected) -> Catalog {
+  proved require @has_all_dependents(affected)
+  claim every name: Text {
+    result.constants.has(name) == (@constants.has(name) and not affected.has(name))
+  }
+
   var kept = Catalog {}
   for name, constant in @constants {
-    // allow(slow-guard): it only looks up each name in one formula.
-    if is_kept(name) { kept.append(name, constant.definition, constant.quantity) }
+    invariant every other: Text {
+      kept.constants.has(other)
+        == (@constants.has(other) and not affected.has(other) and not _rest.has(other))
+    }
+
+    if not affected.has(name) { kept.append(name, constant.definition, constant.quantity) }
   }
 
   kept
 }
 
-// Returns `name`, and then each constant that depends on it, with the input that makes it do so.
-fn Catalog.affected_by(self, name: Str) -> Map<Text, Text?> {
-  var affected = Map<Text, Text?>()
+// Returns `name`, and then each constant that depends on it.
+fn Catalog.affected_by(self, name: Str) -> Affected {
+  claim result.keys().first() == name
+  claim if result.keys().get(1) is some(user) { @names_directly(user, name) }
+  claim @has_all_dependents(result) and @all_lead_back(name, result)
+
+  var affected = Affected()
   affected[name] = none
   for other, constant in @constants {
+    invariant affected.keys().first() == name and @all_lead_back(name, affected)
+    invariant if affected.keys().get(1) is some(user) { @names_directly(user, name) }
+    invariant every user, _ in affected { user == name or not _rest.has(user) }
+    invariant every user, done in @constants {
+      _rest.has(user)
+        or affected.has(user)
+        or every input in done.definition.inputs() { not affected.has(input) }
+    }
+
+    if other == name { continue }
     inputs = constant.definition.inputs()
     if inputs.first_where(input => affected.has(input)) is some(input) { affected[other] = input }
   }
@@ -113,9 +166,28 @@ fn Catalog.affected_by(self, name: Str) -> Map<Text, Text?> {
 }
 
 // Returns the chain of constants that would lead from `name` back to itself.
-fn path_back(name: Str, input: Str, affected: Map<Text, Text?>) -> List<Text> {
+fn Catalog.path_back(self, name: Str, input: Str, affected: Affected) -> List<Text> {
+  proved require affected.has(input) and @all_lead_back(name, affected)
+  claim never panics
+  claim terminates
+  claim result.size >= 2
+    and result[0] == name
+    and result[1] == input
+    and result[result.size - 1] == name
+  claim every i in 2..result.size { @names_directly(result[i - 1], result[i]) }
+
   var path: List<Text> = [name, input]
-  while affected[path[path.size - 1]] is some(next) { path.push(next) }
+  while affected[path[path.size - 1]] is some(next) {
+    decreases if @constants.get(path[path.size - 1]) is some(last) { last.rank + 1 } else { 0 }
+    invariant path.size >= 2
+      and path[0] == name
+      and path[1] == input
+      and affected.has(path[path.size - 1])
+    invariant every i in 2..path.size { @names_directly(path[i - 1], path[i]) }
+
+    path.push(next)
+  }
+
   path
 }
 
@@ -125,7 +197,7 @@ fn path_back(name: Str, input: Str, affected: Map<Text, Text?>) -> List<Text> {
 pub spec fn Catalog.names_directly(self, user: Text, used: Text) -> Bool {
   @constants.get(user) is some(constant)
     and constant.definition.origin is :derived(formula)
-    and any step in formula.steps { step is :constant(name) and name == used }
+    and formula.looks_up(used)
 }
 
 // In any catalog, a chain of constants that each name the next never ends where it began.
@@ -149,4 +221,43 @@ proof fn ranks_fall_along(catalog: Catalog, chain: [Text], end: Int) {
   prove catalog.names_directly(chain[end - 1], chain[end])
 
   if end > 1 { ranks_fall_along(catalog, chain, end - 1) }
+}
+
+// True if `path` leads from `name`, as `definition` would define it, back to `name`.
+pub spec fn Catalog.would_be_cycle(self, name: Text, definition: Definition, path: [Text]) -> Bool {
+  path.size >= 2
+    and path[0] == name
+    and path[path.size - 1] == name
+    and definition.origin is :derived(formula)
+    and formula.looks_up(path[1])
+    and every i in 2..path.size { @names_directly(path[i - 1], path[i]) }
+}
+
+spec fn Catalog.has_all_dependents(self, affected: Affected) -> Bool {
+  every user, constant in @constants {
+    affected.has(user) or every input in constant.definition.inputs() { not affected.has(input) }
+  }
+}
+
+spec fn Catalog.all_lead_back(self, name: Text, affected: Affected) -> Bool {
+  affected.has(name) and every user, link in affected {
+    match link {
+      some(input) => user != name and affected.has(input) and @names_directly(user, input)
+      none => user == name
+    }
+  }
+}
+
+// If a chain ends at an affected constant, then the one at `start` is affected too.
+proof fn spreads_along(catalog: Catalog, affected: Affected, chain: [Text], start: Int) {
+  require catalog.has_all_dependents(affected)
+  decreases chain.size - start
+
+  claim if 0 <= start < chain.size
+      and affected.has(chain[chain.size - 1])
+      and every i in start + 1..chain.size { catalog.names_directly(chain[i - 1], chain[i]) } {
+    affected.has(chain[start])
+  }
+
+  if start + 1 < chain.size { spreads_along(catalog, affected, chain, start + 1) }
 }

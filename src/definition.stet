@@ -15,7 +15,7 @@ pub data Definition {
 
 // Returns the constants that this one is worked out from directly.
 pub fn Definition.inputs(self) -> List<Text> {
-  claim if @origin is :derived(rule) { result == rule.names() }
+  claim if @origin is :derived(rule) { result == rule.names() } else { result.is_empty() }
 
   match @origin {
     :measured(_, _, _) => []

@@ -28,11 +28,17 @@ pub type Formula { pub readonly steps: List<Step> }
 
 pub Formula is store.Row
 
+pub spec fn Formula.looks_up(self, wanted: Text) -> Bool {
+  any step in @steps { step is :constant(name) and name == wanted }
+}
+
 // Returns the constants that the formula names. One may come more than once.
 pub fn Formula.names(self) -> List<Text> {
   claim every step in @steps {
     if step is :constant(name) { result.has(name) }
   }
+
+  claim every name in result { @looks_up(name) }
 
   @steps.filter_map(step => if step is :constant(name) { some(name) } else { none })
 }
@@ -47,6 +53,14 @@ pub fn Formula.evaluate<S: Scope>(self, scope: S) -> Quantity {
   }
 
   claim if fails { stack_after(@steps, scope) fails _ }
+
+  claim if succeeds {
+    every step in @steps {
+      if step is :constant(name) { scope.look_up(name) returns _ }
+    }
+  }
+
+  claim never fails :cycle(_)
 
   // Unlike dimensions are never added or subtracted, anywhere in the formula, and the result has
   // the dimension that the formula's units give.
@@ -99,6 +113,8 @@ fn Step.apply<S: Scope>(self, edit stack: List<Quantity>, scope: S) {
   }
 
   claim if fails { take_step(old stack, self, scope) fails _ }
+  claim if succeeds and self is :constant(name) { scope.look_up(name) returns _ }
+  claim never fails :cycle(_)
   claim if self is :binary(:minus)
       and old stack.size == 2
       and identical((old stack)[0], (old stack)[1]) {
