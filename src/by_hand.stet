@@ -123,6 +123,21 @@ pub proof fn refusals_stay<S: Scope>(steps: [Step], done: Int, scope: S) {
   if done < steps.size { refusals_stay(steps[..steps.size - 1], done, scope) }
 }
 
+// Steps come to the same in two scopes that agree on the names that they look up.
+pub proof fn same_names_same_stack<S: Scope>(steps: [Step], one: S, other: S) {
+  require every step in steps {
+    if step is :constant(name) and one.look_up(name) returns was {
+      other.look_up(name) returns now and identical(was, now)
+    }
+  }
+
+  claim if stack_after(steps, one) returns was {
+    stack_after(steps, other) returns now and identical(was, now)
+  }
+
+  if steps.size > 0 { same_names_same_stack(steps[..steps.size - 1], one, other) }
+}
+
 // ## A formula minus itself
 
 // True of the steps of "(f) - (f)", for any formula f that has a value.

@@ -1,5 +1,6 @@
 // A set of constants, each with its definition and the quantity that it comes to.
 import server/store
+import ./by_hand
 import ./definition { Definition }
 import ./formula { Scope }
 import ./quantity { Quantity }
@@ -25,7 +26,11 @@ pub type Catalog { pub readonly constants: Map<Text, Constant> = Map() }
 
 pub Catalog is store.Row
 
-pub fn Catalog.new() -> Catalog { Catalog {} }
+pub fn Catalog.new() -> Catalog {
+  claim result.is_up_to_date()
+
+  Catalog {}
+}
 
 pub fn Catalog.constant(self, name: Str) -> read Constant fails Refusal {
   @constants.get(name) else fail Refusal.unknown_constant(name)
@@ -44,6 +49,18 @@ pub fn Catalog.with_constant(self, name: Str, definition: Definition) -> Catalog
   }
 
   claim if fails :cycle(path) { @would_be_cycle(name, definition, path) }
+
+  // It changes that one definition and no other, and leaves no quantity behind.
+  claim if succeeds {
+    every other: Text {
+      identical(
+        result.definition_of(other),
+        if other == name { some(definition) } else { @definition_of(other) },
+      )
+    }
+  }
+
+  claim if succeeds and @is_up_to_date() { result.is_up_to_date() }
 
   affected = @affected_by(name)
   prove every path: List<Text> {
@@ -66,6 +83,14 @@ pub fn Catalog.with_constant(self, name: Str, definition: Definition) -> Catalog
 
   revised.append(name, definition, quantity)
   for dependent, constant in @constants {
+    invariant if @is_up_to_date() { revised.is_up_to_date() }
+    invariant every other, done in revised.constants {
+      identical(
+        some(done.definition),
+        if other == name { some(definition) } else { @definition_of(other) },
+      )
+    }
+
     invariant every other: Text {
       revised.constants.has(other)
         == (other == name
@@ -88,6 +113,17 @@ pub fn Catalog.without(self, name: Str) -> Catalog {
   claim succeeds
     == (@constants.has(name) and every user, _ in @constants { not @names_directly(user, name) })
 
+  claim if succeeds {
+    every other: Text {
+      identical(
+        result.definition_of(other),
+        if other == name { none } else { @definition_of(other) },
+      )
+    }
+  }
+
+  claim if succeeds and @is_up_to_date() { result.is_up_to_date() }
+
   _ = @constant(name)
   affected = @affected_by(name)
   if affected.keys().get(1) is some(user) { fail Refusal.in_use(name, user) }
@@ -99,6 +135,7 @@ fn Catalog.work_out(self, name: Str, definition: Definition) -> Quantity {
     every input in definition.inputs() { @constants.has(input) }
   }
 
+  claim if succeeds { @comes_to(name, definition, result) }
   claim never fails :cycle(_)
 
   match definition.origin {
@@ -112,8 +149,26 @@ fn Catalog.append(edit self, name: Str, take definition: Definition, take quanti
   proved require not @constants.has(name)
   proved require every input in definition.inputs() { @constants.has(input) }
 
+  claim identical(@constants.get(name)?.definition, some(definition))
+    and identical(@constants.get(name)?.quantity, some(quantity))
+  claim every other: Text {
+    other == name or identical(@constants.get(other), (old @constants).get(other))
+  }
+
+  claim if (old self).is_up_to_date() and (old self).comes_to(name, definition, quantity) {
+    @is_up_to_date()
+  }
+
+  spec before = self
   rank = @constants.size
   @constants[name] = Constant { definition, quantity, rank }
+  prove every other, constant in @constants {
+    if before.comes_to(other, constant.definition, constant.quantity) {
+      @comes_to(other, constant.definition, constant.quantity)
+    }
+  } by {
+    only_inputs_matter(before, self, other, constant)
+  }
 }
 
 // One constant and all that depend on it. Each of those has the input that makes it do so.
@@ -126,14 +181,29 @@ fn Catalog.all_except(self, affected: Affected) -> Catalog {
     result.constants.has(name) == (@constants.has(name) and not affected.has(name))
   }
 
+  claim every name, copied in result.constants {
+    identical(some(copied.definition), @definition_of(name))
+  }
+
+  claim if @is_up_to_date() { result.is_up_to_date() }
+
   var kept = Catalog {}
   for name, constant in @constants {
+    invariant if @is_up_to_date() { kept.is_up_to_date() }
+    invariant every other, copied in kept.constants {
+      @constants.get(other) is some(original)
+        and identical(copied.definition, original.definition)
+        and identical(copied.quantity, original.quantity)
+    }
+
     invariant every other: Text {
       kept.constants.has(other)
         == (@constants.has(other) and not affected.has(other) and not _rest.has(other))
     }
 
-    if not affected.has(name) { kept.append(name, constant.definition, constant.quantity) }
+    if affected.has(name) { continue }
+    proof only_inputs_matter(self, kept, name, constant)
+    kept.append(name, constant.definition, constant.quantity)
   }
 
   kept
@@ -189,6 +259,50 @@ fn Catalog.path_back(self, name: Str, input: Str, affected: Affected) -> List<Te
   }
 
   path
+}
+
+// ## No quantity is out of date
+
+// True if each constant's quantity is what its definition comes to in this catalog.
+//
+// This isn't a claim on the type, because that would be tested whenever an edition is read from
+// disk. Any later change to the rounding would then make old editions unreadable.
+pub spec fn Catalog.is_up_to_date(self) -> Bool {
+  every name, constant in @constants { @comes_to(name, constant.definition, constant.quantity) }
+}
+
+pub spec fn Catalog.comes_to(self, name: Text, definition: Definition, quantity: Quantity) -> Bool {
+  opaque
+
+  match definition.origin {
+    :measured(value, uncertainty, unit) => Quantity.measured(
+      name, value, uncertainty,
+    ) returns number
+      and number.times(unit) returns found
+      and identical(found, quantity)
+    :derived(formula) => by_hand.stack_after(formula.steps, self) returns stack
+      and identical(stack.last(), some(quantity))
+  }
+}
+
+pub spec fn Catalog.definition_of(self, name: Text) -> Definition? {
+  @constants.get(name)?.definition
+}
+
+proof fn only_inputs_matter(one: Catalog, other: Catalog, name: Text, constant: Constant) {
+  require every input in constant.definition.inputs() {
+    one.constants.get(input) is some(was)
+      and other.constants.get(input) is some(now)
+      and identical(was.quantity, now.quantity)
+  }
+
+  claim if one.comes_to(name, constant.definition, constant.quantity) {
+    other.comes_to(name, constant.definition, constant.quantity)
+  }
+
+  if constant.definition.origin is :derived(formula) {
+    by_hand.same_names_same_stack(formula.steps, one, other)
+  }
 }
 
 // ## No constant depends on itself

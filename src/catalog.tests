@@ -1,3 +1,5 @@
+import scan
+import ./formula
 import ./notation
 import ./ratio
 
@@ -115,5 +117,87 @@ test "after any changes, the values are those of a fresh start" (changes: List<C
       expect found.value == ratio.Ratio.whole(value)
       expect found.variance() == ratio.Ratio.whole(variance)
     }
+  }
+}
+
+// ## A model with units, and all of the arithmetic
+
+table Shape  | pattern: Str {
+  sum        | "X + Y"
+  difference | "X - Y"
+  product    | "X * Y"
+  quotient   | "X / Y"
+  hypotenuse | "sqrt(X^2 + Y^2)"
+  converted  | "-X * 3 [ft] / Y"
+}
+
+type Reading = Int where -1 <= it <= 3
+type Entry = plain(Reading) | length(Reading) | derived(Shape, Name, Name)
+type Edits = List<(Name, Entry)> where it.size <= 30
+
+fn Entry.written(self, spell: fn(Name) -> Text) -> Text {
+  match self {
+    :plain(value) => "{value} +- 0.25"
+    :length(value) => "{value} +- 0.5 [cm]"
+    :derived(shape, x, y) => shape.pattern.replace("X", spell(x)).replace("Y", spell(y))
+  }
+}
+
+fn goes_round(entries: Map<Name, Entry>, name: Name, depth: Int = 0) -> Bool {
+  :derived(_, x, y) = entries[name] else return false
+  depth > entries.size or goes_round(entries, x, depth + 1) or goes_round(entries, y, depth + 1)
+}
+
+// Writes a constant out in full, in terms of measurements alone.
+fn spelled_out(entries: Map<Name, Entry>, name: Name) -> Text {
+  if entries[name] is not :derived(_, _, _) { return name.name }
+  "({entries[name].written(input => spelled_out(entries, input))})"
+}
+
+// Works out each constant straight from the measurements, so it has nothing that could go stale.
+fn from_measurements(entries: Map<Name, Entry>) -> List<Quantity> {
+  var measurements = Catalog.new()
+  for name, entry in entries {
+    if entry is :derived(_, _, _) { continue }
+    measurements = measurements.entering("{name} = {entry.written(input => input.name)}")
+  }
+
+  Name.all.map(name => {
+    text = spelled_out(entries, name)
+    var input = scan.new(text)
+    formula.read(edit input).evaluate(measurements)
+  })
+}
+
+test "after any edits, each constant is what its measurements come to" (edits: Edits) {
+  var entries = Map<Name, Entry>.of_pairs([
+    (:a, :length(2)),
+    (:b, :length(3)),
+    (:c, :derived(:quotient, :a, :b)),
+    (:d, :derived(:product, :c, :a)),
+  ])
+  var real = catalog_of(["a = 2 +- 0.5 [cm]", "b = 3 +- 0.5 [cm]", "c = a / b", "d = c * a"])
+  for (name, entry) in edits {
+    line = "{name} = {entry.written(input => input.name)}"
+    var next = copy entries
+    next[name] = entry
+    if goes_round(next, name) {
+      expect real.entering(line) fails :cycle(_)
+      continue
+    }
+
+    quantities = from_measurements(next) catch _ {
+      expect real.entering(line) fails reason and reason is not :cycle(_)
+      continue
+    }
+
+    if quantities[Int(name)].dimension != real.constant(name.name).quantity.dimension {
+      expect real.entering(line) fails :changes_dimension(_, _, _)
+      continue
+    }
+
+    real = real.entering(line)
+    entries = next
+    expect Name.all.map(each => real.constant(each.name).quantity) == quantities
   }
 }

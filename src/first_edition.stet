@@ -8,8 +8,12 @@ pub const title = "SI and CODATA 2022"
 const commands: Str = embed "first_edition.txt"
 
 pub fn build() -> Catalog {
+  claim if succeeds { result.is_up_to_date() }
+
   var built = Catalog.new()
   for line in commands.lines() {
+    invariant built.is_up_to_date()
+
     (name, entered) = match line.cut(' ') {
       ("MEASURE", some(rest)) => definition.read_measured(rest)
       ("DEFINE", some(rest)) => definition.read_derived(rest)
