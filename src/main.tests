@@ -186,6 +186,16 @@ test "a draft can't be published until its last change has been previewed" {
   })
 }
 
+test "a preview goes out before the edition is saved, even if PUBLISH came right behind it" {
+  with_server(() => {
+    draft_new_g("ann")
+    set_disk_fault(:slow(3s))
+    while_saving = write_bytes("ann", "PREVIEW\nPUBLISH New G\n", 1s).bytes().utf8_lossy()
+    expect while_saving.starts_with("LINES 4\n") and while_saving.lines().size == 5
+    expect send("ann", "") == "OK published edition 2"
+  })
+}
+
 test "when two curators publish at once, one is told to start again" {
   with_server(() => {
     for curator in ["ann", "bo"] { review_new_g(curator) }

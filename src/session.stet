@@ -22,6 +22,8 @@ pub fn Session.new() -> Session { Session {} }
 
 pub fn Session.has_agreed(self) -> Bool { @agreement is not none }
 
+pub fn Session.has_draft(self) -> Bool { @revision is not none }
+
 // `identify` returns the name of the curator that a token belongs to.
 pub fn Session.respond(
   edit self,

@@ -29,6 +29,10 @@ pub fn handle_connection(edit connection: listener.Connection, curators: config.
     }
 
     connection.send(reply.encode())
+
+    // `send` holds a reply back if another request has arrived. That could be a PUBLISH, which
+    // mustn't be saved while its preview is still here.
+    if session.has_draft() { connection.flush() }
     if is_last(reply, session) { return }
   }
 }
