@@ -289,6 +289,8 @@ pub spec fn Catalog.definition_of(self, name: Text) -> Definition? {
   @constants.get(name)?.definition
 }
 
+pub spec fn Catalog.quantity_of(self, name: Text) -> Quantity? { @constants.get(name)?.quantity }
+
 proof fn only_inputs_matter(one: Catalog, other: Catalog, name: Text, constant: Constant) {
   require every input in constant.definition.inputs() {
     one.constants.get(input) is some(was)

@@ -27,14 +27,21 @@ fn changed_names(before: Catalog, after: Catalog) -> List<Text> {
 // Returns a line for each constant that differs, in order of name.
 pub fn describe(before: Catalog, after: Catalog, system: System) -> List<Text> {
   claim if succeeds { result.size == changed_names(before, after).size }
+  claim if succeeds { shows_every_move(result, before, after, system) }
 
-  changed_names(before, after).sorted().map(name => {
-    now = after.constants.get(name)
-      else return "removed {name} {reply.in_system(before.constants[name].quantity, system)}"
+  changed_names(before, after).sorted().map(name => describe_one(before, after, name, system))
+}
 
-    if before.constants.get(name) is some(was) { return describe_change(name, was, now, system) }
-    "added {name} {reply.in_system(now.quantity, system)}; {now.definition.as_command(name)}"
-  })
+fn describe_one(before: Catalog, after: Catalog, name: Str, system: System) -> Text {
+  claim if succeeds {
+    shows(result, name, before.quantity_of(name), after.quantity_of(name), system)
+  }
+
+  now = after.constants.get(name)
+    else return "removed {name} {reply.in_system(before.constants[name].quantity, system)}"
+
+  if before.constants.get(name) is some(was) { return describe_change(name, was, now, system) }
+  "added {name} {reply.in_system(now.quantity, system)}; {now.definition.as_command(name)}"
 }
 
 fn describe_change(name: Str, was: Constant, now: Constant, system: System) -> Text {
@@ -46,6 +53,8 @@ fn describe_change(name: Str, was: Constant, now: Constant, system: System) -> T
 
 // Says how far a value moved, as a fraction of its old size and in its old standard uncertainties.
 fn describe_shift(was: Quantity, now: Quantity) -> Text {
+  claim if was.dimension != now.dimension { result == "new dimension" }
+
   if was.dimension != now.dimension { return "new dimension" }
   shift = now.value.minus(was.value)
   if shift.is_zero() { return "same value" }
@@ -57,4 +66,39 @@ fn describe_shift(was: Quantity, now: Quantity) -> Text {
   }
 
   parts.join(", ")
+}
+
+// ## Every value that moves is shown
+
+// True if there's a line for each constant that's added or removed, or whose value or uncertainty
+// is different.
+pub spec fn shows_every_move(
+  lines: [Text],
+  before: Catalog,
+  after: Catalog,
+  system: System,
+) -> Bool {
+  opaque
+
+  every name: Text {
+    (was, now) = (before.quantity_of(name), after.quantity_of(name))
+    was == now or any line in lines { shows(line, name, was, now, system) }
+  }
+}
+
+// True if the line names the constant, and gives its old and new quantities in that order.
+spec fn shows(line: Text, name: Text, was: Quantity?, now: Quantity?, system: System) -> Bool {
+  opaque
+
+  match (was, now) {
+    (some(from), some(to)) => reply.in_system(from, system) returns first
+      and reply.in_system(to, system) returns second
+      and (line.starts_with("moved {name} {first} -> {second} ")
+        or line.starts_with("edited {name} {first} -> {second} "))
+    (none, some(to)) =>
+      reply.in_system(to, system) returns added and line.starts_with("added {name} {added};")
+    (some(from), none) =>
+      reply.in_system(from, system) returns removed and line == "removed {name} {removed}"
+    (none, none) => false
+  }
 }

@@ -11,9 +11,18 @@ pub const uncertainty_digits = 6
 pub type Reply = ok(Text) | lines(List<Text>) | refused(Refusal) | goodbye
 
 pub fn Reply.encode(self) -> Text {
+  // A listing has its count, and then all of its lines.
+  claim if self is :lines(lines) {
+    result.bytes == "LINES {lines.size}\n".bytes + lines.flat_map(line => line.bytes + ['\n'])
+  }
+
   match self {
     :ok(line) => "OK {line}\n"
-    :lines(lines) => "LINES {lines.size}\n" + lines.map(line => line + "\n").join("")
+    :lines(lines) => {
+      var listing = "LINES {lines.size}\n"
+      for line in lines { listing.add("{line}\n") }
+      listing
+    }
     :refused(reason) => "ERR {reason.code()} {reason.message()}\n"
     :goodbye => "OK goodbye\n"
   }

@@ -13,10 +13,13 @@ type Review = not_done | no_changes | done
 
 pub type Revision {
   curator: Text,
-  original: Frozen<Catalog>,
+  pub readonly original: Frozen<Catalog>,
   pub readonly draft: Frozen<Catalog>,
   review: Review = :not_done,
 }
+  claim if @original.is_up_to_date() { @draft.is_up_to_date() }
+
+pub spec fn Revision.is_reviewed(self) -> Bool { @review is :done }
 
 pub fn Revision.new(curator: Str, original: Frozen<Catalog>) -> Revision {
   claim result.review is :not_done
@@ -25,7 +28,9 @@ pub fn Revision.new(curator: Str, original: Frozen<Catalog>) -> Revision {
 }
 
 pub fn Revision.after(self, change: Change) -> Revision {
-  claim if succeeds { result.review is :not_done }
+  claim if succeeds {
+    result.review is :not_done and identical(result.original, @original)
+  }
 
   draft = match change {
     :enter(name, definition) => @draft.value.with_constant(name, definition)
@@ -37,7 +42,13 @@ pub fn Revision.after(self, change: Change) -> Revision {
 
 // Returns the lines to show the curator, and the revision as it is once they've been shown.
 pub fn Revision.preview(self, system: System) -> (List<Text>, Revision) {
-  claim if succeeds { identical(result.1.draft, @draft) }
+  claim if succeeds {
+    identical(result.1.draft, @draft) and identical(result.1.original, @original)
+  }
+
+  claim if succeeds {
+    preview.shows_every_move(result.0, @original, @draft, system)
+  }
 
   lines = preview.describe(@original.value, @draft.value, system)
   review: Review = if lines.is_empty() { :no_changes } else { :done }

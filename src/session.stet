@@ -3,11 +3,12 @@ import error
 import server/rules
 import server/saved_state
 import ./catalog { Catalog }
-import ./protocol { Command, Request }
+import ./preview
+import ./protocol { Command, Query, Request }
 import ./queries
 import ./refusal { Refusal }
 import ./reply { Reply }
-import ./revision { Revision }
+import ./revision { Change, Revision }
 import ./state { database }
 import ./units { System }
 import ./work
@@ -17,12 +18,30 @@ import ./work
 data Agreement { edition: Int, catalog: Frozen<Catalog>, system: System }
 
 pub type Session { agreement: Agreement? = none, revision: Revision? = none }
+  // A draft revises the session's own edition.
+  claim if @revision is some(current) {
+    @agreement is some(agreed) and identical(current.original, agreed.catalog)
+  }
 
 pub fn Session.new() -> Session { Session {} }
 
 pub fn Session.has_agreed(self) -> Bool { @agreement is not none }
 
 pub fn Session.has_draft(self) -> Bool { @revision is not none }
+
+pub spec fn Session.is_reviewed(self) -> Bool {
+  @revision is some(current) and current.is_reviewed()
+}
+
+// True if the reply shows every value that differs between the session's edition and its draft.
+pub spec fn Session.is_previewed_by(self, reply: Reply) -> Bool {
+  opaque
+
+  reply is :lines(lines)
+    and @agreement is some(agreed)
+    and @revision is some(current)
+    and preview.shows_every_move(lines, agreed.catalog, current.draft, agreed.system)
+}
 
 // `identify` returns the name of the curator that a token belongs to.
 pub fn Session.respond(
@@ -38,35 +57,24 @@ pub fn Session.respond(
   // An answer comes from the session's own catalog, and can't read what others have published.
   claim if request is :query(_) { saved_state.Database.state never called }
 
+  // PREVIEW's reply shows every value that the draft moves, and nothing else counts as a review.
+  claim if succeeds and request is :preview { @is_previewed_by(result) }
+  claim if @is_reviewed() and request is not :preview { identical(self, old self) }
+
+  // A refused request changes nothing.
+  claim if fails { identical(self, old self) }
+
   match request {
     :help => :lines(Command.all.map(command => "{command.usage()} - {command.purpose}"))
     :editions => :lines(list_editions())
     :units => :lines(units.describe())
     :use(edition, system) => @use(edition, system)
-    :query(query) => {
-      agreed = @agreed()
-      catalog = @revision?.draft else agreed.catalog
-      work.run(() => queries.answer(catalog.value, agreed.system, query))
-    }
+    :query(query) => @answer(query)
     :revise(token) => @revise(identify(token))
-    :change(change) => {
-      current = @revising()
-      @revision = work.run(() => current.after(change))
-      :ok("drafted")
-    }
-    :preview => {
-      current = @revising()
-      system = @agreed().system
-      (lines, reviewed) = work.run(() => current.preview(system))
-      @revision = reviewed
-      :lines(lines)
-    }
+    :change(change) => @change(change)
+    :preview => @preview()
     :publish(title) => @publish(title)
-    :discard => {
-      _ = @revising()
-      @revision = none
-      :ok("discarded")
-    }
+    :discard => @discard()
     :quit => :goodbye
   }
 }
@@ -76,6 +84,8 @@ fn Session.agreed(self) -> Agreement { @agreement else fail Refusal.no_edition_c
 fn Session.revising(self) -> Revision { @revision else fail Refusal.not_revising }
 
 fn Session.use(edit self, wanted: Int?, system: System) -> Reply {
+  claim if fails { identical(self, old self) } else { @revision is none }
+
   if @revision is not none { fail Refusal.already_revising }
   saved = database.state()
   number = wanted else saved.latest()
@@ -84,7 +94,16 @@ fn Session.use(edit self, wanted: Int?, system: System) -> Reply {
   :ok("edition {number} {system.name.upper_ascii()}")
 }
 
+fn Session.answer(self, query: Query) -> Reply {
+  agreed = @agreed()
+  catalog = @revision?.draft else agreed.catalog
+  work.run(() => queries.answer(catalog.value, agreed.system, query))
+}
+
 fn Session.revise(edit self, curator: Str) -> Reply {
+  claim identical(@agreement, old @agreement)
+  claim if fails { identical(self, old self) } else { not @is_reviewed() }
+
   if @revision is not none { fail Refusal.already_revising }
   agreed = @agreed()
 
@@ -94,9 +113,40 @@ fn Session.revise(edit self, curator: Str) -> Reply {
   :ok("revising edition {agreed.edition} as {curator}")
 }
 
+fn Session.change(edit self, change: Change) -> Reply {
+  claim identical(@agreement, old @agreement)
+  claim if fails { identical(self, old self) } else { not @is_reviewed() }
+
+  current = @revising()
+  @revision = work.run(() => current.after(change))
+  :ok("drafted")
+}
+
+fn Session.preview(edit self) -> Reply {
+  claim identical(@agreement, old @agreement)
+  claim if fails { identical(self, old self) } else { @is_previewed_by(result) }
+
+  current = @revising()
+  system = @agreed().system
+  (lines, reviewed) = work.run(() => current.preview(system))
+  @revision = reviewed
+  :lines(lines)
+}
+
+fn Session.discard(edit self) -> Reply {
+  claim identical(@agreement, old @agreement)
+  claim if fails { identical(self, old self) } else { @revision is none }
+
+  _ = @revising()
+  @revision = none
+  :ok("discarded")
+}
+
 // Replies once the edition is on disk. If the outcome is unknown it's safe to try again, because a
 // draft that was saved is then stale.
 fn Session.publish(edit self, title: Str) -> Reply {
+  claim if fails { identical(self, old self) } else { @revision is none }
+
   current = @revising()
   agreed = @agreed()
   number = database.change(rules.no_caller(), (state, tx) => {

@@ -18,8 +18,15 @@ pub const options: listener.Options = listener.Options {
 }
 
 pub fn handle_connection(edit connection: listener.Connection, curators: config.Tokens) {
+  // By the time that a reviewed draft is published, its preview has left the server.
+  claim before Session.publish(publisher, _) {
+    if publisher.is_reviewed() { has_sent_preview(publisher) }
+  }
+
   var session = Session.new()
   loop {
+    invariant if session.is_reviewed() { has_sent_preview(session) }
+
     connection.mark_idle()  // A shutdown doesn't wait for a connection that is between requests.
     line = connection.read_line(max_line_size)
     if line.trim().is_empty() { continue }
@@ -35,6 +42,13 @@ pub fn handle_connection(edit connection: listener.Connection, curators: config.
     if session.has_draft() { connection.flush() }
     if is_last(reply, session) { return }
   }
+}
+
+spec fn has_sent_preview(session: Session) -> Bool {
+  (any respond(_, _, _, _) returned reply {
+    session.is_previewed_by(reply)
+      and any listener.Connection.send(_, sent) returned _ { sent == reply.encode().bytes }
+  }) and after listener.Connection.send(_, _) returned _ { listener.Connection.flush returned _ }
 }
 
 fn respond(edit session: Session, line: [u8], socket: net.Conn, curators: config.Tokens) -> Reply {
