@@ -12,7 +12,7 @@ import server/listener
 import server/rules
 import server/saved_state
 import ./first_edition
-import ./state { database, Edition }
+import ./state { database, Edition, State }
 import ./talk
 
 data Options is cli.Cli {
@@ -21,13 +21,15 @@ data Options is cli.Cli {
 }
 
 fn publish_first_edition() {
-  catalog = Frozen.of(first_edition.build())
+  // It can only go into an empty store.
+  claim before State.publish(_, base, edition) { base == 0 and edition.catalog.is_up_to_date() }
+
   _ = database.change(rules.no_caller(), (state, tx) => {
     state.publish(0, Edition {
       title: first_edition.title,
       curator: "server",
       published: tx.now,
-      catalog,
+      catalog: Frozen.of(first_edition.build()),
     })
   })
 }

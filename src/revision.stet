@@ -23,6 +23,8 @@ pub spec fn Revision.is_reviewed(self) -> Bool { @review is :done }
 
 pub fn Revision.new(curator: Str, original: Frozen<Catalog>) -> Revision {
   claim result.review is :not_done
+    and identical(result.draft, original)
+    and identical(result.original, original)
 
   Revision { curator, original, draft: original }
 }

@@ -9,7 +9,7 @@ import ./queries
 import ./refusal { Refusal }
 import ./reply { Reply }
 import ./revision { Change, Revision }
-import ./state { database }
+import ./state { database, State }
 import ./units { System }
 import ./work
 
@@ -33,6 +33,22 @@ pub spec fn Session.is_reviewed(self) -> Bool {
   @revision is some(current) and current.is_reviewed()
 }
 
+// True if these are the session's units, and its draft or else its edition.
+spec fn Session.reads(self, catalog: Catalog, system: System) -> Bool {
+  @agreement is some(agreed)
+    and system == agreed.system
+    and identical(
+      catalog,
+      if @revision is some(current) { current.draft.value } else { agreed.catalog.value },
+    )
+}
+
+spec fn Session.is_answered_by(self, query: Query, reply: Reply) -> Bool {
+  any queries.answer(catalog, system, asked) returned given {
+    @reads(catalog, system) and identical(asked, query) and identical(given, reply)
+  }
+}
+
 // True if the reply shows every value that differs between the session's edition and its draft.
 pub spec fn Session.is_previewed_by(self, reply: Reply) -> Bool {
   opaque
@@ -54,7 +70,10 @@ pub fn Session.respond(
     identical(@agreement, old @agreement)
   }
 
-  // An answer comes from the session's own catalog, and can't read what others have published.
+  // An answer comes from the session's own draft or edition, in its own units, and can't read what
+  // others have published.
+  claim if succeeds and request is :query(query) { @is_answered_by(query, result) }
+  claim before queries.answer(catalog, system, _) { (old self).reads(catalog, system) }
   claim if request is :query(_) { saved_state.Database.state never called }
 
   // PREVIEW's reply shows every value that the draft moves, and nothing else counts as a review.
@@ -84,6 +103,16 @@ fn Session.agreed(self) -> Agreement { @agreement else fail Refusal.no_edition_c
 fn Session.revising(self) -> Revision { @revision else fail Refusal.not_revising }
 
 fn Session.use(edit self, wanted: Int?, system: System) -> Reply {
+  // The session gets the constants that the store has under the number that it asked for.
+  claim if succeeds {
+    @agreement is some(agreed)
+      and agreed.system == system
+      and any saved_state.Database<State>.state(_) returned saved {
+        agreed.edition == (wanted else saved.latest())
+          and identical(saved.editions.get(agreed.edition)?.catalog, some(agreed.catalog))
+      }
+  }
+
   claim if fails { identical(self, old self) } else { @revision is none }
 
   if @revision is not none { fail Refusal.already_revising }
@@ -95,6 +124,8 @@ fn Session.use(edit self, wanted: Int?, system: System) -> Reply {
 }
 
 fn Session.answer(self, query: Query) -> Reply {
+  claim if succeeds { @is_answered_by(query, result) }
+
   agreed = @agreed()
   catalog = @revision?.draft else agreed.catalog
   work.run(() => queries.answer(catalog.value, agreed.system, query))
@@ -145,6 +176,26 @@ fn Session.discard(edit self) -> Reply {
 // Replies once the edition is on disk. If the outcome is unknown it's safe to try again, because a
 // draft that was saved is then stale.
 fn Session.publish(edit self, title: Str) -> Reply {
+  // The store is only given the reviewed draft, and the number of the edition that it began from.
+  claim before State.publish(_, base, edition) {
+    old @agreement is some(agreed)
+      and old @revision is some(current)
+      and current.is_reviewed()
+      and base == agreed.edition
+      and identical(edition.catalog, current.draft)
+      and (if agreed.catalog.is_up_to_date() { edition.catalog.is_up_to_date() })
+  }
+
+  // The session moves to the edition that was saved, and keeps its units.
+  claim if succeeds {
+    old @agreement is some(was)
+      and @agreement is some(now)
+      and now.system == was.system
+      and any State.publish(_, _, edition) returned number {
+        number == now.edition and identical(edition.catalog, now.catalog)
+      }
+  }
+
   claim if fails { identical(self, old self) } else { @revision is none }
 
   current = @revising()

@@ -20,6 +20,13 @@ pub State is saved_state.Stored {
     editions_are_fixed = after.editions.all_old_rows(before.editions, _ => false)
     kept = tx.keeps_rule("a published edition is never changed or removed", editions_are_fixed)
     proved require kept
+
+    // With a gap in the numbers, `latest` would name an older edition, and a draft of that would
+    // undo the newer ones.
+    numbered_in_order =
+      after.editions.all_changes(before.editions, (number, _, _) => number == after.latest())
+    kept_in_order = tx.keeps_rule("a new edition takes the next number", numbered_in_order)
+    proved require kept_in_order
   }
 }
 
@@ -35,6 +42,7 @@ pub fn State.publish(edit self, base: Int, take edition: Edition) -> Int {
   // A draft that began before someone else's edition can't go on top of it.
   claim succeeds == (base == old @editions.size())
   claim if succeeds { result == base + 1 and @editions.size() == result }
+  claim if succeeds { identical(@editions.get(result), some(old edition)) }
 
   @check_is_latest(base)
   @editions.insert(base + 1, edition)

@@ -27,6 +27,10 @@ test "an edition can be added, but not changed or removed" {
   expect not is_allowed(state => state.editions.remove(1))
 }
 
+test "a new edition has to take the next number" {
+  expect not is_allowed(state => state.editions.insert(each(-1, 0, 3), empty_edition()))
+}
+
 test "only a revision of the latest edition can be published" {
   var state = State {}
   expect state.publish(0, empty_edition()) == 1
