@@ -12,6 +12,7 @@ import server/listener
 import server/rules
 import server/saved_state
 import ./first_edition
+import ./session { Session }
 import ./state { database, Edition, State }
 import ./talk
 
@@ -19,6 +20,10 @@ data Options is cli.Cli {
   listen: net.Address,  // where clients connect
   data: cli.File?,      // the folder that holds the editions (data by default)
 }
+
+// Only the first start and a caller's PUBLISH can save anything.
+claim never uses saved_state.Database.change except [publish_first_edition, talk.handle_connection]
+claim never uses saved_state.Database.change except [publish_first_edition, Session.publish]
 
 fn publish_first_edition() {
   // It can only go into an empty store.

@@ -1,6 +1,6 @@
 // These tests run the real main on a simulated network, disk and clock.
 import tasks
-import server/scenarios { power_loss, set_disk_fault, start, wait, write_bytes }
+import server/scenarios { kill, power_loss, set_disk_fault, start, wait, write_bytes }
 
 with scenarios
 
@@ -141,6 +141,70 @@ test "nothing can be changed without a curator's token" {
     reply = write_bytes("reader", "REVISE {token_of("eve")}\nDEFINE x = 1\n", 1s)
     expect reply.bytes() == "ERR denied that isn't a curator's token\n"
     expect reply.is_closed()
+  })
+}
+
+test "a token has to be exact" {
+  with_server(() => {
+    token = token_of("ann")
+    for i, guess in [
+      "ann",
+      "ann:{token}",
+      token.first_bytes(token.size - 1),
+      "{token}0",
+      token.upper_ascii(),
+      "{token} {token}",
+    ] {
+      reply = write_bytes("guesser {i}", "USE 1 SI\nREVISE {guess}\nDEFINE x = 1\n", 1s)
+      expect reply.bytes() == "OK edition 1 SI\nERR denied that isn't a curator's token\n"
+      expect reply.is_closed()
+    }
+  })
+}
+
+// Returns all that a caller with no token is sent, for each command and for each kind of refusal.
+fn outsider_sees(connection: Str) -> List<Text> {
+  [
+    "HELP",
+    "UNITS",
+    "EDITIONS",
+    "GET G",
+    "USE 2 SI",
+    "USE latest SI",
+    "LIST",
+    "SHOW G",
+    "SHOW secret",
+    "GET G",
+    "GET secret",
+    "GET t_P",
+    "GET G + c",
+    "SOURCES l_P",
+    "GET (",
+    "FETCH G",
+    "DEFINE secret = 1",
+    "MEASURE G = 1 +- 1",
+    "REMOVE secret",
+    "PREVIEW",
+    "PUBLISH mine",
+    "DISCARD",
+    "REVISE {token_of("eve")}",
+  ].map(request => send(connection, request))
+}
+
+test "an outsider can't tell what the tokens are, or what's in a draft" {
+  with_server(() => {
+    seen = outsider_sees("first")
+    expect seen.all(reply => not reply.is_empty())
+
+    draft_new_g("ann")
+    expect send("ann", "DEFINE secret = 42\nREMOVE t_P\nPREVIEW").contains("\nadded secret 42 ")
+    expect outsider_sees("second") == seen
+
+    kill()
+    start(["CURATORS=cy:{token_of("cy")}"])
+    expect outsider_sees("third") == seen
+    expect send("cy", "USE 1 SI\nREVISE {token_of("cy")}").ends_with("revising edition 1 as cy")
+    expect send("former", "REVISE {token_of("ann")}") == "ERR denied that isn't a curator's token"
   })
 }
 

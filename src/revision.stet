@@ -12,7 +12,7 @@ pub type Change = enter(name: Text, definition: Definition) | remove(name: Text)
 type Review = not_done | no_changes | done
 
 pub type Revision {
-  curator: Text,
+  pub readonly curator: Text,
   pub readonly original: Frozen<Catalog>,
   pub readonly draft: Frozen<Catalog>,
   review: Review = :not_done,
@@ -60,7 +60,9 @@ pub fn Revision.preview(self, system: System) -> (List<Text>, Revision) {
 pub fn Revision.to_edition(self, title: Str, now: Moment) -> Edition {
   // What's published is the draft that was previewed.
   claim succeeds == (@review is :done)
-  claim if succeeds { identical(result.catalog, @draft) }
+  claim if succeeds {
+    identical(result.catalog, @draft) and result.curator == @curator
+  }
 
   match @review {
     :not_done => fail Refusal.unreviewed

@@ -29,6 +29,8 @@ pub fn Session.has_agreed(self) -> Bool { @agreement is not none }
 
 pub fn Session.has_draft(self) -> Bool { @revision is not none }
 
+pub spec fn Session.curator(self) -> Text? { @revision?.curator }
+
 pub spec fn Session.is_reviewed(self) -> Bool {
   @revision is some(current) and current.is_reviewed()
 }
@@ -79,6 +81,9 @@ pub fn Session.respond(
   // PREVIEW's reply shows every value that the draft moves, and nothing else counts as a review.
   claim if succeeds and request is :preview { @is_previewed_by(result) }
   claim if @is_reviewed() and request is not :preview { identical(self, old self) }
+
+  // A draft stays in its session until PUBLISH.
+  claim if request is not :publish(_) { saved_state.Database.change never called }
 
   // A refused request changes nothing.
   claim if fails { identical(self, old self) }
@@ -133,6 +138,7 @@ fn Session.answer(self, query: Query) -> Reply {
 
 fn Session.revise(edit self, curator: Str) -> Reply {
   claim identical(@agreement, old @agreement)
+  claim if succeeds { @curator() == curator }
   claim if fails { identical(self, old self) } else { not @is_reviewed() }
 
   if @revision is not none { fail Refusal.already_revising }
@@ -145,7 +151,7 @@ fn Session.revise(edit self, curator: Str) -> Reply {
 }
 
 fn Session.change(edit self, change: Change) -> Reply {
-  claim identical(@agreement, old @agreement)
+  claim identical(@agreement, old @agreement) and @curator() == (old self).curator()
   claim if fails { identical(self, old self) } else { not @is_reviewed() }
 
   current = @revising()
@@ -154,7 +160,7 @@ fn Session.change(edit self, change: Change) -> Reply {
 }
 
 fn Session.preview(edit self) -> Reply {
-  claim identical(@agreement, old @agreement)
+  claim identical(@agreement, old @agreement) and @curator() == (old self).curator()
   claim if fails { identical(self, old self) } else { @is_previewed_by(result) }
 
   current = @revising()
@@ -183,6 +189,7 @@ fn Session.publish(edit self, title: Str) -> Reply {
       and current.is_reviewed()
       and base == agreed.edition
       and identical(edition.catalog, current.draft)
+      and edition.curator == current.curator
       and (if agreed.catalog.is_up_to_date() { edition.catalog.is_up_to_date() })
   }
 

@@ -7,6 +7,7 @@ import ./protocol
 import ./refusal { Refusal }
 import ./reply { Reply }
 import ./session { Session }
+import ./state { State }
 import ./work
 
 const max_line_size = 4_096
@@ -18,6 +19,12 @@ pub const options: listener.Options = listener.Options {
 }
 
 pub fn handle_connection(edit connection: listener.Connection, curators: config.Tokens) {
+  // Nothing is published unless this caller has given a curator's token, and it's in their name.
+  claim before State.publish(_, _, edition) { is_verified(edition.curator, curators) }
+
+  // `curators` holds only hashes, so without the settings no reply can give a token away.
+  claim never uses settings
+
   // By the time that a reviewed draft is published, its preview has left the server.
   claim before Session.publish(publisher, _) {
     if publisher.is_reviewed() { has_sent_preview(publisher) }
@@ -25,6 +32,7 @@ pub fn handle_connection(edit connection: listener.Connection, curators: config.
 
   var session = Session.new()
   loop {
+    invariant if session.curator() is some(name) { is_verified(name, curators) }
     invariant if session.is_reviewed() { has_sent_preview(session) }
 
     connection.mark_idle()  // A shutdown doesn't wait for a connection that is between requests.
@@ -44,6 +52,12 @@ pub fn handle_connection(edit connection: listener.Connection, curators: config.
   }
 }
 
+spec fn is_verified(name: Text, curators: config.Tokens) -> Bool {
+  any auth_throttle.verify_token_text(_, _, tokens) returned :valid(owner) {
+    owner == name and identical(tokens, curators)
+  }
+}
+
 spec fn has_sent_preview(session: Session) -> Bool {
   (any respond(_, _, _, _) returned reply {
     session.is_previewed_by(reply)
@@ -52,6 +66,15 @@ spec fn has_sent_preview(session: Session) -> Bool {
 }
 
 fn respond(edit session: Session, line: [u8], socket: net.Conn, curators: config.Tokens) -> Reply {
+  // A session gets a curator only from the token in its own REVISE.
+  claim if session.curator() is some(name) {
+    (old session).curator() == name or is_verified(name, curators)
+  }
+
+  claim before auth_throttle.verify_token_text(_, token, _) {
+    any protocol.parse(read) returned :revise(given) { read == line and given == token }
+  }
+
   request = work.run(() => protocol.parse(line))
   session.respond(request, token => match auth_throttle.verify_token_text(socket, token, curators) {
     :valid(curator) => curator
