@@ -313,3 +313,66 @@ test "whatever fails, an edition is published whole or not at all, and a confirm
     }
   })
 }
+
+// ## Sending PUBLISH again
+
+const unconfirmed = "ERR unconfirmed the edition may have been saved, so look at EDITIONS"
+
+// Returns the curator and the title of each edition after the first.
+fn revisions(connection: Str) -> List<Text> {
+  send(connection, "EDITIONS").lines()[2..].map(line => line.words().list()[2..].join(" "))
+}
+
+test "PUBLISH can be sent again after it's unconfirmed, and saves one edition" {
+  with_server(() => {
+    review_new_g("ann")
+    set_disk_fault(:error)
+    expect send("ann", "PUBLISH first try") == unconfirmed
+    expect send("ann", "PUBLISH second try").starts_with("ERR unsaved ")
+    expect send("reader", "USE latest SI") == "OK edition 1 SI"
+
+    set_disk_fault(:ok)
+    wait(1m)
+    expect send("ann", "PUBLISH third try") == "OK published edition 2"
+    expect send("ann", "PUBLISH fourth try") == "ERR state that needs a draft, which REVISE starts"
+
+    power_loss()
+    start([])
+    expect revisions("after") == ["ann: third try"]
+  })
+}
+
+test "an unconfirmed draft can't go on top of an edition that was published since" {
+  with_server(() => {
+    for curator in ["ann", "bo"] { review_new_g(curator) }
+    set_disk_fault(:error)
+    expect send("ann", "PUBLISH mine") == unconfirmed
+
+    set_disk_fault(:ok)
+    wait(1m)
+    expect send("bo", "PUBLISH mine") == "OK published edition 2"
+    expect send("ann", "PUBLISH mine")
+      == "ERR stale only the latest edition can be revised, and that's now 2"
+
+    kill()
+    start([])
+    expect revisions("after") == ["bo: mine"]
+  })
+}
+
+test "whatever fails, sending PUBLISH again never saves it twice" {
+  with_server(() => {
+    review_new_g("ann")
+    first = simulate(() => [send("ann", "PUBLISH New G"), send("ann", "PUBLISH New G")])
+    wait(1m)
+    replies = first[..] + [send("ann", "PUBLISH New G")]
+    saved = revisions("reader")
+    expect saved == [] or saved == ["ann: New G"]
+    expect replies.count(reply => reply.starts_with("OK")) <= saved.size
+
+    // An edition that anyone has seen is never lost.
+    power_loss()
+    start([])
+    expect revisions("after") == saved
+  })
+}
