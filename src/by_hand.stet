@@ -158,7 +158,6 @@ pub proof fn ends_on_equal_operands<S: Scope>(steps: [Step], scope: S) {
 
   half = steps[..steps.size / 2]
   steps_stack_up(half, half, scope)
-  prove if is_minus_itself(steps, scope) { identical(steps[..steps.size - 1], half + half) }
 }
 
 // Steps that have a value by themselves put it on top of whatever came before them.
@@ -167,11 +166,5 @@ proof fn steps_stack_up<S: Scope>(first: [Step], second: [Step], scope: S) {
     stack_after(first + second, scope) returns both and identical(both, below + above)
   }
 
-  if second.size > 0 {
-    prove identical(
-      (first + second)[..first.size + second.size - 1],
-      first + second[..second.size - 1],
-    )
-    steps_stack_up(first, second[..second.size - 1], scope)
-  }
+  if second.size > 0 { steps_stack_up(first, second[..second.size - 1], scope) }
 }

@@ -253,7 +253,6 @@ fn Catalog.path_back(self, name: Str, input: Str, affected: Affected) -> List<Te
       and path[0] == name
       and path[1] == input
       and affected.has(path[path.size - 1])
-    invariant every i in 2..path.size { @names_directly(path[i - 1], path[i]) }
 
     path.push(next)
   }
@@ -333,8 +332,6 @@ proof fn ranks_fall_along(catalog: Catalog, chain: [Text], end: Int) {
   claim catalog.constants.get(chain[0]) is some(first)
     and catalog.constants.get(chain[end]) is some(last)
     and last.rank < first.rank
-
-  prove catalog.names_directly(chain[end - 1], chain[end])
 
   if end > 1 { ranks_fall_along(catalog, chain, end - 1) }
 }

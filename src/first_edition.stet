@@ -12,8 +12,6 @@ pub fn build() -> Catalog {
 
   var built = Catalog.new()
   for line in commands.lines() {
-    invariant built.is_up_to_date()
-
     (name, entered) = match line.cut(' ') {
       ("MEASURE", some(rest)) => definition.read_measured(rest)
       ("DEFINE", some(rest)) => definition.read_derived(rest)

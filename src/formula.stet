@@ -88,7 +88,6 @@ pub fn Formula.evaluate<S: Scope>(self, scope: S) -> Quantity {
       stack.last() is some(top) and top.is_exactly_zero()
     }
 
-    proof by_hand.refusals_stay(@steps, done + 1, scope)
     proof if done + 1 < @steps.size {
       by_hand.refusals_stay(@steps[..@steps.size - 1], done + 1, scope)
     }
