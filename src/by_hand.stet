@@ -124,7 +124,7 @@ pub proof fn refusals_stay<S: Scope>(steps: [Step], done: Int, scope: S) {
 }
 
 // Steps come to the same in two scopes that agree on the names that they look up.
-pub proof fn same_names_same_stack<S: Scope>(steps: [Step], one: S, other: S) {
+pub proof fn same_names_same_result<S: Scope>(steps: [Step], one: S, other: S) {
   require every step in steps {
     if step is :constant(name) and one.look_up(name) returns was {
       other.look_up(name) returns now and identical(was, now)
@@ -135,7 +135,11 @@ pub proof fn same_names_same_stack<S: Scope>(steps: [Step], one: S, other: S) {
     stack_after(steps, other) returns now and identical(was, now)
   }
 
-  if steps.size > 0 { same_names_same_stack(steps[..steps.size - 1], one, other) }
+  claim every base in 0..7 {
+    if powers_after(steps, base, one) is some(was) { powers_after(steps, base, other) == was }
+  }
+
+  if steps.size > 0 { same_names_same_result(steps[..steps.size - 1], one, other) }
 }
 
 // ## A formula minus itself

@@ -37,7 +37,15 @@ pub fn Catalog.constant(self, name: Str) -> read Constant fails Refusal {
 }
 
 pub Catalog is Scope {
-  fn look_up(self, name: Str) -> Quantity fails Refusal { @constant(name).quantity }
+  fn look_up(self, name: Str) -> Quantity fails Refusal {
+    claim if succeeds {
+      identical(some(result), @quantity_of(name))
+    } else {
+      not @constants.has(name)
+    }
+
+    @constant(name).quantity
+  }
 }
 
 // Returns a catalog in which a constant is added or replaced, and all that depend on it are worked
@@ -50,7 +58,7 @@ pub fn Catalog.with_constant(self, name: Str, definition: Definition) -> Catalog
 
   claim if fails :cycle(path) { @would_be_cycle(name, definition, path) }
 
-  // It changes that one definition and no other, and leaves no quantity behind.
+  // It changes that one definition and no other, and leaves no quantity out of date.
   claim if succeeds {
     every other: Text {
       identical(
@@ -262,7 +270,7 @@ fn Catalog.path_back(self, name: Str, input: Str, affected: Affected) -> List<Te
 
 // ## No quantity is out of date
 
-// True if each constant's quantity is what its definition comes to in this catalog.
+// True if each constant's units work out, and its quantity is what its definition comes to here.
 //
 // This isn't a claim on the type, because that would be tested whenever an edition is read from
 // disk. Any later change to the rounding would then make old editions unreadable.
@@ -281,6 +289,7 @@ pub spec fn Catalog.comes_to(self, name: Text, definition: Definition, quantity:
       and identical(found, quantity)
     :derived(formula) => by_hand.stack_after(formula.steps, self) returns stack
       and identical(stack.last(), some(quantity))
+      and by_hand.units_work_out(formula.steps, self)
   }
 }
 
@@ -302,7 +311,7 @@ proof fn only_inputs_matter(one: Catalog, other: Catalog, name: Text, constant: 
   }
 
   if constant.definition.origin is :derived(formula) {
-    by_hand.same_names_same_stack(formula.steps, one, other)
+    by_hand.same_names_same_result(formula.steps, one, other)
   }
 }
 

@@ -54,6 +54,7 @@ pub fn Formula.evaluate<S: Scope>(self, scope: S) -> Quantity {
 
   claim if fails { stack_after(@steps, scope) fails _ }
 
+  // A catalog relies on these two, to keep its constants in order and to report only real cycles.
   claim if succeeds {
     every step in @steps {
       if step is :constant(name) { scope.look_up(name) returns _ }

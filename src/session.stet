@@ -85,7 +85,7 @@ pub fn Session.respond(
   // A draft stays in its session until PUBLISH.
   claim if request is not :publish(_) { saved_state.Database.change never called }
 
-  // A refused request changes nothing.
+  // A refused request leaves the session as it was.
   claim if fails { identical(self, old self) }
 
   match request {
