@@ -8,6 +8,8 @@
   a measurement of its own, and derives the others from it.
 - **What if two curators revise at once?** The first to publish wins. The other is refused and
   starts again from the new edition, since a merge would publish values that nobody had reviewed.
+- **When has a curator been shown a preview?** Here it's once the server has sent it. So a script
+  may send `PREVIEW` and `PUBLISH` together, and nothing makes it read the first reply.
 - **Which constants should a new server have?** Edition 1 is src/first_edition.txt. Its figures were
   entered without the CODATA tables at hand, so check them before relying on them. It leaves out
   CODATA's correlations, so a derived uncertainty can differ from theirs, by about a tenth for
@@ -21,6 +23,8 @@
 5. A published edition is never changed or lost.
 6. Nothing is published until its curator has been shown every value that moves.
 7. Publishing never undoes another curator's edition unseen.
+8. Only the holder of a curator's token can publish, and only in that curator's name.
+9. Nobody else sees a draft until it's published, and no reply gives a token away.
 
 ## Other rules
 - A constant keeps its dimension, so a slip in the units is refused. To change it, remove the

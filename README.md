@@ -75,24 +75,47 @@ as 0 +- 0.
 
 ## What's proved
 
-- A formula's `+` and `-` refuse quantities of different dimensions, and so does a conversion.
-  Working out the dimension of a product or a unit is only tested.
-- Subtracting a quantity from an equal one succeeds, and gives exactly zero with no source of
-  uncertainty.
-- No edition or draft has a constant that depends on itself, however long the chain. That rests on
-  a check that runs whenever a constant is added. That a curator's attempt gets `ERR cycle`, and
-  that every other definition is accepted, is only tested.
-- A session's edition and units change only by its own `USE` or `PUBLISH`, and its lookups don't
-  read the store.
-- No change to the store alters or removes a published edition. That's also checked before each save.
-- The store accepts a new edition exactly when it's said to revise the latest one. That the session
-  passes the right number is only tested.
-- A preview has a line for every constant that's added, removed, or has a new value or uncertainty.
-  A new or changed draft counts as unreviewed, and can't be made into an edition. What the lines
-  say, and that only a preview counts as a review, are only tested.
+The numbers are those of the rules in NOTES.md.
 
-The proofs about the store take its library at its word. Everything else is only tested: the
-arithmetic against a floating-point model and CODATA's derived values, revisions against a model
-that starts afresh each time, tokens, curators who publish at once, and crashes and disk faults in
-simulation. test/run.py tries the built server with the longest lines, a full edition, 200 callers
-and a kill.
+1. **Dimensions.** No part of a formula adds or subtracts unlike dimensions, in a `GET`, a `SOURCES`
+   or a definition, and nor does a conversion. A result has the dimension that its products,
+   quotients, powers and roots give, and a formula whose units work out is never refused as a
+   mismatch. The dimension of each named unit is only tested.
+2. **Cycles.** No edition or draft has a constant that depends on itself, however long the chain. A
+   definition gets `ERR cycle` exactly when it would make one, and the chain that it's given is a
+   real one. `REMOVE` takes out a constant exactly when no other names it. That a definition with
+   nothing wrong is accepted is only tested.
+3. **Zero.** If a formula has a value, then that formula minus itself is exactly zero, with no
+   source of uncertainty. If `GET` can give it in the units that were asked for, it says `0 +- 0`.
+   Other cancellations, such as `a + b - a - b`, are only tested.
+4. **Sessions.** A lookup is answered from the session's own draft, or else its edition, in its own
+   units, and doesn't read the store. The edition and units change only by its own `USE`, which
+   takes what the store has under that number, or its own `PUBLISH`.
+5. **Editions.** No change to the store alters or removes a published edition, or skips a number.
+   Both are also checked before each save. That editions survive a crash is only tested.
+6. **Previews.** Only a draft that has had a `PREVIEW` since its last change can be published, and by
+   then the server has sent that reply. It has a line with the name and the old and new quantities of
+   every constant that's added, removed, or has a new value or uncertainty. No dependent is left
+   behind: in the first edition each quantity is what its definition comes to, and every revision
+   keeps that so. How a quantity is written out, and how far a line says that it moved, are only
+   tested. The server can't know that the curator received the preview, or read it.
+7. **Two curators.** A session gives the store its draft with the number of the edition that the draft
+   began from, and the store accepts that exactly when it's the latest. A `PUBLISH` that fails keeps
+   that number, which is why sending it again can't save it twice.
+8. **Tokens.** Apart from the first edition, nothing is saved except by a `PUBLISH` from a caller whose
+   own `REVISE` had a curator's token, and the edition bears that curator's name. Reading `CURATORS`
+   and comparing a token are the library's work, and are only tested here.
+9. **Secrets.** No request but `PUBLISH` writes to the store. The code that answers callers has only
+   the tokens' hashes, and can't read the settings. That an outsider's replies are the same whatever
+   the tokens and drafts are is only tested.
+
+The proofs begin at a request that has been parsed, so reading a line or a formula is only tested.
+They're about requests that finish, and don't rule out a panic, which would close that connection.
+They take the libraries for the store, the connection and large numbers at their word. An edition
+that's read from disk is checked for cycles, but its quantities aren't worked out again.
+
+Everything else is only tested: the arithmetic against a floating-point model and CODATA's derived
+values, units against working them out by hand, revisions against models that start afresh each
+time, two curators' sessions against a model, curators who publish at once, and crashes, disk faults
+and a repeated `PUBLISH` in simulation. test/run.py tries the built server with the longest lines, a
+full edition, 200 callers and a kill.
