@@ -110,7 +110,8 @@ The numbers are those of the rules in NOTES.md.
    the tokens and drafts are is only tested.
 
 The proofs begin at a request that has been parsed, so reading a line or a formula is only tested.
-They're about requests that finish, and don't rule out a panic, which would close that connection.
+So are passing a change on to the draft's constants, and turning a refusal into its `ERR` line. The
+proofs are about requests that finish, and don't rule out a panic, which would close that connection.
 They take the libraries for the store, the connection and large numbers at their word. An edition
 that's read from disk is checked for cycles, but its quantities aren't worked out again.
 
