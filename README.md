@@ -115,6 +115,9 @@ proofs are about requests that finish, and don't rule out a panic, which would c
 They take the libraries for the store, the connection and large numbers at their word. An edition
 that's read from disk is checked for cycles, but its quantities aren't worked out again.
 
+A session that refused every request would keep rules 4 to 9 too, and it's the tests that show a
+valid one being carried out.
+
 Everything else is only tested: the arithmetic against a floating-point model and CODATA's derived
 values, units against working them out by hand, revisions against models that start afresh each
 time, two curators' sessions against a model, curators who publish at once, and crashes, disk faults
