@@ -1,51 +1,9 @@
 #!/usr/bin/env python3
-"""Tries the built server at its largest sizes, with many callers, and across a kill.
-
-The test runner sets PROGRAM and PORT, and starts this in an empty folder.
-"""
-import os
-import socket
-import subprocess
+"""Tries the built server at its largest sizes, with many callers, and across a kill."""
 import time
 from concurrent.futures import ThreadPoolExecutor
 
-PORT = int(os.environ["PORT"])
-TOKEN = "0123456789abcdef0123456789abcdef"
-
-
-def start_server():
-    server = subprocess.Popen(
-        [os.environ["PROGRAM"], "--listen", f"127.0.0.1:{PORT}", "--data", "data"],
-        env={**os.environ, "CURATORS": f"ann:{TOKEN}"},
-        stdout=subprocess.PIPE,
-    )
-    assert server.stdout.readline().startswith(b"listening"), "the server didn't start"
-    return server
-
-
-class Client:
-    def __init__(self):
-        self.socket = socket.create_connection(("127.0.0.1", PORT), timeout=100)
-        self.replies = self.socket.makefile(encoding="utf-8")
-        assert self.ask("USE latest SI").startswith("OK edition")
-
-    def send(self, line):
-        self.socket.sendall(line.encode() + b"\n")
-
-    def receive(self):
-        """Returns one line, or a list of them for a listing."""
-        first = self.replies.readline().rstrip("\n")
-        if not first.startswith("LINES "):
-            return first
-        return [self.replies.readline().rstrip("\n") for _ in range(int(first[6:]))]
-
-    def ask(self, line):
-        self.send(line)
-        return self.receive()
-
-    def expect(self, line, wanted):
-        reply = self.ask(line)
-        assert reply == wanted, f"{line[:60]} gave {reply}"
+from console import TOKEN, Client, start_server
 
 
 def try_the_longest_lines():
