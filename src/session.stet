@@ -51,6 +51,12 @@ spec fn Session.is_answered_by(self, query: Query, reply: Reply) -> Bool {
   }
 }
 
+spec fn Session.would_add_constant(self, request: Request) -> Bool {
+  request is :change(:enter(name, _))
+    and @revision is some(current)
+    and not current.draft.constants.has(name)
+}
+
 // True if the reply shows every value that differs between the session's edition and its draft.
 pub spec fn Session.is_previewed_by(self, reply: Reply) -> Bool {
   opaque
@@ -84,6 +90,12 @@ pub fn Session.respond(
 
   // A draft stays in its session until PUBLISH.
   claim if request is not :publish(_) { saved_state.Database.change never called }
+
+  // Whatever has been published can be revised, so only a lookup or a new constant has a limit on
+  // its time and memory.
+  claim before work.run(_) {
+    request is :query(_) or (old self).would_add_constant(request)
+  }
 
   // A refused request leaves the session as it was.
   claim if fails { identical(self, old self) }
