@@ -44,5 +44,7 @@
 - The connection is closed after a wrong token, a line of over 4,096 bytes, an hour of silence, or
   an unknown command before the first `USE`.
 - An edition may have 2,000 constants. Powers run from -99 to 99, and numbers other than zero from
-  about 1e-1000 to 1e1000 in size. A formula may nest 63 pairs of parentheses. Reading a request, and
-  working it out, may each take 10 s of processor time and 256 MB.
+  about 1e-1000 to 1e1000 in size. A formula may nest 63 pairs of parentheses.
+- Reading a request, looking something up and adding a constant may each take 10 s of processor time
+  and 256 MB. Replacing or removing a constant, and `PREVIEW`, take as long as they need, so that a
+  published measurement can always be revised. Only the process's memory limits them.

@@ -167,7 +167,12 @@ fn Session.change(edit self, change: Change) -> Reply {
   claim if fails { identical(self, old self) } else { not @is_reviewed() }
 
   current = @revising()
-  @revision = work.run(() => current.after(change))
+  @revision = if change is :enter(name, _) and not current.draft.constants.has(name) {
+    work.run(() => current.after(change))
+  } else {
+    work.run_to_end(() => current.after(change))
+  }
+
   :ok("drafted")
 }
 
@@ -177,7 +182,7 @@ fn Session.preview(edit self) -> Reply {
 
   current = @revising()
   system = @agreed().system
-  (lines, reviewed) = work.run(() => current.preview(system))
+  (lines, reviewed) = work.run_to_end(() => current.preview(system))
   @revision = reviewed
   :lines(lines)
 }

@@ -1,12 +1,23 @@
-// Exact arithmetic on a short line can take a long time, so it's limited, and kept off the core
-// that serves the other callers.
+// Exact arithmetic on a short line can take a long time, so it's kept off the core that serves the
+// other callers.
 import cores
 import tasks
 import ./refusal { Refusal }
 
-const limits: tasks.Limits = tasks.Limits { cpu: :total(10s), memory: 256 << 20 }
+const request_limits: tasks.Limits = tasks.Limits { cpu: :total(10s), memory: 256 << 20 }
 
+// Stops the job if it takes too much time or memory.
 pub fn run<T: Copy + Owned>(job: pure fn() -> T fails Refusal) -> T {
+  run_within(request_limits, job)
+}
+
+// This is for a curator's work on constants that are already there. Each was accepted on its own,
+// so together they can pass any limit. Only the process's memory bounds it.
+pub fn run_to_end<T: Copy + Owned>(job: pure fn() -> T fails Refusal) -> T {
+  run_within(tasks.Limits {}, job)
+}
+
+fn run_within<T: Copy + Owned>(limits: tasks.Limits, job: pure fn() -> T fails Refusal) -> T {
   outcome = tasks.isolated(limits, f: () => cores.compute(job)) catch tasks.StopReport(report) {
     fail refusal_for(report)
   }

@@ -6,6 +6,7 @@ That takes more memory than a lookup may, and its preview takes more time.
 from console import TOKEN, Client, start_server
 
 MEASUREMENTS, DEPENDENTS = 625, 1345
+FACTOR = "(c^2 * 1.23457 / 6.00043)"
 
 
 def publish(curator, changed, edition):
@@ -25,7 +26,7 @@ try:
     # The edition is much quicker to fill while `mean` has only one source.
     curator.expect("DEFINE mean = y0", "OK drafted")
     for i in range(1, DEPENDENTS + 1):
-        curator.expect(f"DEFINE x{i} = {i} * mean * c^2", "OK drafted")
+        curator.expect(f"DEFINE x{i} = {i} * mean * {FACTOR}", "OK drafted")
     publish(curator, MEASUREMENTS + 1 + DEPENDENTS, edition=2)
 
     total = "+".join(f"y{i}" for i in range(MEASUREMENTS))
@@ -34,6 +35,6 @@ try:
 
     curator.expect("MEASURE y0 = 2.625 +- 0.1 [kg]", "OK drafted")
     publish(curator, 2 + DEPENDENTS, edition=4)
-    Client().expect("GET x1000 / c^2", "OK 2001 +- 4 [kg]")
+    Client().expect(f"GET x1000 / {FACTOR}", "OK 2001 +- 4 [kg]")
 finally:
     server.kill()
