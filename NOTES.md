@@ -45,6 +45,8 @@
   an unknown command before the first `USE`.
 - An edition may have 2,000 constants. Powers run from -99 to 99, and numbers other than zero from
   about 1e-1000 to 1e1000 in size. A formula may nest 63 pairs of parentheses.
+- An edition may take 64 MiB when it's saved. `PUBLISH` refuses a larger draft with `ERR limit`, and
+  keeps it. Hundreds of constants that each depend on hundreds of measurements can reach that.
 - Reading a request, looking something up and adding a constant may each take 10 s of processor time
   and 256 MB. Replacing or removing a constant, and `PREVIEW`, take as long as they need, so that a
   published measurement can always be revised. Only the process's memory limits them.

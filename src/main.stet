@@ -13,7 +13,7 @@ import server/rules
 import server/saved_state
 import ./first_edition
 import ./session { Session }
-import ./state { database, Edition, State }
+import ./state { database, Edition, State, store_options }
 import ./talk
 
 data Options is cli.Cli {
@@ -63,7 +63,7 @@ fn main() {
   }
 
   data: Path = options.data?.path() else "data"
-  with saved_state.Store = database.open_in(data) {
+  with saved_state.Store = database.open_in(data, store_options) {
     if database.state().latest() == 0 { publish_first_edition() }
     database.upkeep().run(() => run_listener(options.listen, curators))
   }

@@ -28,6 +28,7 @@ pub type Refusal =
   | wrong_token
   | unreviewed
   | nothing_to_publish
+  | too_large_to_save(max_mib: Int)
   | not_saved
   | maybe_saved
   | too_costly
@@ -38,7 +39,7 @@ pub fn Refusal.code(self) -> Str {
   match self {
     :syntax(_) => "syntax"
     :unknown_command => "command"
-    :too_deep | :full(_) | :too_costly => "limit"
+    :too_deep | :full(_) | :too_large_to_save(_) | :too_costly => "limit"
     :unknown_edition(_) | :unknown_system(_) | :unknown_unit(_) | :unknown_constant(_) => "unknown"
     :mismatch(_, _) | :no_root_of(_) | :changes_dimension(_, _, _) => "dimension"
     :exponent_too_large | :out_of_range | :division_by_zero => "math"
@@ -84,6 +85,8 @@ pub fn Refusal.message(self) -> Text {
     :wrong_token => "that isn't a curator's token"
     :unreviewed => "PREVIEW the draft as it is now first"
     :nothing_to_publish => "the draft changes nothing"
+    :too_large_to_save(max_mib) =>
+      "an edition may take {max_mib} MiB when it's saved, so make the draft smaller"
     :not_saved => "the server couldn't save the edition, but your draft is kept"
     :maybe_saved => "the edition may have been saved, so look at EDITIONS"
     :too_costly => "that takes too much time or memory to work out"

@@ -9,7 +9,7 @@ import ./queries
 import ./refusal { Refusal }
 import ./reply { Reply }
 import ./revision { Change, Revision }
-import ./state { database, State }
+import ./state { database, max_edition_mib, State }
 import ./units { System }
 import ./work
 
@@ -228,6 +228,9 @@ fn Session.publish(edit self, title: Str) -> Reply {
     state.publish(agreed.edition, current.to_edition(title, tx.now))
   }) catch error.Error(failure) {
     Log.line("can't save an edition: {failure}")
+
+    // The store's rules are proved, so it can only reject an edition for its size.
+    if failure.was_rejected() { fail Refusal.too_large_to_save(max_edition_mib) }
     fail if failure.had_no_effect() { Refusal.not_saved } else { Refusal.maybe_saved }
   }
 

@@ -14,6 +14,10 @@ pub State is store.Tables
 
 pub const database = saved_state.Database<State>.new()
 
+// An edition is saved in one piece, and other callers wait while it's encoded.
+pub const max_edition_mib = 64
+pub const store_options = saved_state.Options { max_change_bytes: max_edition_mib << 20 }
+
 pub State is saved_state.Stored {
   // This runs after every change, and nothing is saved if a rule is broken.
   fn rules(before: State, after: State, edit tx: saved_state.Tx) {
