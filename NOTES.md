@@ -1,6 +1,13 @@
 # Notes
 
 ## Open questions
+- **Is a quantity "itself" when it's written another way?** Here rule 3 covers the same formula
+  twice. Two different formulas for one quantity cancel only if nothing in them was rounded, so
+  `GET t_P - sqrt(hbar * G / c^5)` gives about -3.4e-153 +- 3.8e-158 s, which is all rounding.
+  Calling a tiny difference zero would lose real ones, such as `sqrt(1 - 1e-54) - 1`. Keeping roots
+  exact would mend products of roots, but changes what's saved, and not the editions already there.
+- **Is first order enough?** Here it is, so the square of a measurement of 0 +- 1 is 0 +- 0, which
+  looks exact. The alternative is to refuse a product of two uncertain zeros.
 - **Who is a curator?** The spec doesn't say. Here it's whoever has a token from the server's
   settings. Anyone who can reach the port may read.
 - **Are measurements independent?** The spec speaks of shared sources, but not of measurements that
@@ -38,11 +45,13 @@
 - CGS only changes the units of mass and length. It keeps the ampere, and isn't the Gaussian system.
 - There are no units with an offset, such as degrees Celsius. `yr` is the Julian year, and `cal` is
   the thermochemical calorie.
+- `rad` and `sr` are plain numbers, as in the SI, so 1 `[rad/s]` is 1 `[Hz]`, with no factor of 2 pi.
 - `LIST` and `PREVIEW` give a value in SI if it's out of range in the session's units.
 - A value that goes through a rounded root can be previewed as moving by about 1e-60 of itself.
-- A blank line gets no reply. A line that isn't UTF-8, or has control characters, is refused.
-- The connection is closed after a wrong token, a line of over 4,096 bytes, an hour of silence, or
-  an unknown command before the first `USE`.
+- A blank line gets no reply, and a last line with no newline isn't run. A line that isn't UTF-8, or
+  has control characters, is refused.
+- The connection is closed after a wrong token, a line of over 4,096 bytes, a line that takes over
+  30 s to arrive, an hour of silence, or an unknown command before the first `USE`.
 - An edition may have 2,000 constants. Powers run from -99 to 99, and numbers other than zero from
   about 1e-1000 to 1e1000 in size. A formula may nest 63 pairs of parentheses.
 - An edition may take 64 MiB when it's saved. `PUBLISH` refuses a larger draft with `ERR limit`, and

@@ -69,9 +69,10 @@ the number before them, so `1/2 [s]` is half a hertz. Write `[J/(kg K)]`, since 
 refused as ambiguous.
 
 Arithmetic is on exact fractions, apart from `pi`, irrational roots and fractions of over 600 digits,
-which keep 60 digits. A reply rounds a value to 20 digits and an uncertainty to 6. Uncertainty is
-carried to first order, which suits one that's small beside its value: the square of 0 +- 1 comes out
-as 0 +- 0.
+which keep 60 digits. If rounded numbers cancel, their rounding is left over, and the reply doesn't
+say so: `sqrt(2)^2 - 2` gives about -2e-60. A reply rounds a value to 20 digits and an uncertainty
+to 6. Uncertainty is carried to first order, which suits one that's small beside its value: the
+square of 0 +- 1 comes out as 0 +- 0.
 
 ## What's proved
 
@@ -87,7 +88,9 @@ The numbers are those of the rules in NOTES.md.
    nothing wrong is accepted is only tested.
 3. **Zero.** If a formula has a value, then that formula minus itself is exactly zero, with no
    source of uncertainty. If `GET` can give it in the units that were asked for, it says `0 +- 0`.
-   Other cancellations, such as `a + b - a - b`, are only tested.
+   That's for the same formula written twice. Other cancellations, such as `a + b - a - b`, are only
+   tested, and aren't exact once something has been rounded: `t_P - sqrt(hbar * G / c^5)` leaves a
+   tiny value with a tiny uncertainty.
 4. **Sessions.** A lookup is answered from the session's own draft, or else its edition, in its own
    units, and doesn't read the store. The edition and units change only by its own `USE`, which
    takes what the store has under that number, or its own `PUBLISH`.
@@ -109,6 +112,9 @@ The numbers are those of the rules in NOTES.md.
    the tokens' hashes, and can't read the settings. That an outsider's replies are the same whatever
    the tokens and drafts are is only tested.
 
+It's also proved that replacing or removing a constant, and `PREVIEW`, aren't put under the time and
+memory limit that a lookup has. That they then finish on a large edition is only tested.
+
 The proofs begin at a request that has been parsed, so reading a line or a formula is only tested.
 So are passing a change on to the draft's constants, and turning a refusal into its `ERR` line. The
 proofs are about requests that finish, and don't rule out a panic, which would close that connection.
@@ -118,8 +124,9 @@ that's read from disk is checked for cycles, but its quantities aren't worked ou
 A session that refused every request would keep rules 4 to 9 too, and it's the tests that show a
 valid one being carried out.
 
-Everything else is only tested: the arithmetic against a floating-point model and CODATA's derived
-values, units against working them out by hand, revisions against models that start afresh each
-time, two curators' sessions against a model, curators who publish at once, and crashes, disk faults
-and a repeated `PUBLISH` in simulation. test/run.py tries the built server with the longest lines, a
-full edition, 200 callers and a kill.
+Everything else is only tested: values and uncertainties against a floating-point model and CODATA's
+derived values, units against working them out by hand, revisions against models that start afresh
+each time, two curators' sessions against a model, curators who publish at once, and crashes, disk
+faults and a repeated `PUBLISH` in simulation. The scripts in test/ try the built server with the
+longest lines, a full edition, 200 callers, a kill, revisions that are slow or large, and a draft
+that's too large to save.
