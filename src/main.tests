@@ -285,6 +285,19 @@ test "editions survive a power failure, and can be revised again" {
   })
 }
 
+test "rounding cancels in a published constant, and a tiny uncertainty is kept" {
+  with_server(() => {
+    _ = send("ann", "USE 1 SI\nREVISE {token_of("ann")}\nMEASURE z = 0 +- 1e-70")
+    expect send("ann", "GET sqrt(2) + z - sqrt(8) / 2") == "OK 0 +- 1e-70 [1]"
+    expect send("ann", "DEFINE r = sqrt(2)\nPREVIEW\nPUBLISH A root")
+      .ends_with("\nOK published edition 2")
+
+    kill()
+    start([])
+    expect send("after", "USE 2 SI\nGET r^2 - 2") == "OK edition 2 SI\nOK 0 +- 0 [1]"
+  })
+}
+
 test "a draft that can't be saved is kept, and nobody else sees it" {
   with_server(() => {
     review_new_g("ann")

@@ -34,3 +34,26 @@ test "an uncertainty is traced to the original measurements, largest first" {
 }
 
 expect ask("SOURCES l_P * m_P") == "LINES 0"  // G cancels, though each root is rounded.
+
+test "two formulas for one quantity agree, though a root in them is rounded" {
+  expect ask("GET t_P - sqrt(hbar * G / c^5)") == "OK 0 +- 0 [s]"
+  expect ask("GET l_P^2 - hbar * G / c^3") == "OK 0 +- 0 [m^2]"
+  expect ask("GET l_P * m_P - hbar / c") == "OK 0 +- 0 [kg m]"
+  expect ask("GET sqrt(8) - 2 * sqrt(2)") == "OK 0 +- 0 [1]"
+  expect ask("GET 1 / (sqrt(2)^2 - 2)") fails :division_by_zero
+}
+
+test "a measurement that cancels in a long product isn't blamed" {
+  expect ask("GET l_P^6 * m_P^6") == "OK 1.8946663802304697424e-255 +- 0 [kg^6 m^6]"
+  expect ask("SOURCES l_P^6 * m_P^6") == "LINES 0"
+  expect ask("GET l_P") == "OK 1.6162550244237052865e-35 +- 1.81621e-40 [m]"
+}
+
+test "a difference is lost only if it's under 1e-50, and something was rounded" {
+  expect ask("GET sqrt(2) + 1e-49 - sqrt(2)") == "OK 1e-49 +- 0 [1]"
+  expect ask("GET sqrt(2) + 1e-50 - sqrt(2)") == "OK 0 +- 0 [1]"
+  expect ask("GET sqrt(1 + 1e-30) - 1") == "OK 5e-31 +- 0 [1]"
+  expect ask("GET 1 + 1e-70 - 1") == "OK 1e-70 +- 0 [1]"
+  expect ask("GET sqrt(4) + 1e-70 - 2") == "OK 1e-70 +- 0 [1]"
+  expect ask("GET pi + 1e-70 - pi") == "OK 1e-70 +- 0 [1]"
+}
