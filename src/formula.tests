@@ -113,6 +113,92 @@ test "a jumble of tokens is worked out or refused" (picks: List<u8>) {
   _ = evaluate(picks.map(pick => tokens[pick % tokens.size]).join("")) catch _ { return }
 }
 
+// ## Generated formulas that are rounded
+
+// Each is in proportion to one measurement, or to none. The last soon makes a long fraction.
+table Base | written: Str | source: Leaf? {
+  two      | "2"          | none
+  circle   | "pi"         | none
+  a        | "a"          | :a
+  b        | "b"          | :b
+  thrice_b | "(3 * b)"    | :b
+  long     | "(c * pi^9)" | :c
+}
+
+type HalfPower = Int where -4 <= it <= 4
+type Factors = List<(Base, HalfPower)> where it.size <= 6
+
+test "a product of roots is the root of the product, with no other sources" (factors: Factors) {
+  var roots = "1", product = "1"
+  for (base, halves) in factors {
+    roots.add(" * sqrt({base.written})^{halves}")
+    product = "{base.written}^{halves} * {product}"
+  }
+
+  for zero in [
+    "{roots} - sqrt({product})",
+    "-({roots})^2 + {product}",
+    "{roots} / sqrt({product}) - 1",
+  ] {
+    found = evaluate(zero)
+    expect found.value.is_zero() and found.sources.is_empty()
+  }
+
+  left_over = Leaf.all.filter(leaf => {
+    factors.sum(((base, halves)) => if base.source == leaf { Int(halves) } else { 0 }) != 0
+  })
+
+  expect evaluate(roots).sources.keys().sorted() == left_over.map(leaf => "{leaf}")
+}
+
+table Number    | written: Text                 | is_rounded: Bool {
+  third         | "(1 / 3)"                     | false
+  circle        | "pi"                          | false
+  measured      | "a"                           | false
+  whole_root    | "sqrt(4 * b^2)"               | false
+  root          | "sqrt(2)"                     | true
+  measured_root | "sqrt(c)"                     | true
+  long_product  | "(pi^12 / 900000)"            | true
+  long_sum      | "(1 + 1e-700)"                | true
+  long_effect   | "(1 + (a - 3) * pi^6 * pi^6)" | true
+  long_literal  | "0.{"7".repeat(700)}"         | true
+}
+
+// Each of these keeps X above zero.
+table Use | pattern: Str {
+  sum     | "(N + X)"
+  less    | "(X - -N)"
+  product | "(X * N)"
+  divisor | "(N / X)"
+  power   | "(X^-1 * N^0)"
+  root    | "sqrt((X * N)^2)"
+}
+
+type Uses = List<(Use, Number)> where it.size <= 2
+type Places = Int where 1 <= it <= 100
+
+test "a gap is lost exactly when it's under 1e-50 of something rounded" (
+  first: Number,
+  uses: Uses,
+  places: Places,
+) {
+  var text: Text = first.written
+  for (use, number) in uses {
+    text = use.pattern.replace("X", text).replace("N", number.written)
+  }
+
+  is_rounded = first.is_rounded or uses.any(((_, number)) => number.is_rounded)
+  gap = evaluate("{text} * (1 + 3e-{places}) - {text}")
+  if is_rounded and places > 50 {
+    expect gap.value.is_zero() and gap.sources.is_empty()
+    return
+  }
+
+  wanted = evaluate("{text} * 3e-{places}")
+  expect notation.format(gap.value.times(wanted.value.inverse() else panic("X > 0")), 6) == "1"
+  expect gap.sources.keys().sorted() == wanted.sources.keys().sorted()
+}
+
 // ## Generated formulas with units
 
 // There are few of these, so that the two sides of a sum often match.
