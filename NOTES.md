@@ -1,11 +1,6 @@
 # Notes
 
 ## Open questions
-- **Is a quantity "itself" when it's written another way?** Here rule 3 covers the same formula
-  twice. Two different formulas for one quantity cancel only if nothing in them was rounded, so
-  `GET t_P - sqrt(hbar * G / c^5)` gives about -3.4e-153 +- 3.8e-158 s, which is all rounding.
-  Calling a tiny difference zero would lose real ones, such as `sqrt(1 - 1e-54) - 1`. Keeping roots
-  exact would mend products of roots, but changes what's saved, and not the editions already there.
 - **Is first order enough?** Here it is, so the square of a measurement of 0 +- 1 is 0 +- 0, which
   looks exact. The alternative is to refuse a product of two uncertain zeros.
 - **Who is a curator?** The spec doesn't say. Here it's whoever has a token from the server's
@@ -25,7 +20,9 @@
 ## Rules that must always hold
 1. Quantities with different dimensions are never added or subtracted.
 2. No constant depends on itself, directly or through others.
-3. A quantity minus itself is exactly zero, with no uncertainty.
+3. A quantity minus itself is exactly zero, with no uncertainty, also when two formulas for it
+   differ by no more than the rounding that README.md describes. A real difference between unrounded
+   quantities is never called zero.
 4. My session's edition never changes when someone else publishes.
 5. A published edition is never changed or lost.
 6. Nothing is published until its curator has been shown every value that moves.
@@ -47,7 +44,9 @@
   the thermochemical calorie.
 - `rad` and `sr` are plain numbers, as in the SI, so 1 `[rad/s]` is 1 `[Hz]`, with no factor of 2 pi.
 - `LIST` and `PREVIEW` give a value in SI if it's out of range in the session's units.
-- A value that goes through a rounded root can be previewed as moving by about 1e-60 of itself.
+- A quantity stays rounded even if the rounded part drops out, as in `0 * sqrt(2)` or `sqrt(2)^0`.
+- `PREVIEW` lists a constant that moves only by rounding, which is about 1e-60 of itself. It doesn't
+  list one that keeps its figures and only starts or stops counting as rounded.
 - A blank line gets no reply, and a last line with no newline isn't run. A line that isn't UTF-8, or
   has control characters, is refused.
 - The connection is closed after a wrong token, a line of over 4,096 bytes, a line that takes over

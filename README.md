@@ -68,11 +68,29 @@ A formula has numbers, constants, `+ - * /`, parentheses, whole powers such as `
 the number before them, so `1/2 [s]` is half a hertz. Write `[J/(kg K)]`, since `[J/kg K]` is
 refused as ambiguous.
 
-Arithmetic is on exact fractions, apart from `pi`, irrational roots and fractions of over 600 digits,
-which keep 60 digits. If rounded numbers cancel, their rounding is left over, and the reply doesn't
-say so: `sqrt(2)^2 - 2` gives about -2e-60. A reply rounds a value to 20 digits and an uncertainty
-to 6. Uncertainty is carried to first order, which suits one that's small beside its value: the
-square of 0 +- 1 comes out as 0 +- 0.
+A reply rounds a value to 20 digits and an uncertainty to 6. Uncertainty is carried to first order,
+which suits one that's small beside its value: the square of 0 +- 1 comes out as 0 +- 0.
+
+## Rounding
+
+Arithmetic is on exact fractions, and `pi` is one of 60 digits. An irrational root keeps 60 digits,
+and a fraction with over 600 digits above and below the line is shortened to 60. A quantity is
+*rounded* if either of those went into it, directly or through constants. `pi` alone doesn't make it
+so.
+
+**If either of two quantities is rounded, and their sum or difference is smaller in size than 1e-50
+of the larger, it's exactly zero.** That goes for the value, and separately for each measurement's
+effect wherever two of its effects meet, in products and quotients too. It holds in definitions as
+in lookups. So `t_P - sqrt(hbar * G / c^5)` is `0 +- 0`, and `SOURCES l_P^6 * m_P^6` lists nothing.
+
+A real difference that small is lost: `sqrt(2) + 1e-50 - sqrt(2)` is 0. With nothing rounded it's
+kept, so `1 + 1e-70 - 1` is 1e-70. But `1 + 1e-700` is a long fraction, and taking 1 from it gives 0.
+
+Rounding can still show, and the reply doesn't say so:
+- After a subtraction that cancels most of the digits. `sqrt(2) + 1e-45 - sqrt(8) / 2` has only 15
+  of its 20 digits right, and taking 1e-45 from that leaves -5e-61, which isn't small beside 1e-45.
+- After powers that multiply it by more than about 1e10, as six nested 99th powers do.
+- In `PREVIEW`, which lists a constant however little it moves.
 
 ## What's proved
 
@@ -88,9 +106,11 @@ The numbers are those of the rules in NOTES.md.
    nothing wrong is accepted is only tested.
 3. **Zero.** If a formula has a value, then that formula minus itself is exactly zero, with no
    source of uncertainty. If `GET` can give it in the units that were asked for, it says `0 +- 0`.
-   That's for the same formula written twice. Other cancellations, such as `a + b - a - b`, are only
-   tested, and aren't exact once something has been rounded: `t_P - sqrt(hbar * G / c^5)` leaves a
-   tiny value with a tiny uncertainty.
+   One subtraction also gives exactly zero if either side is marked as rounded, and their values and
+   each of their effects are within 1e-50. If neither is, its value is that of the fractions' own
+   subtraction, shortened if it's long. These are only tested: which quantities are marked, that
+   unrounded effects and the fractions' own arithmetic lose nothing, the same rule in sums, products
+   and quotients, and that two formulas for one quantity come that close.
 4. **Sessions.** A lookup is answered from the session's own draft, or else its edition, in its own
    units, and doesn't read the store. The edition and units change only by its own `USE`, which
    takes what the store has under that number, or its own `PUBLISH`.

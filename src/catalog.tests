@@ -60,6 +60,20 @@ expect square().without("side") fails :in_use("side", "area")
 expect square().without("missing") fails :unknown_constant("missing")
 expect square().without("again").constants.keys() == ["side", "area", "density"]
 
+test "rounding cancels in a definition, and follows the latest measurement" {
+  roots = catalog_of(["y = 2 +- 1", "r = sqrt(y)", "gap = r^2 - y", "tiny = r + 1e-70 - r"])
+  expect roots.shown("gap") == "0 +- 0"
+  expect roots.shown("tiny") == "0 +- 0"
+  expect roots.entering("y = 4 +- 1").shown("tiny") == "1e-70 +- 0"
+  expect roots.entering("big = 1 / gap") fails :division_by_zero
+}
+
+test "a measurement that's written with too many digits counts as rounded" {
+  long = "0." + "7".repeat(700)
+  entered = each("y = {long} +- 1", "y = 1 +- {long}", "y = 1 +- 1 [ft^99 lb^99/(m^99 kg^99)]")
+  expect catalog_of([entered, "tiny = y * (1 + 1e-55) - y"]).shown("tiny") == "0 +- 0"
+}
+
 // ## A model
 
 type Name = a | b | c | d

@@ -103,7 +103,8 @@ test "each measurement's effect is how far the value moves when it's nudged" (tr
 }
 
 test "any formula minus itself is exactly zero" (tree: Tree) {
-  expect evaluate("{tree.written()} - {tree.written()}") == Quantity.exact(Ratio.whole(0))
+  found = evaluate("{tree.written()} - {tree.written()}")
+  expect found.has_same_figures(Quantity.exact(Ratio.whole(0)))
 }
 
 test "a jumble of tokens is worked out or refused" (picks: List<u8>) {
@@ -290,5 +291,5 @@ test "a formula is refused exactly when its units don't work out" (drawn: Shallo
   expect evaluate(text).dimension == kind
   expect evaluate("{text} + [m^{length} s^{time}]").dimension == kind
   expect evaluate("{text} + [kg m^{length} s^{time}]") fails :mismatch(_, _)
-  expect evaluate("{text} - {text}") == Quantity.exact(Ratio.whole(0), kind)
+  expect evaluate("{text} - {text}").has_same_figures(Quantity.exact(Ratio.whole(0), kind))
 }

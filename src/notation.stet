@@ -8,7 +8,7 @@ import ./refusal { Refusal }
 const digits = ascii_set("0123456789")
 pub const name_characters = ascii_set_where(c => c.is_letter() or c.is_digit() or c == '_')
 
-// This only keeps a huge power from being worked out. `Ratio.bounded` has the real limit.
+// This only keeps a huge power from being worked out. `Ratio.is_in_range` has the real limit.
 const max_written_exponent = 9_999
 
 // Returns a failure that says what should have come next.
@@ -47,7 +47,7 @@ pub fn read_power(edit input: Scanner) -> Exponent {
   Exponent.of(power) else fail Refusal.exponent_too_large
 }
 
-// Reads a number with no sign.
+// Reads a number with no sign, and keeps all of its digits.
 pub fn read_number(edit input: Scanner) -> Ratio {
   whole = input.eat_word(digits)
   fraction = if input.eat(".") { input.eat_while(digits) } else { "" }
@@ -60,7 +60,7 @@ pub fn read_number(edit input: Scanner) -> Ratio {
   }
 
   number = Scientific { digits: written, exponent: exponent - fraction.size }.to_ratio()
-  number.bounded() else fail Refusal.out_of_range
+  if number.is_in_range() { number } else { fail Refusal.out_of_range }
 }
 
 // Rounds to `count` significant digits, and leaves out zeros at the end of a fraction.

@@ -9,13 +9,13 @@ import ./units { System }
 fn differs(before: Catalog, after: Catalog, name: Str) -> Bool {
   was = before.constants.get(name) else return after.constants.has(name)
   now = after.constants.get(name) else return true
-  was.quantity != now.quantity or was.definition != now.definition
+  not was.quantity.has_same_figures(now.quantity) or was.definition != now.definition
 }
 
 fn changed_names(before: Catalog, after: Catalog) -> List<Text> {
   // No constant is added, removed or moved unlisted.
   claim every name, now in after.constants {
-    result.has(name) or (before.constants.get(name) is some(was) and was.quantity == now.quantity)
+    result.has(name) or is_unmoved(before.quantity_of(name), now.quantity)
   }
 
   claim every name, _ in before.constants { result.has(name) or after.constants.has(name) }
@@ -82,8 +82,12 @@ pub spec fn shows_every_move(
 
   every name: Text {
     (was, now) = (before.quantity_of(name), after.quantity_of(name))
-    was == now or any line in lines { shows(line, name, was, now, system) }
+    is_unmoved(was, now) or any line in lines { shows(line, name, was, now, system) }
   }
+}
+
+spec fn is_unmoved(was: Quantity?, now: Quantity?) -> Bool {
+  was?.value == now?.value and was?.dimension == now?.dimension and was?.sources == now?.sources
 }
 
 // True if the line names the constant, and gives its old and new quantities in that order.

@@ -38,6 +38,16 @@ test "a move is listed even if it's only in the uncertainty, or too small to pri
     == "moved area 4 +- 0.4 [m^2] -> 4 +- 0.4 [m^2] (up, 1e-30 relative, 1e-29 sigma)"
 }
 
+test "a constant that only comes to count as rounded hasn't moved" {
+  expect preview_of(["DEFINE area = side^2 * (sqrt(2) / sqrt(2))"]).map(line => line.cut(';').0)
+    == ["edited area 4 +- 0.4 [m^2] -> 4 +- 0.4 [m^2] (same value)"]
+}
+
+test "a constant that moves only by rounding is listed" {
+  expect preview_of(["DEFINE area = side^2 * sqrt(2)^2 / 2"])[1]
+    == "moved half 2 +- 0.2 [m^2] -> 2 +- 0.2 [m^2] (down, 1.04e-60 relative, 1.04e-59 sigma)"
+}
+
 expect preview_of(["REMOVE half", "DEFINE rim = 4 * side"], :cgs)
   == ["removed half 20000 +- 2000 [cm^2]", "added rim 800 +- 40 [cm]; DEFINE rim = 4 * side"]
 

@@ -14,18 +14,21 @@ pub type Quantity {
   // For each measurement, how far the value moves if that one rises by its standard uncertainty.
   // One that has no effect is left out.
   pub readonly sources: Map<Text, Ratio> = Map(),
+
+  // True if an irrational root, or the shortening of a long fraction, went into any of its numbers.
+  pub readonly is_rounded: Bool = false,
 }
 
 pub Quantity is store.Row
 
 pub fn Quantity.exact(value: Ratio, dimension: Dimension = Dimension {}) -> Quantity {
-  Quantity { value: bounded(value), dimension }
+  with_value(value, dimension, is_rounded: false)
 }
 
 // Returns a new measurement, which is independent of any with another name.
 pub fn Quantity.measured(name: Str, value: Ratio, uncertainty: Ratio) -> Quantity {
   var measured = Quantity.exact(value)
-  if not uncertainty.is_zero() { measured.sources[name] = bounded(uncertainty) }
+  measured.set_effect(name, uncertainty)
   measured
 }
 
@@ -33,6 +36,22 @@ pub fn Quantity.measured(name: Str, value: Ratio, uncertainty: Ratio) -> Quantit
 pub spec fn Quantity.power_of(self, base: Int) -> Int { @dimension.powers.get(base) else 0 }
 
 pub spec fn Quantity.is_exactly_zero(self) -> Bool { @value.is_zero() and @sources.is_empty() }
+
+spec fn Quantity.effect_of(self, name: Text) -> Ratio { @sources.get(name) else Ratio.whole(0) }
+
+spec fn Quantity.differs_only_by_rounding_from(self, other: Quantity) -> Bool {
+  (@is_rounded or other.is_rounded)
+    and (@value == other.value or @value.is_close_to(other.value))
+    and every name: Text {
+      (mine, theirs) = (@effect_of(name), other.effect_of(name))
+      mine == theirs or mine.is_close_to(theirs)
+    }
+}
+
+// True if the two differ in nothing but whether they count as rounded.
+pub fn Quantity.has_same_figures(self, other: Quantity) -> Bool {
+  @value == other.value and @dimension == other.dimension and @sources == other.sources
+}
 
 // ## Arithmetic
 
@@ -44,11 +63,9 @@ pub fn Quantity.plus(self, other: Quantity) -> Quantity {
   claim if succeeds { result.dimension == @dimension }
 
   @check_same_dimension(other)
-  Quantity {
-    value: bounded(@value.plus(other.value)),
-    dimension: @dimension,
-    sources: combine(@sources, other.sources, (mine, theirs) => mine.plus(theirs)),
-  }
+  is_rounded = @is_rounded or other.is_rounded
+  with_value(sum(@value, other.value, is_rounded), @dimension, is_rounded)
+    .with_effects(@sources, other.sources, (mine, theirs) => sum(mine, theirs, is_rounded))
 }
 
 pub fn Quantity.minus(self, other: Quantity) -> Quantity {
@@ -61,19 +78,32 @@ pub fn Quantity.minus(self, other: Quantity) -> Quantity {
     succeeds and result.value.is_zero() and result.sources.is_empty()
   }
 
-  @check_same_dimension(other)
-  Quantity {
-    value: bounded(@value.minus(other.value)),
-    dimension: @dimension,
-    sources: combine(@sources, other.sources, (mine, theirs) => mine.minus(theirs)),
+  // So is one minus another that only rounding sets apart from it.
+  claim if @dimension == other.dimension and @differs_only_by_rounding_from(other) {
+    succeeds and result.is_exactly_zero()
   }
+
+  // With nothing rounded, the value is the exact difference, however small, or its first digits.
+  claim if succeeds and not @is_rounded and not other.is_rounded {
+    exact = @value.minus(other.value)
+    result.value == (exact.shortened() else exact)
+  }
+
+  @check_same_dimension(other)
+  is_rounded = @is_rounded or other.is_rounded
+  with_value(difference(@value, other.value, is_rounded), @dimension, is_rounded)
+    .with_effects(@sources, other.sources, (mine, theirs) => difference(mine, theirs, is_rounded))
 }
 
 pub fn Quantity.negated(self) -> Quantity {
   claim if fails { fails :out_of_range }
   claim if succeeds { result.dimension == @dimension }
 
-  Quantity { ..self, value: @value.negated(), sources: scale(@sources, Ratio.whole(-1)) }
+  Quantity {
+    value: @value.negated(),
+    dimension: @dimension,
+    is_rounded: @is_rounded,
+  }.with_scaled_effects(@sources, Ratio.whole(-1))
 }
 
 pub fn Quantity.times(self, other: Quantity) -> Quantity {
@@ -82,13 +112,11 @@ pub fn Quantity.times(self, other: Quantity) -> Quantity {
     every i in 0..7 { result.power_of(i) == @power_of(i) + other.power_of(i) }
   }
 
-  Quantity {
-    value: bounded(@value.times(other.value)),
-    dimension: @dimension.times(other.dimension) else fail Refusal.exponent_too_large,
-    sources: combine(@sources, other.sources, (mine, theirs) => {
-      mine.times(other.value).plus(theirs.times(@value))
-    }),
-  }
+  is_rounded = @is_rounded or other.is_rounded
+  with_value(@value.times(other.value), @dimension.times(other.dimension), is_rounded)
+    .with_effects(@sources, other.sources, (mine, theirs) => {
+      sum(mine.times(other.value), theirs.times(@value), is_rounded)
+    })
 }
 
 pub fn Quantity.over(self, other: Quantity) -> Quantity {
@@ -102,13 +130,11 @@ pub fn Quantity.over(self, other: Quantity) -> Quantity {
 
   inverse = other.value.inverse() else fail Refusal.division_by_zero
   quotient = @value.times(inverse)
-  Quantity {
-    value: bounded(quotient),
-    dimension: @dimension.times(other.dimension.inverse()) else fail Refusal.exponent_too_large,
-    sources: combine(@sources, other.sources, (mine, theirs) => {
-      mine.minus(theirs.times(quotient)).times(inverse)
-    }),
-  }
+  is_rounded = @is_rounded or other.is_rounded
+  with_value(quotient, @dimension.times(other.dimension.inverse()), is_rounded)
+    .with_effects(@sources, other.sources, (mine, theirs) => {
+      difference(mine, theirs.times(quotient), is_rounded).times(inverse)
+    })
 }
 
 pub fn Quantity.power(self, exponent: Exponent) -> Quantity {
@@ -120,7 +146,7 @@ pub fn Quantity.power(self, exponent: Exponent) -> Quantity {
     every i in 0..7 { result.power_of(i) == exponent * @power_of(i) }
   }
 
-  var product = Quantity.exact(Ratio.whole(1))
+  var product = with_value(Ratio.whole(1), Dimension {}, @is_rounded)
   for done in 0..exponent.abs() {
     invariant every i in 0..7 {
       product.power_of(i) == (if exponent < 0 { -done } else { done }) * @power_of(i)
@@ -143,13 +169,14 @@ pub fn Quantity.sqrt(self) -> Quantity {
   }
 
   dimension = @dimension.sqrt() else fail Refusal.no_root_of(@dimension)
-  root = bounded(@value.sqrt() else fail Refusal.root_of_negative)
-  if @sources.is_empty() { return Quantity { value: root, dimension } }
+  number = @value.sqrt() else fail Refusal.root_of_negative
+  root = with_value(number, dimension, @is_rounded or number.times(number) != @value)
+  if @sources.is_empty() { return root }
 
   // The slope is root / (2 * value), and not 1 / (2 * root). That halves each relative effect
   // exactly even if the root is rounded, so sources still cancel in a product of roots.
   half_inverse = @value.plus(@value).inverse() else fail Refusal.root_of_uncertain_zero
-  Quantity { value: root, dimension, sources: scale(@sources, root.times(half_inverse)) }
+  root.with_scaled_effects(@sources, root.value.times(half_inverse))
 }
 
 // Returns how many of `unit` this is, as a plain number.
@@ -165,26 +192,59 @@ fn Quantity.check_same_dimension(self, other: Quantity) {
   if @dimension != other.dimension { fail Refusal.mismatch(@dimension, other.dimension) }
 }
 
-fn bounded(take number: Ratio) -> Ratio { number.bounded() else fail Refusal.out_of_range }
+// ## Rounding
+
+// Digits can't tell rounding from a real difference, so a tiny one between rounded numbers is taken
+// to be zero. Every sum or difference of two values, or of two effects, has to come through here.
+fn difference(left: Ratio, right: Ratio, is_rounded: Bool) -> Ratio {
+  if is_rounded and left.is_close_to(right) { Ratio.whole(0) } else { left.minus(right) }
+}
+
+fn sum(left: Ratio, right: Ratio, is_rounded: Bool) -> Ratio {
+  difference(left, right.negated(), is_rounded)
+}
+
+// Shortens a long fraction, and records that it did.
+fn bounded(take number: Ratio, edit is_rounded: Bool) -> Ratio {
+  if not number.is_in_range() { fail Refusal.out_of_range }
+  short = number.shortened() else return number
+  is_rounded = true
+  short
+}
+
+// Starts a result, with no uncertainty yet. There's no dimension if one of its powers is too large.
+fn with_value(take number: Ratio, dimension: Dimension?, is_rounded: Bool) -> Quantity {
+  var is_now_rounded = is_rounded
+  value = bounded(number, edit is_now_rounded)
+  Quantity {
+    value,
+    dimension: dimension else fail Refusal.exponent_too_large,
+    is_rounded: is_now_rounded,
+  }
+}
+
+fn Quantity.set_effect(edit self, name: Str, take effect: Ratio) {
+  if not effect.is_zero() { @sources[name] = bounded(effect, edit @is_rounded) }
+}
 
 // Works out each measurement's effect on a result from its effects on the two operands.
-fn combine(
+fn Quantity.with_effects(
+  take self,
   left: Map<Text, Ratio>,
   right: Map<Text, Ratio>,
   effect_of: fn(Ratio, Ratio) -> Ratio,
-) -> Map<Text, Ratio> {
+) -> Quantity {
   zero = Ratio.whole(0)
-  var combined = Map<Text, Ratio>()
+  var combined = self
   for name in left.keys() + right.keys().filter(name => not left.has(name)) {
-    effect = effect_of(left.get(name) else zero, right.get(name) else zero)
-    if not effect.is_zero() { combined[name] = bounded(effect) }
+    combined.set_effect(name, effect_of(left.get(name) else zero, right.get(name) else zero))
   }
 
   combined
 }
 
-fn scale(sources: Map<Text, Ratio>, factor: Ratio) -> Map<Text, Ratio> {
-  combine(sources, Map(), (effect, _) => effect.times(factor))
+fn Quantity.with_scaled_effects(take self, sources: Map<Text, Ratio>, factor: Ratio) -> Quantity {
+  @with_effects(sources, Map(), (effect, _) => effect.times(factor))
 }
 
 // ## The total uncertainty

@@ -83,6 +83,22 @@ pub fn Ratio.sqrt(self) -> Ratio? {
   reduced(root.to_integer(), @denominator.mul(scale))
 }
 
+// This is ten digits short of `working_digits`, which leaves room for rounding to build up.
+const close_digits = 50
+const close_factor: Nat = power_of_ten(close_digits)
+
+// True if the difference is smaller in size than 1e-50 of the larger number.
+pub fn Ratio.is_close_to(self, other: Ratio) -> Bool {
+  spec mine = @numerator.value() * other.denominator.value()
+  spec theirs = other.numerator.value() * @denominator.value()
+  claim result == ((mine - theirs).abs() * big.power(10, 50) < max(mine.abs(), theirs.abs()))
+
+  left = @numerator.mul(other.denominator.to_integer())
+  right = other.numerator.mul((copy @denominator).to_integer())
+  gap = left.sub(right).magnitude.mul(close_factor)
+  gap.compare(left.magnitude) < 0 or gap.compare(right.magnitude) < 0
+}
+
 // The number `digits` * 10^`exponent`.
 pub data Scientific { digits: Integer, exponent: Int }
 
@@ -125,12 +141,18 @@ fn power_of_ten(exponent: Size) -> Nat { Nat.from_u64(10).pow(exponent) }
 const max_order_bits = 3_330  // This is a little over 1e1000.
 const max_exact_bits = 2_048  // This is a little over 600 digits.
 
-// Keeps a chain of results from growing without end. A very long fraction is rounded to
-// `working_digits`, and one that's too large or too near zero gives none.
-pub fn Ratio.bounded(take self) -> Ratio? {
-  if @is_zero() { return self }
-  above = @numerator.magnitude.bit_length()
-  below = @denominator.bit_length()
-  if (above - below).abs() > max_order_bits { return none }
-  if min(above, below) > max_exact_bits { @rounded(working_digits).to_ratio() } else { self }
+// False for a number that's too large, or too near zero.
+pub fn Ratio.is_in_range(self) -> Bool {
+  @is_zero()
+    or (@numerator.magnitude.bit_length() - @denominator.bit_length()).abs() <= max_order_bits
+}
+
+// Rounds a very long fraction to `working_digits`, which keeps a chain of results from growing
+// without end. Returns none if it's short enough to stay exact.
+pub fn Ratio.shortened(self) -> Ratio? {
+  if min(@numerator.magnitude.bit_length(), @denominator.bit_length()) <= max_exact_bits {
+    return none
+  }
+
+  @rounded(working_digits).to_ratio()
 }

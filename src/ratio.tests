@@ -37,11 +37,22 @@ expect Ratio.whole(999).rounded(2).to_ratio() == Ratio.whole(1_000)
 
 test "a number is in range from 1e-1000 to 1e1000" {
   inside = scientific(1, each(-1_000, 0, 1_000)).to_ratio()
-  expect inside.bounded() == inside
-  expect scientific(1, each(-1_003, 1_003)).to_ratio().bounded() is none
+  expect inside.is_in_range() and inside.shortened() is none
+  expect not scientific(1, each(-1_003, 1_003)).to_ratio().is_in_range()
 }
 
 test "a very long fraction is rounded" {
   long = fraction(1, 3).plus(scientific(1, -700).to_ratio())
-  expect long.bounded() == fraction(1, 3).rounded(60).to_ratio()
+  expect long.shortened() == fraction(1, 3).rounded(60).to_ratio()
+}
+
+test "numbers are close if they differ by less than 1e-50 of the larger" {
+  size = scientific(each(-7, 1), each(-900, 0, 900)).to_ratio()
+  lower = size.minus(size.times(ten_to(-50)))
+  expect not size.is_close_to(lower) and not lower.is_close_to(size)
+
+  // This gap is just 1e-50 of the smaller.
+  higher = size.plus(size.times(ten_to(-50)))
+  expect size.is_close_to(higher) and higher.is_close_to(size)
+  expect not size.is_close_to(each(size.negated(), Ratio.whole(0)))
 }
