@@ -10,6 +10,10 @@ published as a new edition. A new server starts with 29 constants from the SI an
 `CURATORS` is a comma-separated list of `name:token` pairs, so make each token from 16 random bytes.
 Without it, the server can only be read. Nothing is encrypted, so use a trusted network or a tunnel.
 
+If the data has editions from before the rule on rounding, the server works out which of their
+constants are rounded as it starts, which takes a few seconds for a very large edition. Copy the data
+folder before the first such start, since an older server may not be able to read it afterwards.
+
 ## A session
 
 Connect with any line-based client, such as netcat. What you type is marked `>` here.
@@ -91,6 +95,9 @@ Rounding can still show, and the reply doesn't say so:
   of its 20 digits right, and taking 1e-45 from that leaves -5e-61, which isn't small beside 1e-45.
 - After powers that multiply it by more than about 1e10, as six nested 99th powers do.
 - In `PREVIEW`, which lists a constant however little it moves.
+- In a constant that was published before this rule. Lookups in such an edition follow the rule, but
+  its constants keep their values and uncertainties, so one defined as `sqrt(2)^2 - 2` is still
+  -2e-60. It's so in later editions too, until it or something that it depends on is entered again.
 
 ## What's proved
 
@@ -115,13 +122,15 @@ The numbers are those of the rules in NOTES.md.
    units, and doesn't read the store. The edition and units change only by its own `USE`, which
    takes what the store has under that number, or its own `PUBLISH`.
 5. **Editions.** No change to the store alters or removes a published edition, or skips a number.
-   Both are also checked before each save. That editions survive a crash is only tested.
+   Both are also checked before each save. Marking an old edition's rounded constants changes no
+   value or uncertainty. That editions survive a crash, and that old ones open, is only tested.
 6. **Previews.** Only a draft that has had a `PREVIEW` since its last change can be published, and by
    then the server has sent that reply. It has a line with the name and the old and new quantities of
    every constant that's added, removed, or has a new value or uncertainty. No dependent is left
    behind: in the first edition each quantity is what its definition comes to, and every revision
-   keeps that so. How a quantity is written out, and how far a line says that it moved, are only
-   tested. The server can't know that the curator received the preview, or read it.
+   keeps that so. For revisions of an edition that holds old rounding, that's only tested, as are
+   how a quantity is written out and how far a line says that it moved. The server can't know that
+   the curator received the preview, or read it.
 7. **Two curators.** A session gives the store its draft with the number of the edition that the draft
    began from, and the store accepts that exactly when it's the latest. A `PUBLISH` that fails keeps
    that number, which is why sending it again can't save it twice.
@@ -139,7 +148,7 @@ The proofs begin at a request that has been parsed, so reading a line or a formu
 So are passing a change on to the draft's constants, and turning a refusal into its `ERR` line. The
 proofs are about requests that finish, and don't rule out a panic, which would close that connection.
 They take the libraries for the store, the connection and large numbers at their word. An edition
-that's read from disk is checked for cycles, but its quantities aren't worked out again.
+that's read from disk is checked for cycles, but its quantities are taken as they were saved.
 
 A session that refused every request would keep rules 4 to 9 too, and it's the tests that show a
 valid one being carried out.
@@ -148,5 +157,5 @@ Everything else is only tested: values and uncertainties against a floating-poin
 derived values, units against working them out by hand, revisions against models that start afresh
 each time, two curators' sessions against a model, curators who publish at once, and crashes, disk
 faults and a repeated `PUBLISH` in simulation. The scripts in test/ try the built server with the
-longest lines, a full edition, 200 callers, a kill, revisions that are slow or large, and a draft
-that's too large to save.
+longest lines, a full edition, 200 callers, a kill, revisions that are slow or large, a draft that's
+too large to save, and data from before the rule on rounding.

@@ -215,3 +215,17 @@ test "after any edits, each constant is what its measurements come to" (edits: E
     expect Name.all.map(each => real.constant(each.name).quantity) == quantities
   }
 }
+
+test "a catalog that was saved without its marks gets the same ones back" (edits: Edits) {
+  var real = catalog_of(["a = 3 +- 0.5", "b = 4 +- 0.5", "c = sqrt(a^2 + b^2)", "d = pi^6 / c"])
+  for (name, entry) in edits {
+    real = real.entering("{name} = {entry.written(input => input.name)}") catch _ { continue }
+  }
+
+  var unmarked = Catalog.new()
+  for name, constant in real.constants {
+    unmarked.append(name, constant.definition, constant.quantity.with_mark(false))
+  }
+
+  expect unmarked.with_marks() == real
+}

@@ -33,6 +33,20 @@ pub fn Definition.as_command(self, name: Str) -> Text {
   "{verb} {name} = {@written}"
 }
 
+// Reads the definition's text again. Returns none if it's refused, or names other constants.
+pub fn Definition.read_again(self, name: Str) -> Definition? {
+  claim if result is some(again) { again.inputs() == @inputs() }
+
+  text = "{name} = {@written}"
+  (_, again) = {
+    if @origin is :derived(_) { read_derived(text) } else { read_measured(text) }
+  } catch _ {
+    return none
+  }
+
+  if again.inputs() == @inputs() { again } else { none }
+}
+
 // Reads "name = value +- uncertainty [units] # note", where the units and the note are optional.
 pub fn read_measured(text: Str) -> (Text, Definition) {
   read_with(text, input => {

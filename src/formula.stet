@@ -107,6 +107,18 @@ pub fn Formula.evaluate<S: Scope>(self, scope: S) -> Quantity {
   pop(edit stack)
 }
 
+// This stops at the first rounded step. That's quicker than `evaluate`, and it works for an old
+// definition that divides by rounding which is now called zero.
+pub fn Formula.is_rounded<S: Scope>(self, scope: S) -> Bool {
+  var stack = List<Quantity>()
+  for step in @steps {
+    step.apply(edit stack, scope)
+    if stack[stack.size - 1].is_rounded { return true }
+  }
+
+  false
+}
+
 fn Step.apply<S: Scope>(self, edit stack: List<Quantity>, scope: S) {
   claim if succeeds {
     take_step(old stack, self, scope) returns next and identical(next, stack)

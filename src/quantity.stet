@@ -53,6 +53,9 @@ pub fn Quantity.has_same_figures(self, other: Quantity) -> Bool {
   @value == other.value and @dimension == other.dimension and @sources == other.sources
 }
 
+// This is for a quantity that was saved before it had a mark of its own.
+pub fn Quantity.with_mark(self, is_rounded: Bool) -> Quantity { Quantity { ..self, is_rounded } }
+
 // ## Arithmetic
 
 pub fn Quantity.plus(self, other: Quantity) -> Quantity {

@@ -7,6 +7,34 @@ import ./refusal { Refusal }
 // Every session that uses an edition shares its catalog.
 pub data Edition { title: Text, curator: Text, published: Moment, catalog: Frozen<Catalog> }
 
+// An edition from before quantities were marked as rounded gets its marks as it's read. This isn't
+// an `upgrade`, since that may not call code that could panic, as the arithmetic does.
+pub data SavedEdition {
+  title: Text,
+  curator: Text,
+  published: Moment,
+  catalog: Frozen<Catalog>,
+  has_marks: Bool = false,
+}
+
+pub Edition is StandIn {
+  fn stand_in(self) -> SavedEdition {
+    SavedEdition {
+      title: @title,
+      curator: @curator,
+      published: @published,
+      catalog: @catalog,
+      has_marks: true,
+    }
+  }
+
+  fn from_stand_in(take saved: SavedEdition) -> Edition? {
+    SavedEdition { title, curator, published, catalog, has_marks } = take saved
+    marked = if has_marks { catalog } else { Frozen.of(catalog.value.with_marks()) }
+    Edition { title, curator, published, catalog: marked }
+  }
+}
+
 // Editions are numbered from 1, with no gaps.
 pub type State { pub readonly editions: store.Table<Int, Edition> = store.Table() }
 
