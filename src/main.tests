@@ -71,7 +71,7 @@ test "a stranger's line closes the connection, and the lines after it aren't run
   })
 }
 
-test "a line that's too long closes the connection" {
+test "a line that's too long closes the connection before USE" {
   with_server(() => {
     reply = write_bytes("client", "GET {"1".repeat(5_000)}\n", 1s)
     expect reply.bytes() == "ERR limit a line may have 4096 bytes\n"
@@ -324,6 +324,45 @@ test "whatever fails, an edition is published whole or not at all, and a confirm
       expect send("reader", "GET G") == old_g
       expect not reply.starts_with("OK")
     }
+  })
+}
+
+// ## Slips while there's a draft
+
+const line_too_long = "ERR limit a line may have 4096 bytes"
+const has_draft_already = "ERR state PUBLISH or DISCARD your draft first"
+
+test "a line that's too long isn't run, and the draft keeps its preview" {
+  with_server(() => {
+    _ = send("ann", "USE 1 SI\nREVISE {token_of("ann")}\nMEASURE z = 1 +- 1\nPREVIEW")
+    for size in [4_097, 65_536] {
+      expect send("ann", "DISCARD".pad_start(size)) == line_too_long
+    }
+
+    expect send("ann", "PUBLISH z") == "OK published edition 2"
+  })
+}
+
+test "a wrong token closes the connection only if there's no draft" {
+  with_server(() => {
+    draft_new_g("ann")
+    expect send("ann", "REVISE wrong") == has_draft_already
+    expect send("ann", "PREVIEW").starts_with("LINES 4\nedited G ")
+    expect send("ann", "DISCARD") == "OK discarded"
+
+    reply = write_bytes("ann", "REVISE wrong\n", 1s)
+    expect reply.bytes() == "ERR denied that isn't a curator's token\n"
+    expect reply.is_closed()
+  })
+}
+
+test "a line closes the connection if it's over 65,536 bytes, or over 4,096 before USE" {
+  (first, size) = each(("USE 1 SI", 65_537), ("HELP", 4_097), ("USE 9 SI", 4_097))
+  with_server(() => {
+    _ = send("client", first)
+    reply = write_bytes("client", "{"HELP".pad_start(size)}\nHELP\n", 1s)
+    expect reply.bytes() == "{line_too_long}\n"
+    expect reply.is_closed()
   })
 }
 
