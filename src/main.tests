@@ -356,6 +356,44 @@ test "a wrong token closes the connection only if there's no draft" {
   })
 }
 
+type LongSize = Int where 4_097 <= it <= 65_536
+
+// Each of these is refused, in a session that has a draft.
+type Slip = padded(Request, LongSize) | blank(LongSize) | token(u8) | noise(List<u8>) | mistake(u8)
+type Slips = List<Slip> where it.size <= 6
+
+const mistakes: List<Text> = [
+  "USE 1 CGS", "REVISE", "DISCRAD", "GET (", "GET 1 / 0", "GET c + G", "REMOVE G", "DEFINE G = l_P",
+]
+
+fn Slip.written(self) -> List<u8> {
+  match self {
+    :padded(request, size) => request.written(:ann).pad_end(size).into_bytes()
+    :blank(size) => " ".repeat(size).into_bytes()
+    :token(size) => concat(["REVISE a", token_of("nn").first_bytes(size)])
+    :noise(bytes) => concat(["?", bytes.filter(byte => byte != '\n')])
+    :mistake(pick) => copy mistakes[pick % mistakes.size].bytes
+  }
+}
+
+test "each slip gets one refusal, and leaves the draft and its preview" (slips: Slips, crlf: Bool) {
+  with_server(() => {
+    review_new_g("ann")
+    for slip in slips {
+      reply = write_bytes("ann", concat([slip.written(), if crlf { "\r\n" } else { "\n" }]), 10s)
+      [refusal] = reply.bytes().utf8_lossy().lines()[..] else panic("there isn't just one line")
+      expect not reply.is_closed()
+      match slip {
+        :padded(_, _) | :blank(_) => expect refusal == line_too_long
+        :token(_) => expect refusal == has_draft_already
+        :noise(_) | :mistake(_) => expect refusal.starts_with("ERR ")
+      }
+    }
+
+    expect send("ann", "PUBLISH New G\nGET G") == "OK published edition 2\n{new_g}"
+  })
+}
+
 test "a line closes the connection if it's over 65,536 bytes, or over 4,096 before USE" {
   (first, size) = each(("USE 1 SI", 65_537), ("HELP", 4_097), ("USE 9 SI", 4_097))
   with_server(() => {

@@ -30,6 +30,11 @@ pub fn handle_connection(edit connection: listener.Connection, curators: config.
     if publisher.is_reviewed() { has_sent_preview(publisher) }
   }
 
+  // A draft lives in its connection, so no reply but the one to QUIT may be the last.
+  claim every is_last(reply, current) returned is_closing {
+    if is_closing and current.has_draft() { reply is :goodbye }
+  }
+
   var session = Session.new()
   loop {
     invariant if session.curator() is some(name) { is_verified(name, curators) }
@@ -70,6 +75,9 @@ fn respond(edit session: Session, line: [u8], socket: net.Conn, curators: config
   claim if session.curator() is some(name) {
     (old session).curator() == name or is_verified(name, curators)
   }
+
+  // A refused line leaves the draft, and its preview, as they were.
+  claim if fails { identical(session, old session) }
 
   claim before auth_throttle.verify_token_text(_, token, _) {
     any protocol.parse(read) returned :revise(given) { read == line and given == token }
