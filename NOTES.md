@@ -29,6 +29,8 @@
 7. Publishing never undoes another curator's edition unseen.
 8. Only the holder of a curator's token can publish, and only in that curator's name.
 9. Nobody else sees a draft until it's published, and no reply gives a token away.
+10. A request that's refused on a connection that stays open leaves my draft, and its preview, as
+    they were.
 
 ## Other rules
 - A constant keeps its dimension, so a slip in the units is refused. To change it, remove the
@@ -49,8 +51,9 @@
   list one that keeps its figures and only starts or stops counting as rounded.
 - A blank line gets no reply, and a last line with no newline isn't run. A line that isn't UTF-8, or
   has control characters, is refused.
-- The connection is closed after a wrong token, a line of over 4,096 bytes, a line that takes over
-  30 s to arrive, an hour of silence, or an unknown command before the first `USE`.
+- The connection is closed after a wrong token when there's no draft, a line of over 65,536 bytes, a
+  line that takes over 30 s to arrive, or an hour of silence. Until a `USE` has succeeded, it's also
+  closed after an unknown command or a line of over 4,096 bytes.
 - An edition may have 2,000 constants. Powers run from -99 to 99, and numbers other than zero from
   about 1e-1000 to 1e1000 in size. A formula may nest 63 pairs of parentheses.
 - An edition may take 64 MiB when it's saved. `PUBLISH` refuses a larger draft with `ERR limit`, and

@@ -65,6 +65,11 @@ A reply is `OK …`, or `LINES n` and then n lines, or `ERR code message`. The c
 `busy`, `unsaved` and `unconfirmed`. A refused request changes nothing, except that after
 `unconfirmed` an edition may have been saved. Sending `PUBLISH` again never saves it twice.
 
+A line may have 4,096 bytes. After `USE`, one of up to 65,536 gets `ERR limit`, none of it is run, and
+the session goes on. `REVISE` gets `ERR state` while there's a draft, whatever its token. A draft is
+lost if its connection closes, as it does after a still longer line, a line that takes over 30 s to
+arrive, or an hour of silence.
+
 ## Formulas
 
 A formula has numbers, constants, `+ - * /`, parentheses, whole powers such as `x^-2`, `sqrt(…)` and
@@ -140,6 +145,10 @@ The numbers are those of the rules in NOTES.md.
 9. **Secrets.** No request but `PUBLISH` writes to the store. The code that answers callers has only
    the tokens' hashes, and can't read the settings. That an outsider's replies are the same whatever
    the tokens and drafts are is only tested.
+10. **Slips.** A refused request leaves the session as it was, with its draft and its preview. Once a
+    line has been read, no reply but the one to `QUIT` closes a connection that has a draft. Which
+    long lines are skipped, and that none of such a line is run, is only tested. With a draft, `REVISE`
+    is refused in the same way whatever its token.
 
 It's also proved that replacing or removing a constant, and `PREVIEW`, aren't put under the time and
 memory limit that a lookup has. That they then finish on a large edition is only tested.

@@ -394,6 +394,26 @@ test "each slip gets one refusal, and leaves the draft and its preview" (slips: 
   })
 }
 
+test "a line that's being skipped has 30 s in all to arrive" {
+  with_server(() => {
+    draft_new_g("ann")
+    for _ in 0..4 {
+      expect not write_bytes("ann", " ".repeat(8_192), 7s).is_closed()
+    }
+
+    expect write_bytes("ann", " ".repeat(8_192), 7s).is_closed()
+  })
+}
+
+test "a line's size doesn't count its ending, and the line after it is run" {
+  (size, first) = each((4_096, old_g), (4_097, line_too_long), (65_536, line_too_long))
+  with_server(() => {
+    _ = send("client", "USE 1 SI")
+    expect write_bytes("client", "{"GET G".pad_start(size)}\r", 1s).bytes().is_empty()
+    expect send("client", "\nGET 1") == "{first}\nOK 1 +- 0 [1]"
+  })
+}
+
 test "a line closes the connection if it's over 65,536 bytes, or over 4,096 before USE" {
   (first, size) = each(("USE 1 SI", 65_537), ("HELP", 4_097), ("USE 9 SI", 4_097))
   with_server(() => {

@@ -4,6 +4,7 @@ import ./dimension { Dimension }
 pub type Refusal =
   | syntax(problem: Text)
   | unknown_command
+  | line_too_long(max_bytes: Int)
   | too_deep
   | unknown_system(Text)
   | unknown_unit(Text)
@@ -39,7 +40,7 @@ pub fn Refusal.code(self) -> Str {
   match self {
     :syntax(_) => "syntax"
     :unknown_command => "command"
-    :too_deep | :full(_) | :too_large_to_save(_) | :too_costly => "limit"
+    :line_too_long(_) | :too_deep | :full(_) | :too_large_to_save(_) | :too_costly => "limit"
     :unknown_edition(_) | :unknown_system(_) | :unknown_unit(_) | :unknown_constant(_) => "unknown"
     :mismatch(_, _) | :no_root_of(_) | :changes_dimension(_, _, _) => "dimension"
     :exponent_too_large | :out_of_range | :division_by_zero => "math"
@@ -62,6 +63,7 @@ pub fn Refusal.message(self) -> Text {
     :syntax(problem) => problem
     :unknown_command => "there's no such command, and HELP lists them"
     :unknown_system(name) => "there's no system named {name}, and UNITS lists them"
+    :line_too_long(max_bytes) => "a line may have {max_bytes} bytes"
     :too_deep => "that's nested too deeply"
     :unknown_unit(symbol) => "there's no unit named {symbol}"
     :mismatch(left, right) => "{left.in_units()} and {right.in_units()} are different dimensions"

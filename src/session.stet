@@ -100,13 +100,20 @@ pub fn Session.respond(
   // A refused request leaves the session as it was.
   claim if fails { identical(self, old self) }
 
+  // The connection stays open if there's a draft, so the reply mustn't tell whether a token is
+  // right.
+  claim if request is :revise(_) and (old self).has_draft() { fails :already_revising }
+
   match request {
     :help => :lines(Command.all.map(command => "{command.usage()} - {command.purpose}"))
     :editions => :lines(list_editions())
     :units => :lines(units.describe())
     :use(edition, system) => @use(edition, system)
     :query(query) => @answer(query)
-    :revise(token) => @revise(identify(token))
+    :revise(token) => {
+      if @has_draft() { fail Refusal.already_revising }
+      @revise(identify(token))
+    }
     :change(change) => @change(change)
     :preview => @preview()
     :publish(title) => @publish(title)
@@ -149,11 +156,11 @@ fn Session.answer(self, query: Query) -> Reply {
 }
 
 fn Session.revise(edit self, curator: Str) -> Reply {
+  proved require not @has_draft()
   claim identical(@agreement, old @agreement)
   claim if succeeds { @curator() == curator }
   claim if fails { identical(self, old self) } else { not @is_reviewed() }
 
-  if @revision is not none { fail Refusal.already_revising }
   agreed = @agreed()
 
   // Publishing checks this again. Here it saves the curator from wasted work.

@@ -9,6 +9,9 @@ pub data Edition { title: Text, curator: Text, published: Moment, catalog: Froze
 
 // An edition from before quantities were marked as rounded gets its marks as it's read. This isn't
 // an `upgrade`, since that may not call code that could panic, as the arithmetic does.
+//
+// So `stet accept` asks you to vouch for any change to the parser, the arithmetic or Refusal.
+// test/open_unmarked_editions.py shows whether old editions still read as they did.
 pub data SavedEdition {
   title: Text,
   curator: Text,

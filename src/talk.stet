@@ -11,6 +11,7 @@ import ./state { State }
 import ./work
 
 const max_line_size = 4_096
+const max_skipped_pieces = 16  // That makes 65,536 bytes.
 
 pub const options: listener.Options = listener.Options {
   idle_timeout: 1h,  // A person may be reading a long preview.
@@ -41,11 +42,12 @@ pub fn handle_connection(edit connection: listener.Connection, curators: config.
     invariant if session.is_reviewed() { has_sent_preview(session) }
 
     connection.mark_idle()  // A shutdown doesn't wait for a connection that is between requests.
-    line = connection.read_line(max_line_size)
-    if line.trim().is_empty() { continue }
-
-    reply = respond(edit session, line, connection.socket, curators) catch reason {
-      :refused(reason)
+    reply: Reply = match next_line(edit connection, can_skip: session.has_agreed()) {
+      none => :refused(:line_too_long(max_line_size))
+      some(line) if line.trim().is_empty() => continue
+      some(line) => respond(edit session, line, connection.socket, curators) catch reason {
+        :refused(reason)
+      }
     }
 
     connection.send(reply.encode())
@@ -55,6 +57,22 @@ pub fn handle_connection(edit connection: listener.Connection, curators: config.
     if session.has_draft() { connection.flush() }
     if is_last(reply, session) { return }
   }
+}
+
+// Returns none for a line that was too long, and has been skipped. It's dropped a piece at a time,
+// so it takes no more memory than a line that's run.
+fn next_line(edit connection: listener.Connection, can_skip: Bool) -> List<u8>? {
+  pieces = if can_skip { max_skipped_pieces } else { 1 }
+  for skipped in 0..pieces {
+    line = connection.read_line(max_line_size) catch :too_long {
+      connection.skip(max_line_size)
+      continue
+    }
+
+    return if skipped == 0 { line } else { none }
+  }
+
+  fail listener.EndReason.too_long
 }
 
 spec fn is_verified(name: Text, curators: config.Tokens) -> Bool {
@@ -93,7 +111,8 @@ fn respond(edit session: Session, line: [u8], socket: net.Conn, curators: config
 
 fn is_last(reply: Reply, session: Session) -> Bool {
   match reply {
-    :goodbye | :refused(:wrong_token) => true
+    :goodbye => true
+    :refused(:wrong_token) => not session.has_draft()
 
     // Until its USE, the client may be speaking another protocol, whose later lines mustn't run as
     // commands. After it, this is only a typing mistake.
@@ -105,7 +124,7 @@ fn is_last(reply: Reply, session: Session) -> Bool {
 pub fn send_goodbye(socket: net.Conn, reason: listener.EndReason) {
   match reason {
     :full => _ = Net.write(socket, "ERR busy the server is full\n")
-    :too_long => _ = Net.write(socket, "ERR limit a line may have {max_line_size} bytes\n")
+    :too_long => _ = Net.write(socket, Reply.refused(:line_too_long(max_line_size)).encode())
     :draining | :idle | :stopped(_) | :closed | :aborted => {}
   }
 }

@@ -13,6 +13,10 @@ def try_the_longest_lines():
     client.expect("GET " + "(" * 4092, "ERR limit that's nested too deeply")
     client.expect("GET " + "(" * 63 + "[" + "(" * 63 + "m" + ")" * 63 + "]" + ")" * 63, "OK 1 +- 0 [m]")
     client.expect("GET 111" + "+1" * 2045, "ERR limit a line may have 4096 bytes")
+    client.expect("QUIT".rjust(65536), "ERR limit a line may have 4096 bytes")
+    client.expect("GET 1 + 1", "OK 2 +- 0 [1]")
+    client.expect("HELP".rjust(65537), "ERR limit a line may have 4096 bytes")
+    assert client.receive() == "", "the connection is still open"
 
 
 def try_a_costly_formula():
