@@ -104,6 +104,25 @@ Rounding can still show, and the reply doesn't say so:
   its constants keep their values and uncertainties, so one defined as `sqrt(2)^2 - 2` is still
   -2e-60. It's so in later editions too, until it or something that it depends on is entered again.
 
+## Memory
+
+A large revision can take gigabytes. To limit the server, start it with `STET_MEMORY` set, as in
+`STET_MEMORY=4G`. Otherwise the limit is its container's, or all of the machine's memory. Every
+edition stays in memory, and changing or publishing a draft takes a few times its size, so keep the
+editions under half of the limit. The server logs what they take as it starts, and if they fill the
+limit it answers nobody.
+
+At the limit, the server carries on, and a curator sees one of these:
+- A change, a `PREVIEW` or a lookup gets `ERR limit that takes too much time or memory to work out`,
+  or `ERR busy try again later` if most of the memory is held by editions and other work. The draft
+  and its preview are as they were.
+- `PUBLISH` gets `ERR unsaved`, and keeps the draft, if three quarters of the memory is already taken.
+- If memory runs out partway through a `PUBLISH`, **the connection closes with no reply, and the draft
+  is lost.** Look at `EDITIONS` before you enter it again.
+
+Raising the limit takes a restart, which ends every draft, so keep a large revision's commands in a
+file.
+
 ## What's proved
 
 The numbers are those of the rules in NOTES.md.
@@ -167,4 +186,4 @@ derived values, units against working them out by hand, revisions against models
 each time, two curators' sessions against a model, curators who publish at once, and crashes, disk
 faults and a repeated `PUBLISH` in simulation. The scripts in test/ try the built server with the
 longest lines, a full edition, 200 callers, a kill, revisions that are slow or large, a draft that's
-too large to save, and data from before the rule on rounding.
+too large to save, a revision at the memory limit, and data from before the rule on rounding.
