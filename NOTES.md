@@ -1,21 +1,11 @@
 # Notes
 
 ## Open questions
-- **Is first order enough?** Here it is, so the square of a measurement of 0 +- 1 is 0 +- 0, which
-  looks exact. The alternative is to refuse a product of two uncertain zeros.
-- **Who is a curator?** The spec doesn't say. Here it's whoever has a token from the server's
-  settings. Anyone who can reach the port may read.
-- **Are measurements independent?** The spec speaks of shared sources, but not of measurements that
-  are correlated with each other. Here they're independent, so a curator enters a shared effect as
-  a measurement of its own, and derives the others from it.
-- **What if two curators revise at once?** The first to publish wins. The other is refused and
-  starts again from the new edition, since a merge would publish values that nobody had reviewed.
-- **When has a curator been shown a preview?** Here it's once the server has sent it. So a script
-  may send `PREVIEW` and `PUBLISH` together, and nothing makes it read the first reply.
-- **Which constants should a new server have?** Edition 1 is src/first_edition.txt. Its figures were
-  entered without the CODATA tables at hand, so check them before relying on them. It leaves out
-  CODATA's correlations, so a derived uncertainty can differ from theirs, by about a tenth for
-  `m_p / m_e`.
+- **Should a `PUBLISH` that runs out of memory keep the draft?** Here it can close the connection with
+  no reply, as README.md says. Keeping it would take a further refusal, such as `ERR unconfirmed`.
+- **Should a new edition inherit old rounding?** Here it does: a constant that was published as
+  -2e-60 stays so until it or something that it depends on is entered again. The alternative is for
+  `REVISE` to work every constant out afresh, and for `PREVIEW` to list those that move.
 
 ## Rules that must always hold
 1. Quantities with different dimensions are never added or subtracted.
@@ -33,6 +23,14 @@
     they were.
 
 ## Other rules
+- Whoever holds a token is a curator, and anyone who can reach the port may read.
+- Measurements are independent of each other. A curator enters a shared effect as a measurement of
+  its own, and derives the others from it.
+- Uncertainty is first order, so the square of 0 +- 1 is 0 +- 0, and isn't refused.
+- Of two curators, the first to publish wins. The other is refused, and starts again from the new
+  edition.
+- A preview has been shown once it's sent, so a script may send `PREVIEW` and `PUBLISH` together.
+- Edition 1 is src/first_edition.txt, and stays as it is.
 - A constant keeps its dimension, so a slip in the units is refused. To change it, remove the
   constant and add it again.
 - A change is refused if any constant that depends on it could no longer be worked out.

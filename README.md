@@ -3,6 +3,8 @@
 A TCP console for a collaboration's physical constants. It converts units, follows each uncertainty
 back to the original measurements, and shows a curator what a revision would move before it's
 published as a new edition. A new server starts with 29 constants from the SI and CODATA 2022.
+**Their figures haven't been checked against the CODATA tables.** They leave out CODATA's
+correlations, so a derived uncertainty can differ from theirs, by about a tenth for `m_p / m_e`.
 
     stet build
     CURATORS=ann:3f9c1e7a5b2d4c6e8a0b tmp/main --listen 127.0.0.1:9000 --data data
@@ -182,7 +184,7 @@ A session that refused every request would keep rules 4 to 9 too, and it's the t
 valid one being carried out.
 
 Everything else is only tested: values and uncertainties against a floating-point model and CODATA's
-derived values, units against working them out by hand, revisions against models that start afresh
+derived values as remembered, units against working them out by hand, revisions against models that start afresh
 each time, two curators' sessions against a model, curators who publish at once, and crashes, disk
 faults and a repeated `PUBLISH` in simulation. The scripts in test/ try the built server with the
 longest lines, a full edition, 200 callers, a kill, revisions that are slow or large, a draft that's
