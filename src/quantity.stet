@@ -173,7 +173,7 @@ pub fn Quantity.sqrt(self) -> Quantity {
 
   dimension = @dimension.sqrt() else fail Refusal.no_root_of(@dimension)
   number = @value.sqrt() else fail Refusal.root_of_negative
-  root = with_value(number, dimension, @is_rounded or number.times(number) != @value)
+  root = with_value(number, dimension, @is_rounded or number.squared() != @value)
   if @sources.is_empty() { return root }
 
   // The slope is root / (2 * value), and not 1 / (2 * root). That halves each relative effect

@@ -67,6 +67,11 @@ pub fn Ratio.inverse(self) -> Ratio? {
   }
 }
 
+// This is quicker than `times`, since the square of a fraction is already in its lowest terms.
+pub fn Ratio.squared(self) -> Ratio {
+  Ratio { numerator: @numerator.mul(@numerator), denominator: @denominator.mul(@denominator) }
+}
+
 // ## Approximations
 
 // Returns none for a negative number. The root is exact if it's a fraction, and otherwise has at
@@ -93,6 +98,7 @@ pub fn Ratio.is_close_to(self, other: Ratio) -> Bool {
   spec theirs = other.numerator.value() * @denominator.value()
   claim result == ((mine - theirs).abs() * big.power(10, 50) < max(mine.abs(), theirs.abs()))
 
+  if @numerator.sign() != other.numerator.sign() { return false }
   left = @numerator.mul(other.denominator.to_integer())
   right = other.numerator.mul((copy @denominator).to_integer())
   gap = left.sub(right).magnitude.mul(close_factor)
