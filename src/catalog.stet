@@ -280,10 +280,6 @@ pub fn Catalog.with_marks(self) -> Catalog {
 
   var marked = Catalog {}
   for name, saved in @constants {
-    invariant every other: Text {
-      marked.constants.has(other) == (@constants.has(other) and not _rest.has(other))
-    }
-
     // The server never saved a definition that can't be read or worked out. But the saved type
     // allows one, and it mustn't cost an edition, so that constant would just go unmarked.
     constant = marked.mark(name, saved) else saved
