@@ -1,8 +1,9 @@
 # Notes
 
 ## Open questions
-- **Should a `PUBLISH` that runs out of memory keep the draft?** Here it can close the connection with
-  no reply, as README.md says. Keeping it would take a further refusal, such as `ERR unconfirmed`.
+- **Should a `PUBLISH` that runs out of memory keep the draft?** Here it can close the connection
+  with no reply, as README.md says. Keeping it would take a further refusal, such as
+  `ERR unconfirmed`.
 - **Should a new edition inherit old rounding?** Here it does: a constant that was published as
   -2e-60 stays so until it or something that it depends on is entered again. The alternative is for
   `REVISE` to work every constant out afresh, and for `PREVIEW` to list those that move.

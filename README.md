@@ -13,8 +13,9 @@ correlations, so a derived uncertainty can differ from theirs, by about a tenth 
 Without it, the server can only be read. Nothing is encrypted, so use a trusted network or a tunnel.
 
 If the data has editions from before the rule on rounding, the server works out which of their
-constants are rounded as it starts, which takes a few seconds for a very large edition. Copy the data
-folder before the first such start, since an older server may not be able to read it afterwards.
+constants are rounded as it starts, which takes a few seconds for a very large edition. Copy the
+data folder before the first such start, since an older server may not be able to read it
+afterwards.
 
 ## A session
 
@@ -67,10 +68,10 @@ A reply is `OK …`, or `LINES n` and then n lines, or `ERR code message`. The c
 `busy`, `unsaved` and `unconfirmed`. A refused request changes nothing, except that after
 `unconfirmed` an edition may have been saved. Sending `PUBLISH` again never saves it twice.
 
-A line may have 4,096 bytes. After `USE`, one of up to 65,536 gets `ERR limit`, none of it is run, and
-the session goes on. `REVISE` gets `ERR state` while there's a draft, whatever its token. A draft is
-lost if its connection closes, as it does after a still longer line, a line that takes over 30 s to
-arrive, or an hour of silence.
+A line may have 4,096 bytes. After `USE`, one of up to 65,536 gets `ERR limit`, none of it is run,
+and the session goes on. `REVISE` gets `ERR state` while there's a draft, whatever its token. A
+draft is lost if its connection closes, as it does after a still longer line, a line that takes over
+30 s to arrive, or an hour of silence.
 
 ## Formulas
 
@@ -95,7 +96,8 @@ effect wherever two of its effects meet, in products and quotients too. It holds
 in lookups. So `t_P - sqrt(hbar * G / c^5)` is `0 +- 0`, and `SOURCES l_P^6 * m_P^6` lists nothing.
 
 A real difference that small is lost: `sqrt(2) + 1e-50 - sqrt(2)` is 0. With nothing rounded it's
-kept, so `1 + 1e-70 - 1` is 1e-70. But `1 + 1e-700` is a long fraction, and taking 1 from it gives 0.
+kept, so `1 + 1e-70 - 1` is 1e-70. But `1 + 1e-700` is a long fraction, and taking 1 from it gives
+0.
 
 Rounding can still show, and the reply doesn't say so:
 - After a subtraction that cancels most of the digits. `sqrt(2) + 1e-45 - sqrt(8) / 2` has only 15
@@ -118,9 +120,10 @@ At the limit, the server carries on, and a curator sees one of these:
 - A change, a `PREVIEW` or a lookup gets `ERR limit that takes too much time or memory to work out`,
   or `ERR busy try again later` if most of the memory is held by editions and other work. The draft
   and its preview are as they were.
-- `PUBLISH` gets `ERR unsaved`, and keeps the draft, if three quarters of the memory is already taken.
-- If memory runs out partway through a `PUBLISH`, **the connection closes with no reply, and the draft
-  is lost.** Look at `EDITIONS` before you enter it again.
+- `PUBLISH` gets `ERR unsaved`, and keeps the draft, if three quarters of the memory is already
+  taken.
+- If memory runs out partway through a `PUBLISH`, **the connection closes with no reply, and the
+  draft is lost.** Look at `EDITIONS` before you enter it again.
 
 Raising the limit takes a restart, which ends every draft, so keep a large revision's commands in a
 file.
@@ -150,13 +153,13 @@ The numbers are those of the rules in NOTES.md.
 5. **Editions.** No change to the store alters or removes a published edition, or skips a number.
    Both are also checked before each save. Marking an old edition's rounded constants changes no
    value or uncertainty. That editions survive a crash, and that old ones open, is only tested.
-6. **Previews.** Only a draft that has had a `PREVIEW` since its last change can be published, and by
-   then the server has sent that reply. It has a line with the name and the old and new quantities of
-   every constant that's added, removed, or has a new value or uncertainty. No dependent is left
-   behind: in the first edition each quantity is what its definition comes to, and every revision
-   keeps that so. For revisions of an edition that holds old rounding, that's only tested, as are
-   how a quantity is written out and how far a line says that it moved. The server can't know that
-   the curator received the preview, or read it.
+6. **Previews.** Only a draft that has had a `PREVIEW` since its last change can be published, and
+   by then the server has sent that reply. It has a line with the name and the old and new
+   quantities of every constant that's added, removed, or has a new value or uncertainty. No
+   dependent is left behind: in the first edition each quantity is what its definition comes to, and
+   every revision keeps that so. For editions that go back to before the rule on rounding, that's
+   only tested, as are how a quantity is written out and how far a line says that it moved. The
+   server can't know that the curator received the preview, or read it.
 7. **Two curators.** A session gives the store its draft with the number of the edition that the draft
    began from, and the store accepts that exactly when it's the latest. A `PUBLISH` that fails keeps
    that number, which is why sending it again can't save it twice.
@@ -166,10 +169,10 @@ The numbers are those of the rules in NOTES.md.
 9. **Secrets.** No request but `PUBLISH` writes to the store. The code that answers callers has only
    the tokens' hashes, and can't read the settings. That an outsider's replies are the same whatever
    the tokens and drafts are is only tested.
-10. **Slips.** A refused request leaves the session as it was, with its draft and its preview. Once a
-    line has been read, no reply but the one to `QUIT` closes a connection that has a draft. Which
-    long lines are skipped, and that none of such a line is run, is only tested. With a draft, `REVISE`
-    is refused in the same way whatever its token.
+10. **Slips.** A refused request leaves the session as it was, with its draft and its preview. Once
+    a line has been read, no reply but the one to `QUIT` closes a connection that has a draft. Which
+    long lines are skipped, and that none of such a line is run, is only tested. With a draft,
+    `REVISE` is refused in the same way whatever its token.
 
 It's also proved that replacing or removing a constant, and `PREVIEW`, aren't put under the time and
 memory limit that a lookup has. That they then finish on a large edition is only tested.
@@ -180,12 +183,13 @@ proofs are about requests that finish, and don't rule out a panic, which would c
 They take the libraries for the store, the connection and large numbers at their word. An edition
 that's read from disk is checked for cycles, but its quantities are taken as they were saved.
 
-A session that refused every request would keep rules 4 to 9 too, and it's the tests that show a
+A session that refused every request would keep rules 4 to 10 too, and it's the tests that show a
 valid one being carried out.
 
 Everything else is only tested: values and uncertainties against a floating-point model and CODATA's
-derived values as remembered, units against working them out by hand, revisions against models that start afresh
-each time, two curators' sessions against a model, curators who publish at once, and crashes, disk
-faults and a repeated `PUBLISH` in simulation. The scripts in test/ try the built server with the
-longest lines, a full edition, 200 callers, a kill, revisions that are slow or large, a draft that's
-too large to save, a revision at the memory limit, and data from before the rule on rounding.
+derived values as remembered, units against working them out by hand, revisions against models that
+start afresh each time, two curators' sessions against a model, curators who publish at once, and
+crashes, disk faults and a repeated `PUBLISH` in simulation. The scripts in test/ try the built
+server with the longest lines, a full edition, 200 callers, a kill, revisions that are slow or
+large, a draft that's too large to save, a revision at the memory limit, and data from before the
+rule on rounding.
