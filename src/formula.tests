@@ -82,6 +82,24 @@ fn Tree.at(self, point: [F64; 3]) -> F64 {
   }
 }
 
+// How far the floats' own rounding may have moved `at`, to first order. It only matters where large
+// terms cancel.
+fn Tree.float_error(self, point: [F64; 3]) -> F64 {
+  inherited = match self {
+    :leaf(_) => 0.0
+    :sum(left, right) | :difference(left, right) =>
+      left.float_error(point) + right.float_error(point)
+    :product(left, right) => left.float_error(point) * right.at(point).abs()
+      + right.float_error(point) * left.at(point).abs()
+    :quotient(left, right) => (
+      left.float_error(point) + right.float_error(point) * left.at(point).abs()
+    ) / (1.0 + right.at(point).powi(2))
+    :root(inner) => inner.float_error(point)
+  }
+
+  inherited + 2.0 * F64.epsilon() * @at(point).abs()
+}
+
 fn to_float(number: Ratio) -> F64 {
   notation.format(number, 17).to_float() else panic("a number")
 }
@@ -90,7 +108,8 @@ test "each measurement's effect is how far the value moves when it's nudged" (tr
   found = evaluate(tree.written())
   center = [3.0, 5.0, 7.0]
   size = 1.0 + tree.at(center).abs()
-  expect (to_float(found.value) - tree.at(center)).abs() <= 1e-9 * size
+  noise = tree.float_error(center)
+  expect (to_float(found.value) - tree.at(center)).abs() <= 1e-9 * size + noise
 
   for i, leaf in Leaf.all {
     var above = copy center, below = copy center
@@ -98,8 +117,14 @@ test "each measurement's effect is how far the value moves when it's nudged" (tr
     below[i] -= F64(i + 1) * 1e-6
     moved = (tree.at(above) - tree.at(below)) / 2e-6
     effect = to_float(found.sources.get(leaf.name) else Ratio.whole(0))
-    expect (effect - moved).abs() <= 1e-5 * (size + moved.abs())
+    expect (effect - moved).abs() <= 1e-5 * (size + moved.abs()) + noise / 1e-6
   }
+}
+
+test "terms that cancel give zero where floats leave 1e-9" {
+  root = "sqrt(1 + (a * c)^2)"
+  found = evaluate("(a * c)^3 * ({root} + c - (c + ({root} - {root}^2) + {root}^2)) * c")
+  expect found.value.is_zero() and found.sources.is_empty()
 }
 
 test "any formula minus itself is exactly zero" (tree: Tree) {
