@@ -1,12 +1,7 @@
 # Notes
 
 ## Open questions
-- **Should a `PUBLISH` that runs out of memory keep the draft?** Here it can close the connection
-  with no reply, as README.md says. Keeping it would take a further refusal, such as
-  `ERR unconfirmed`.
-- **Should a new edition inherit old rounding?** Here it does: a constant that was published as
-  -2e-60 stays so until it or something that it depends on is entered again. The alternative is for
-  `REVISE` to work every constant out afresh, and for `PREVIEW` to list those that move.
+None.
 
 ## Rules that must always hold
 1. Quantities with different dimensions are never added or subtracted.
@@ -22,6 +17,11 @@
 9. Nobody else sees a draft until it's published, and no reply gives a token away.
 10. A request that's refused on a connection that stays open leaves my draft, and its preview, as
     they were.
+11. What `CHECK` and `HISTORY` say of an edition is what I'd find by using it myself, and they skip
+    none.
+12. `COMPARE` leaves out no constant that moved.
+13. Asking about editions never changes my edition, units, draft or preview, and never shows anyone
+    else's draft.
 
 ## Other rules
 - Whoever holds a token is a curator, and anyone who can reach the port may read.
@@ -37,6 +37,9 @@
 - A change is refused if any constant that depends on it could no longer be worked out.
 - A draft that changes nothing can't be published.
 - A draft is lost when its connection ends. `USE` is refused while there's a draft.
+- A `PUBLISH` that runs out of memory may close the connection with no reply, and lose the draft.
+- A new edition inherits an old constant's rounding. One that was published as -2e-60 stays so until
+  it or something that it depends on is entered again.
 - Commands and systems may be in either case, but the names of constants and units are exact. A name
   is an ASCII letter and up to 63 more letters, digits or underscores, and isn't `pi`, `sqrt` or `in`.
 - `+-` in a formula is refused, and so is `2 [m]^2`, since each is easy to misread.
@@ -44,10 +47,15 @@
 - There are no units with an offset, such as degrees Celsius. `yr` is the Julian year, and `cal` is
   the thermochemical calorie.
 - `rad` and `sr` are plain numbers, as in the SI, so 1 `[rad/s]` is 1 `[Hz]`, with no factor of 2 pi.
-- `LIST` and `PREVIEW` give a value in SI if it's out of range in the session's units.
+- `LIST`, `PREVIEW` and `COMPARE` give a value in SI if it's out of range in the session's units.
 - A quantity stays rounded even if the rounded part drops out, as in `0 * sqrt(2)` or `sqrt(2)^0`.
 - `PREVIEW` lists a constant that moves only by rounding, which is about 1e-60 of itself. It doesn't
   list one that keeps its figures and only starts or stops counting as rounded.
+- `CHECK`, `HISTORY` and `COMPARE` see the editions that had been published when the request began.
+- `CHECK` reads its whole line before it works anything out, so a fault in how the line is written
+  is the one that's reported. A number that a formula couldn't hold, such as 1e5000, is `ERR math`.
+- `COMPARE` reads an edition's number as `USE` does, so one with a sign, or of 2^63 or more, is
+  `ERR syntax`.
 - A blank line gets no reply, and a last line with no newline isn't run. A line that isn't UTF-8, or
   has control characters, is refused.
 - The connection is closed after a wrong token when there's no draft, a line of over 65,536 bytes, a
@@ -60,3 +68,6 @@
 - Reading a request, looking something up and adding a constant may each take 10 s of processor time
   and 256 MB. Replacing or removing a constant, and `PREVIEW`, take as long as they need, so that a
   published measurement can always be revised. Only the process's memory limits them.
+- `CHECK`, `HISTORY` and `COMPARE` each have a lookup's 10 s and 256 MB for all of their editions
+  together. Past that the whole request gets `ERR limit`, and never a shorter answer. So `COMPARE`
+  can be refused for a revision that `PREVIEW` showed.
