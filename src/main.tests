@@ -179,6 +179,8 @@ fn outsider_sees(connection: Str) -> List<Text> {
     "GET t_P",
     "GET G + c",
     "SOURCES l_P",
+    "COMPARE 1 latest",
+    "COMPARE 1 2",
     "GET (",
     "FETCH G",
     "DEFINE secret = 1",
@@ -484,6 +486,72 @@ test "whatever fails, sending PUBLISH again never saves it twice" {
     power_loss()
     start([])
     expect revisions("after") == saved
+  })
+}
+
+// ## Asking about editions
+
+const no_edition_chosen = "ERR state choose an edition and units first, as in USE latest SI"
+
+// Has ann publish the changes as the next edition, and returns their preview.
+fn publish(changes: [Str]) -> Text {
+  _ = send("ann", "USE latest SI\nREVISE {token_of("ann")}")
+  for change in changes { expect send("ann", change) == "OK drafted" }
+  shown = send("ann", "PREVIEW")
+  expect send("ann", "PUBLISH next").starts_with("OK published edition ")
+  shown
+}
+
+const older_alpha = "MEASURE alpha = 7.2973525693e-3 +- 1.1e-12"
+
+// Edition 4 puts alpha back without its note, and gives x another dimension. "ann" and "reader"
+// begin with that edition, in SI.
+fn with_four_editions(scenario: fn()) {
+  with_server(() => {
+    _ = publish([older_alpha])
+    _ = publish(["MEASURE x = 2.5 +- 0.1 [m]"])
+    _ = publish([
+      "MEASURE alpha = 7.2973525643e-3 +- 1.1e-12",
+      "REMOVE x",
+      "MEASURE x = 2.5 +- 0.1 [s]",
+    ])
+
+    expect send("reader", "USE 4 SI") == "OK edition 4 SI"
+    scenario()
+  })
+}
+
+test "COMPARE gives the lines that the curator's PREVIEW gave, even of a later edition" {
+  with_server(() => {
+    _ = send("reader", "USE 1 SI")
+    shown = publish([older_alpha])
+    expect shown.starts_with("LINES 10\n")
+    expect send("reader", each("COMPARE 1 2", "COMPARE 1 latest")) == shown
+  })
+}
+
+test "COMPARE looks only at the two ends, in either order and in the session's units" {
+  with_four_editions(() => {
+    alpha = "0.0072973525643 +- 1.1e-12 [1]"
+    expect send("reader", "COMPARE 1 latest").lines() == [
+      "LINES 2",
+      "edited alpha {alpha} -> {alpha} (same value); MEASURE alpha = 7.2973525643e-3 +- 1.1e-12",
+      "added x 2.5 +- 0.1 [s]; MEASURE x = 2.5 +- 0.1 [s]",
+    ]
+
+    expect send("reader", "COMPARE 4 latest") == "LINES 0"
+    expect send("reader", "COMPARE 3 2") == "LINES 1\nremoved x 2.5 +- 0.1 [m]"
+    _ = send("reader", "USE 1 CGS")
+    expect send("reader", "COMPARE 3 2") == "LINES 1\nremoved x 250 +- 10 [cm]"
+  })
+}
+
+test "COMPARE needs a USE, and two editions that exist" {
+  with_four_editions(() => {
+    expect send("new", "COMPARE 1 2\nUSE 1 SI") == "{no_edition_chosen}\nOK edition 1 SI"
+    expect send("reader", "COMPARE 1 9") == "ERR unknown there's no edition 9"
+    expect send("reader", "COMPARE 0 1") == "ERR unknown there's no edition 0"
+    expect send("reader", "COMPARE 1") == "ERR syntax write COMPARE from to"
   })
 }
 

@@ -1,4 +1,4 @@
-// Compares a draft with the edition that it revises.
+// Compares a draft with the edition that it revises, or one edition with another.
 import ./catalog { Catalog, Constant }
 import ./notation
 import ./quantity { Quantity }

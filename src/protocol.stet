@@ -13,6 +13,7 @@ pub type Request =
   | units
   | use(edition: Int?, system: System)  // With no number, it's the latest.
   | query(Query)
+  | compare(from: Int?, to: Int?)
   | revise(token: Text)
   | change(Change)
   | preview
@@ -35,6 +36,7 @@ pub table Command | arguments: Str          | purpose: Str {
   show            | "name"                  | "gives a constant's definition"
   get             | "formula [IN formula]"  | "gives a value, as in GET m_e * c^2 IN [MeV]"
   sources         | "formula [IN formula]"  | "lists the measurements behind a value's uncertainty"
+  compare         | "from to"               | "lists what moved between editions, as in COMPARE 1 latest"
   revise          | "token"                 | "starts a curator's draft of the next edition"
   measure         | "name = value +- uncertainty [units] # note" | "enters a measurement in the draft"
   define          | "name = formula # note" | "enters an exact or derived constant"
@@ -69,6 +71,7 @@ pub fn parse(line: [u8]) -> Request {
     :show => :query(:show(parse_name(rest)))
     :get => :query(:get(parse_question(rest)))
     :sources => :query(:sources(parse_question(rest)))
+    :compare => parse_compare(rest) else fail misuse(command)
     :revise => :revise(rest)
     :measure => entering(definition.read_measured(rest))
     :define => entering(definition.read_derived(rest))
@@ -87,8 +90,18 @@ fn entering(named: (Text, Definition)) -> Request { :change(:enter(named.0, name
 fn parse_use(text: Str) -> Request? {
   [edition, name] = text.words().list()[..] else return none
   system = System.from_name(name.lower_ascii()) else fail Refusal.unknown_system(name)
-  if edition.equals_no_case_ascii("latest") { return :use(none, system) }
-  :use(try edition.parse_digits(10), system)
+  :use(parse_edition(edition, :use), system)
+}
+
+fn parse_compare(text: Str) -> Request? {
+  [from, to] = text.words().list()[..] else return none
+  :compare(parse_edition(from, :compare), parse_edition(to, :compare))
+}
+
+// Returns none for the latest.
+fn parse_edition(word: Str, command: Command) -> Int? {
+  if word.equals_no_case_ascii("latest") { return none }
+  some(word.parse_digits(10) else fail misuse(command))
 }
 
 fn parse_name(text: Str) -> Text {

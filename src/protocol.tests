@@ -1,6 +1,7 @@
 expect parse("USE 12 cgs") == :use(12, :cgs)
 expect parse(" use\tLatest  SI ") == :use(none, :si)
 expect parse("GET 1 [ft] in [in]") is :query(:get(asked)) and asked.target?.written == "[in]"
+expect parse("compare Latest 2") == :compare(none, 2)
 
 expect parse("USE 1") fails :syntax("write USE number|latest system")
 expect parse("USE -1 SI") fails :syntax("write USE number|latest system")
@@ -10,6 +11,12 @@ expect parse("SHOW") fails :syntax("write SHOW name")
 expect parse("GET c INCH") fails :syntax("expected the end of the line at \"INCH\"")
 expect parse("GET \u{1b}[2J") fails :syntax("a line has to be UTF-8, with no control characters")
 expect parse("FETCH c") fails :unknown_command
+
+test "COMPARE takes two editions" {
+  expect parse("COMPARE {each("", "1", "1 2 3", "1 -2", "first 2", "1.0 2")}") fails :syntax(
+    "write COMPARE from to"
+  )
+}
 
 test "any line is parsed or refused" (command: Command, rest: List<u8>) {
   _ = parse(concat([command.name, " ", rest])) catch _ { return }

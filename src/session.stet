@@ -91,10 +91,10 @@ pub fn Session.respond(
   // A draft stays in its session until PUBLISH.
   claim if request is not :publish(_) { saved_state.Database.change never called }
 
-  // Whatever has been published can be revised, so only a lookup or a new constant has a limit on
+  // Whatever has been published can be revised, so only a question or a new constant has a limit on
   // its time and memory.
   claim before work.run(_) {
-    request is :query(_) or (old self).would_add_constant(request)
+    request is :query(_) | :compare(_, _) or (old self).would_add_constant(request)
   }
 
   // A refused request leaves the session as it was.
@@ -110,6 +110,7 @@ pub fn Session.respond(
     :units => :lines(units.describe())
     :use(edition, system) => @use(edition, system)
     :query(query) => @answer(query)
+    :compare(from, to) => @compare(from, to)
     :revise(token) => {
       if @has_draft() { fail Refusal.already_revising }
       @revise(identify(token))
@@ -142,8 +143,7 @@ fn Session.use(edit self, wanted: Int?, system: System) -> Reply {
   if @revision is not none { fail Refusal.already_revising }
   saved = database.state()
   number = wanted else saved.latest()
-  edition = saved.editions.get(number) else fail Refusal.unknown_edition(number)
-  @agreement = Agreement { edition: number, catalog: edition.catalog, system }
+  @agreement = Agreement { edition: number, catalog: saved.catalog_of(number), system }
   :ok("edition {number} {system.name.upper_ascii()}")
 }
 
@@ -153,6 +153,13 @@ fn Session.answer(self, query: Query) -> Reply {
   agreed = @agreed()
   catalog = @revision?.draft else agreed.catalog
   work.run(() => queries.answer(catalog.value, agreed.system, query))
+}
+
+fn Session.compare(self, from: Int?, to: Int?) -> Reply {
+  system = @agreed().system
+  saved = database.state()
+  (before, after) = (saved.catalog_of(from), saved.catalog_of(to))
+  :lines(work.run(() => preview.describe(before.value, after.value, system)))
 }
 
 fn Session.revise(edit self, curator: Str) -> Reply {

@@ -68,6 +68,12 @@ pub State is saved_state.Stored {
 // Returns the number of the latest edition, or 0 in a new store.
 pub fn State.latest(self) -> Size { @editions.size() }
 
+// With no number, it's the latest edition's.
+pub fn State.catalog_of(self, wanted: Int?) -> Frozen<Catalog> {
+  number = wanted else @latest()
+  @editions.get(number)?.catalog else fail Refusal.unknown_edition(number)
+}
+
 pub fn State.check_is_latest(self, number: Int) {
   if number != @latest() { fail Refusal.stale(@latest()) }
 }
