@@ -179,6 +179,8 @@ fn outsider_sees(connection: Str) -> List<Text> {
     "GET t_P",
     "GET G + c",
     "SOURCES l_P",
+    "HISTORY G",
+    "HISTORY secret",
     "COMPARE 1 latest",
     "COMPARE 1 2",
     "GET (",
@@ -552,6 +554,55 @@ test "COMPARE needs a USE, and two editions that exist" {
     expect send("reader", "COMPARE 1 9") == "ERR unknown there's no edition 9"
     expect send("reader", "COMPARE 0 1") == "ERR unknown there's no edition 0"
     expect send("reader", "COMPARE 1") == "ERR syntax write COMPARE from to"
+  })
+}
+
+test "HISTORY gives GET's reply in every edition, and leaves the session on its own" {
+  with_four_editions(() => {
+    _ = send("reader", "USE 1 CGS")
+    expect send("reader", "HISTORY m_e * c^2 IN [MeV]").lines() == [
+      "LINES 3",
+      "1 OK 0.51099895069727148782 +- 1.54057e-10 [MeV]",
+      "2-3 OK 0.51099894999701897066 +- 1.54057e-10 [MeV]",
+      "4 OK 0.51099895069727148782 +- 1.54057e-10 [MeV]",
+    ]
+
+    expect send("reader", "HISTORY x").lines() == [
+      "LINES 3",
+      "1-2 ERR unknown there's no constant named x",
+      "3 OK 250 +- 10 [cm]",
+      "4 OK 2.5 +- 0.1 [s]",
+    ]
+
+    expect send("reader", "GET x") == "ERR unknown there's no constant named x"
+  })
+}
+
+test "editions share a line of HISTORY only if the whole reply is the same" {
+  with_four_editions(() => {
+    expect send("reader", "HISTORY 1 + 1e-30 * alpha - alpha * 1e-30")
+      == "LINES 1\n1-4 OK 1 +- 0 [1]"
+    expect send("reader", "HISTORY x IN [kg]").lines() == [
+      "LINES 3",
+      "1-2 ERR unknown there's no constant named x",
+      "3 ERR dimension [m] and [kg] are different dimensions",
+      "4 ERR dimension [s] and [kg] are different dimensions",
+    ]
+
+    // The first moves x by too little to print, and the second changes only its uncertainty.
+    _ = publish(["MEASURE x = 2.5000000000000000000000001 +- 0.1 [s]"])
+    _ = publish(["MEASURE x = 2.5 +- 0.2 [s]"])
+    expect send("reader", "HISTORY x").ends_with("\n4-5 OK 2.5 +- 0.1 [s]\n6 OK 2.5 +- 0.2 [s]")
+  })
+}
+
+test "HISTORY needs a USE, and a formula that GET could read" {
+  with_server(() => {
+    expect send("new", "HISTORY c\nUSE 1 SI") == "{no_edition_chosen}\nOK edition 1 SI"
+    expect send("new", "HISTORY c +").starts_with("ERR syntax ")
+    for unreadable in ["c +", "c IN", "c = 3", "1 [furlong]", "c^100", "1e5000"] {
+      expect send("new", "HISTORY {unreadable}") == send("new", "GET {unreadable}")
+    }
   })
 }
 

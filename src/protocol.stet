@@ -13,6 +13,7 @@ pub type Request =
   | units
   | use(edition: Int?, system: System)  // With no number, it's the latest.
   | query(Query)
+  | history(Question)
   | compare(from: Int?, to: Int?)
   | revise(token: Text)
   | change(Change)
@@ -36,6 +37,7 @@ pub table Command | arguments: Str          | purpose: Str {
   show            | "name"                  | "gives a constant's definition"
   get             | "formula [IN formula]"  | "gives a value, as in GET m_e * c^2 IN [MeV]"
   sources         | "formula [IN formula]"  | "lists the measurements behind a value's uncertainty"
+  history         | "formula [IN formula]"  | "gives a value in every published edition"
   compare         | "from to"               | "lists what moved between editions, as in COMPARE 1 latest"
   revise          | "token"                 | "starts a curator's draft of the next edition"
   measure         | "name = value +- uncertainty [units] # note" | "enters a measurement in the draft"
@@ -71,6 +73,7 @@ pub fn parse(line: [u8]) -> Request {
     :show => :query(:show(parse_name(rest)))
     :get => :query(:get(parse_question(rest)))
     :sources => :query(:sources(parse_question(rest)))
+    :history => :history(parse_question(rest))
     :compare => parse_compare(rest) else fail misuse(command)
     :revise => :revise(rest)
     :measure => entering(definition.read_measured(rest))

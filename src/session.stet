@@ -4,12 +4,13 @@ import server/rules
 import server/saved_state
 import ./catalog { Catalog }
 import ./preview
-import ./protocol { Command, Query, Request }
+import ./protocol { Command, Query, Question, Request }
 import ./queries
 import ./refusal { Refusal }
 import ./reply { Reply }
 import ./revision { Change, Revision }
 import ./state { database, max_edition_mib, State }
+import ./tracing
 import ./units { System }
 import ./work
 
@@ -81,7 +82,10 @@ pub fn Session.respond(
   // An answer comes from the session's own draft or edition, in its own units, and can't read what
   // others have published.
   claim if succeeds and request is :query(query) { @is_answered_by(query, result) }
-  claim before queries.answer(catalog, system, _) { (old self).reads(catalog, system) }
+  claim before queries.answer(catalog, system, _) {
+    request is :history(_) or (old self).reads(catalog, system)
+  }
+
   claim if request is :query(_) { saved_state.Database.state never called }
 
   // PREVIEW's reply shows every value that the draft moves, and nothing else counts as a review.
@@ -94,7 +98,7 @@ pub fn Session.respond(
   // Whatever has been published can be revised, so only a question or a new constant has a limit on
   // its time and memory.
   claim before work.run(_) {
-    request is :query(_) | :compare(_, _) or (old self).would_add_constant(request)
+    request is :query(_) | :history(_) | :compare(_, _) or (old self).would_add_constant(request)
   }
 
   // A refused request leaves the session as it was.
@@ -110,6 +114,7 @@ pub fn Session.respond(
     :units => :lines(units.describe())
     :use(edition, system) => @use(edition, system)
     :query(query) => @answer(query)
+    :history(question) => @history(question)
     :compare(from, to) => @compare(from, to)
     :revise(token) => {
       if @has_draft() { fail Refusal.already_revising }
@@ -153,6 +158,12 @@ fn Session.answer(self, query: Query) -> Reply {
   agreed = @agreed()
   catalog = @revision?.draft else agreed.catalog
   work.run(() => queries.answer(catalog.value, agreed.system, query))
+}
+
+fn Session.history(self, question: Question) -> Reply {
+  system = @agreed().system
+  editions = database.state().catalogs()
+  :lines(work.run(() => tracing.history(editions, system, question)))
 }
 
 fn Session.compare(self, from: Int?, to: Int?) -> Reply {

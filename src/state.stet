@@ -74,6 +74,13 @@ pub fn State.catalog_of(self, wanted: Int?) -> Frozen<Catalog> {
   @editions.get(number)?.catalog else fail Refusal.unknown_edition(number)
 }
 
+// Returns every edition's catalog, oldest first.
+pub fn State.catalogs(self) -> List<Frozen<Catalog>> {
+  List.filled_by(@latest(), at => {
+    @editions.get(at + 1)?.catalog else panic("the editions' numbers have no gaps")
+  })
+}
+
 pub fn State.check_is_latest(self, number: Int) {
   if number != @latest() { fail Refusal.stale(@latest()) }
 }
