@@ -49,6 +49,19 @@ pub fn read_power(edit input: Scanner) -> Exponent {
 
 // Reads a number with no sign, and keeps all of its digits.
 pub fn read_number(edit input: Scanner) -> Ratio {
+  number = read_unsigned(edit input).to_ratio()
+  if number.is_in_range() { number } else { fail Refusal.out_of_range }
+}
+
+// Reads a number that may have a minus sign, just as it's written. So 1.50 is 150e-2, and not
+// 15e-1.
+pub fn read_signed(edit input: Scanner) -> Scientific {
+  is_negative = input.eat_token("-")
+  size = read_unsigned(edit input)
+  if is_negative { Scientific { ..size, digits: size.digits.neg() } } else { size }
+}
+
+fn read_unsigned(edit input: Scanner) -> Scientific {
   whole = input.eat_word(digits)
   fraction = if input.eat(".") { input.eat_while(digits) } else { "" }
   written = Integer.parse_decimal(whole + fraction) else fail expected(input, "a number")
@@ -59,8 +72,7 @@ pub fn read_number(edit input: Scanner) -> Ratio {
     if not -max_written_exponent <= exponent <= max_written_exponent { fail Refusal.out_of_range }
   }
 
-  number = Scientific { digits: written, exponent: exponent - fraction.size }.to_ratio()
-  if number.is_in_range() { number } else { fail Refusal.out_of_range }
+  Scientific { digits: written, exponent: exponent - fraction.size }
 }
 
 // Rounds to `count` significant digits, and leaves out zeros at the end of a fraction.

@@ -5,7 +5,7 @@ import ./refusal { Refusal }
 import ./units { Scale, System }
 
 // A value has more digits than a double can hold, so every program rounds it to the same one.
-const value_digits = 20
+pub const value_digits = 20
 pub const uncertainty_digits = 6
 
 pub type Reply = ok(Text) | lines(List<Text>) | refused(Refusal) | goodbye

@@ -1,0 +1,29 @@
+// Decides whether a number that was found in a program stands for a value.
+import big { Integer }
+import ./ratio { Ratio, Scientific }
+import ./reply
+
+// Programs work in doubles, so a number may be off by one part in this many.
+const double_precision = 1_000_000_000_000_000
+
+pub fn matches(number: Scientific, value: Ratio) -> Bool {
+  // Written coarsely enough, any value would round to zero.
+  if number.digits.is_zero() { return value.is_zero() }
+
+  // All three become whole numbers, by counting in the finer of the two last places.
+  shown = value.rounded(reply.value_digits)
+  finest = min(number.exponent, shown.exponent)
+  place = power_of_ten(number.exponent - finest)
+  agrees(number.digits.mul(place), shown.digits.mul(power_of_ten(shown.exponent - finest)), place)
+}
+
+fn power_of_ten(exponent: Size) -> Integer { Integer.from_int(10).pow(exponent) }
+
+// `place` is what a 1 in the number's last written digit is worth.
+fn agrees(number: Integer, value: Integer, place: Integer) -> Bool {
+  gap = number.sub(value).abs()
+  is_rounded = gap.mul_int(2).compare(place) <= 0
+  is_cut_off = number.abs().compare(value.abs()) <= 0 and gap.compare(place) < 0
+  is_as_near_as_a_double = gap.mul_int(double_precision).compare(value.abs()) <= 0
+  is_rounded or is_cut_off or is_as_near_as_a_double
+}
