@@ -190,6 +190,11 @@ pub fn read(edit input: Scanner) -> Formula {
   Formula { steps }
 }
 
+// Reads units in square brackets as a whole formula, and leaves the rest.
+pub fn read_units(edit input: Scanner) -> Formula {
+  Formula { steps: [:literal(units.read(edit input))] }
+}
+
 // Reads the name of a constant.
 pub fn read_name(edit input: Scanner) -> Text {
   if not (input.skip_to_token() is some(first) and first.is_letter()) {

@@ -179,6 +179,8 @@ fn outsider_sees(connection: Str) -> List<Text> {
     "GET t_P",
     "GET G + c",
     "SOURCES l_P",
+    "CHECK G = 6.6746e-11",
+    "CHECK secret = 42",
     "HISTORY G",
     "HISTORY secret",
     "COMPARE 1 latest",
@@ -602,6 +604,111 @@ test "HISTORY needs a USE, and a formula that GET could read" {
     expect send("new", "HISTORY c +").starts_with("ERR syntax ")
     for unreadable in ["c +", "c IN", "c = 3", "1 [furlong]", "c^100", "1e5000"] {
       expect send("new", "HISTORY {unreadable}") == send("new", "GET {unreadable}")
+    }
+  })
+}
+
+fn check(request: Str) -> Text { send("reader", "CHECK {request}") }
+
+test "CHECK traces numbers from programs to their editions" {
+  with_four_editions(() => {
+    expect check("m_p = 1.67262193e-27 [kg]")
+      == "OK matches (up, 2.41e-9 relative, 7.97 sigma); editions 1,4"
+    expect check("m_e = 9.1093837015e-31 [kg]")
+      == "OK differs (down, 1.37e-9 relative, 4.55 sigma); editions 2-3"
+    expect check("m_e = 9.10938356e-31 [kg]")
+      == "OK differs (down, 1.69e-8 relative, 56.1 sigma); editions none"
+    expect check("m_p * c^2 = 938.272 [MeV]")
+      == "OK matches (down, 9.53e-8 relative, 316 sigma); editions 1-4"
+  })
+}
+
+test "CHECK at the edges of matching" {
+  with_four_editions(() => {
+    expect check("hbar = 1.054571817e-34") == "OK matches (down, 6.13e-10 relative); editions 1-4"
+    expect check("hbar = 1.0545718176461565e-34")
+      == "OK matches (up, 1.03e-16 relative); editions 1-4"
+    expect check("c = 3e8") == "OK matches (up, 6.92e-4 relative); editions 1-4"
+    expect check("c = 300000000") == "OK differs (up, 6.92e-4 relative); editions none"
+    expect check("-e = -1.602e-19") == "OK matches (up, 1.1e-4 relative); editions 1-4"
+    expect check("G = 0") == "OK differs (down, 1 relative, 44500 sigma); editions none"
+    expect check("sqrt(2)^2 = 2") == "OK matches (same value); editions 1-4"
+    expect check("sqrt(2)^2 = 1.999") == "OK differs (down, 5e-4 relative); editions none"
+  })
+}
+
+test "CHECK gives the move from the full value, however small or large it is" {
+  with_four_editions(() => {
+    expect check("1 + 1e-70 = 1") == "OK matches (down, 1e-70 relative); editions 1-4"
+    expect check("1 / 3 = 0.{"3".repeat(700)}") == "OK matches (same value); editions 1-4"
+    expect check("G - G = 0") == "OK matches (same value); editions 1-4"
+    expect check("G - G = 1e-30") == "OK differs (up); editions none"
+
+    // Neither this difference, nor the second number in SI, could be a quantity.
+    expect check("1e-1000 = 1.00001e-1000") == "OK differs (up, 1e-5 relative); editions none"
+    expect check("1 [m] = 1e1000 [Qm]") == "OK differs (up, 1e1030 relative); editions none"
+  })
+}
+
+test "a number without units is in the session's, and has the dimension that it has there" {
+  with_four_editions(() => {
+    expect check("x = 2.5") == "OK matches (same value); editions 4"
+    expect check("x = 3") == "OK matches (up, 0.2 relative, 5 sigma); editions 4"
+    expect send("reader", "USE 3 CGS") == "OK edition 3 CGS"
+    expect check("x = 250") == "OK matches (same value); editions 3"
+    expect check("x = 2.5 [m]") == "OK matches (same value); editions 3"
+    expect check("G = 6.674e-8") == "OK matches (down, 4.49e-5 relative, 2 sigma); editions 1-4"
+    expect check("G = 6.675e-8") == "OK differs (up, 1.05e-4 relative, 4.67 sigma); editions none"
+  })
+}
+
+test "CHECK is refused as GET would be, and needs a USE" {
+  with_four_editions(() => {
+    expect send("new", "CHECK c = 3e8\nUSE 1 SI") == "{no_edition_chosen}\nOK edition 1 SI"
+    expect check("G = 1 [kg]") == "ERR dimension [kg^-1 m^3 s^-2] and [kg] are different dimensions"
+    expect check("nothing = 1") == "ERR unknown there's no constant named nothing"
+    expect check("c = 1e5000").starts_with("ERR math ")
+    for malformed in ["c = 3 * 1e8", "G = 6.6743e-11 +- 1.5e-15", "c"] {
+      expect check(malformed).starts_with("ERR syntax ")
+    }
+
+    // Another edition could answer the first of these.
+    for (asked, units) in [
+      ("x", "[m]"),
+      ("1 / (x - x)", "[Hz]"),
+      ("c", "[knot]"),
+      ("1e1000 [m]", "[qm]"),
+    ] {
+      expect check("{asked} = 1 {units}") == send("reader", "GET {asked} IN {units}")
+    }
+  })
+}
+
+test "only CHECK's verdict reads a draft, and asking neither gives nor takes a preview" {
+  with_four_editions(() => {
+    _ = send("ann", "REVISE {token_of("ann")}\nMEASURE x = 2.7 +- 0.1 [s]")
+    expect send("ann", "CHECK x = 2.7") == "OK matches (same value); editions none"
+    expect send("ann", "HISTORY x").ends_with("\n4 OK 2.5 +- 0.1 [s]")
+    expect send("ann", "COMPARE 4 latest") == "LINES 0"
+    expect check("x = 2.7") == "OK differs (up, 0.08 relative, 2 sigma); editions none"
+
+    _ = send("ann", "COMPARE 3 4")
+    expect send("ann", "PUBLISH t") == "ERR state PREVIEW the draft as it is now first"
+    _ = send("ann", "PREVIEW\nCHECK x = 2.7\nHISTORY x\nCOMPARE 3 4")
+    expect send("ann", "PUBLISH t") == "OK published edition 5"
+    expect check("x = 2.7") == "OK differs (up, 0.08 relative, 2 sigma); editions 5"
+  })
+}
+
+test "HELP lists the commands that ask about editions" {
+  with_server(() => {
+    usages = send("ann", "HELP").lines().map(line => line.cut_text(" - ").0)
+    for usage in [
+      "CHECK formula = number [units]",
+      "HISTORY formula [IN formula]",
+      "COMPARE from to",
+    ] {
+      expect usages.has(usage)
     }
   })
 }

@@ -2,6 +2,7 @@
 import ./catalog { Catalog, Constant }
 import ./notation
 import ./quantity { Quantity }
+import ./ratio { Ratio }
 import ./reply
 import ./units { System }
 
@@ -51,12 +52,15 @@ fn describe_change(name: Str, was: Constant, now: Constant, system: System) -> T
   "edited {movement}; {now.definition.as_command(name)}"
 }
 
-// Says how far a value moved, as a fraction of its old size and in its old standard uncertainties.
 fn describe_shift(was: Quantity, now: Quantity) -> Text {
   claim if was.dimension != now.dimension { result == "new dimension" }
 
   if was.dimension != now.dimension { return "new dimension" }
-  shift = now.value.minus(was.value)
+  describe_move(was, now.value.minus(was.value))
+}
+
+// Says how far a value moved, as a fraction of its old size and in its old standard uncertainties.
+pub fn describe_move(was: Quantity, shift: Ratio) -> Text {
   if shift.is_zero() { return "same value" }
 
   var parts: List<Text> = [if shift.is_negative() { "down" } else { "up" }]

@@ -2,7 +2,8 @@
 import scan { Scanner }
 import ./definition { Definition }
 import ./formula { Formula }
-import ./notation { expected }
+import ./notation { expected, skip_symbol }
+import ./ratio { Scientific }
 import ./refusal { Refusal }
 import ./revision { Change }
 import ./units { System }
@@ -13,6 +14,7 @@ pub type Request =
   | units
   | use(edition: Int?, system: System)  // With no number, it's the latest.
   | query(Query)
+  | check(Question, number: Scientific)  // The question's target is the number's units.
   | history(Question)
   | compare(from: Int?, to: Int?)
   | revise(token: Text)
@@ -28,25 +30,26 @@ pub type Query = list | show(name: Text) | get(Question) | sources(Question)
 pub data Question { formula: Formula, target: Target? }
 pub data Target { formula: Formula, written: Text }
 
-pub table Command | arguments: Str          | purpose: Str {
-  help            | ""                      | "lists the commands"
-  editions        | ""                      | "lists the published editions"
-  units           | ""                      | "lists the systems, units and prefixes"
-  use             | "number|latest system"  | "chooses an edition and a system of units"
-  list            | ""                      | "lists the constants"
-  show            | "name"                  | "gives a constant's definition"
-  get             | "formula [IN formula]"  | "gives a value, as in GET m_e * c^2 IN [MeV]"
-  sources         | "formula [IN formula]"  | "lists the measurements behind a value's uncertainty"
-  history         | "formula [IN formula]"  | "gives a value in every published edition"
-  compare         | "from to"               | "lists what moved between editions, as in COMPARE 1 latest"
-  revise          | "token"                 | "starts a curator's draft of the next edition"
+pub table Command | arguments: Str             | purpose: Str {
+  help            | ""                         | "lists the commands"
+  editions        | ""                         | "lists the published editions"
+  units           | ""                         | "lists the systems, units and prefixes"
+  use             | "number|latest system"     | "chooses an edition and a system of units"
+  list            | ""                         | "lists the constants"
+  show            | "name"                     | "gives a constant's definition"
+  get             | "formula [IN formula]"     | "gives a value, as in GET m_e * c^2 IN [MeV]"
+  sources         | "formula [IN formula]"     | "lists the measurements behind a value's uncertainty"
+  check           | "formula = number [units]" | "says whether a number is right, and in which editions"
+  history         | "formula [IN formula]"     | "gives a value in every published edition"
+  compare         | "from to"                  | "lists what moved between editions, as in COMPARE 1 latest"
+  revise          | "token"                    | "starts a curator's draft of the next edition"
   measure         | "name = value +- uncertainty [units] # note" | "enters a measurement in the draft"
-  define          | "name = formula # note" | "enters an exact or derived constant"
-  remove          | "name"                  | "takes a constant out of the draft"
-  preview         | ""                      | "lists every constant that the draft changes or moves"
-  publish         | "title"                 | "makes the previewed draft the next edition"
-  discard         | ""                      | "drops the draft"
-  quit            | ""                      | "closes the connection"
+  define          | "name = formula # note"    | "enters an exact or derived constant"
+  remove          | "name"                     | "takes a constant out of the draft"
+  preview         | ""                         | "lists every constant that the draft changes or moves"
+  publish         | "title"                    | "makes the previewed draft the next edition"
+  discard         | ""                         | "drops the draft"
+  quit            | ""                         | "closes the connection"
 }
 
 pub fn Command.usage(self) -> Text { "{@name.upper_ascii()} {@arguments}".trim_end() }
@@ -73,6 +76,7 @@ pub fn parse(line: [u8]) -> Request {
     :show => :query(:show(parse_name(rest)))
     :get => :query(:get(parse_question(rest)))
     :sources => :query(:sources(parse_question(rest)))
+    :check => parse_check(rest)
     :history => :history(parse_question(rest))
     :compare => parse_compare(rest) else fail misuse(command)
     :revise => :revise(rest)
@@ -124,6 +128,20 @@ fn parse_question(text: Str) -> Question {
 
   check_at_end(edit input)
   Question { formula: asked, target }
+}
+
+fn parse_check(text: Str) -> Request {
+  var input = scan.new(text), target: Target? = none
+  asked = formula.read(edit input)
+  skip_symbol(edit input, "=")
+  number = notation.read_signed(edit input)
+  if input.skip_to_token() == '[' {
+    written: Text = input.rest
+    target = Target { formula: formula.read_units(edit input), written }
+  }
+
+  check_at_end(edit input)
+  :check(Question { formula: asked, target }, number)
 }
 
 fn check_at_end(edit input: Scanner) {

@@ -18,6 +18,16 @@ test "COMPARE takes two editions" {
   )
 }
 
+test "CHECK takes just one number and its units" {
+  for after in [
+    "", "=", "= -", "= +3", "= --3", "= 3 * 1e8", "= 3 +- 1", "= 3 4", "= (3)", "= pi", "= c",
+    "= [m/s]", "= 3 m/s", "= 3 [m] [s]", "= 3 [m] / [s]", "= 3 [m]^2", "= 3 [m", "= 3 IN [m/s]",
+    "= 3 # note", "= 3 = 3", "== 3", "IN [m/s] = 3",
+  ] {
+    expect parse("CHECK c {after}") fails :syntax(_)
+  }
+}
+
 test "any line is parsed or refused" (command: Command, rest: List<u8>) {
   _ = parse(concat([command.name, " ", rest])) catch _ { return }
 }

@@ -191,6 +191,14 @@ pub fn Quantity.in_terms_of(self, unit: Quantity) -> Quantity {
   @over(unit)
 }
 
+// Returns how far `other`'s value is above this one's. It's zero just where `minus` would say so,
+// but it's never too large or too small to give.
+pub fn Quantity.shift_to(self, other: Quantity) -> Ratio {
+  require @dimension == other.dimension
+
+  difference(other.value, @value, @is_rounded or other.is_rounded)
+}
+
 fn Quantity.check_same_dimension(self, other: Quantity) {
   if @dimension != other.dimension { fail Refusal.mismatch(@dimension, other.dimension) }
 }

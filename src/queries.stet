@@ -38,7 +38,8 @@ pub fn answer(catalog: Catalog, system: System, query: Query) -> Reply {
   }
 }
 
-fn work_out(catalog: Catalog, system: System, question: Question) -> (Quantity, Scale) {
+// Returns a formula's quantity, and the unit to give it in.
+pub fn work_out(catalog: Catalog, system: System, question: Question) -> (Quantity, Scale) {
   quantity = question.formula.evaluate(catalog)
   scale = match question.target {
     some(target) => Scale { unit: target.formula.evaluate(catalog), label: target.written }

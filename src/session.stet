@@ -6,6 +6,7 @@ import ./catalog { Catalog }
 import ./preview
 import ./protocol { Command, Query, Question, Request }
 import ./queries
+import ./ratio { Scientific }
 import ./refusal { Refusal }
 import ./reply { Reply }
 import ./revision { Change, Revision }
@@ -98,7 +99,8 @@ pub fn Session.respond(
   // Whatever has been published can be revised, so only a question or a new constant has a limit on
   // its time and memory.
   claim before work.run(_) {
-    request is :query(_) | :history(_) | :compare(_, _) or (old self).would_add_constant(request)
+    request is :query(_) | :check(_, _) | :history(_) | :compare(_, _)
+      or (old self).would_add_constant(request)
   }
 
   // A refused request leaves the session as it was.
@@ -114,6 +116,7 @@ pub fn Session.respond(
     :units => :lines(units.describe())
     :use(edition, system) => @use(edition, system)
     :query(query) => @answer(query)
+    :check(question, number) => @check(question, number)
     :history(question) => @history(question)
     :compare(from, to) => @compare(from, to)
     :revise(token) => {
@@ -158,6 +161,13 @@ fn Session.answer(self, query: Query) -> Reply {
   agreed = @agreed()
   catalog = @revision?.draft else agreed.catalog
   work.run(() => queries.answer(catalog.value, agreed.system, query))
+}
+
+fn Session.check(self, question: Question, number: Scientific) -> Reply {
+  agreed = @agreed()
+  own = @revision?.draft else agreed.catalog
+  editions = database.state().catalogs()
+  :ok(work.run(() => tracing.check(own.value, editions, agreed.system, question, number)))
 }
 
 fn Session.history(self, question: Question) -> Reply {
