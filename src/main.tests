@@ -713,6 +713,113 @@ test "HELP lists the commands that ask about editions" {
   })
 }
 
+test "callers who ask while an edition is published see all of it or none, and no draft" {
+  with_four_editions(() => {
+    _ = send("bo", "USE 4 SI\nREVISE {token_of("bo")}\nMEASURE x = 9 +- 1 [s]")
+    _ = send("ann", "REVISE {token_of("ann")}\nMEASURE x = 2.7 +- 0.1 [s]\nPREVIEW")
+    questions = ["CHECK x = 2.7", "HISTORY x", "COMPARE 4 latest"]
+    for question in questions { _ = send(question, "USE 4 SI") }
+    before = questions.map(question => send(question, question))
+
+    callers = questions.map(question => (question, question)) + [("ann", "PUBLISH mine")]
+    during = simulate(only: [], () => tasks.map(callers, ((name, request)) => send(name, request)))
+    expect during.last() == "OK published edition 5"
+
+    for i, question in questions {
+      after = send(question, question)
+      expect after != before[i] and (during[i] == before[i] or during[i] == after)
+      expect not after.contains("9 +- 1")
+      expect send(question, "GET x") == "OK 2.5 +- 0.1 [s]"
+    }
+  })
+}
+
+// ## Asking about editions, against using each one
+
+type Amount = Int where 1 <= it <= 3
+type Reading = absent | length(Amount) | time(Amount)
+type Readings = List<Reading> where it.size <= 6
+
+// Returns the changes that turn a draft into the edition with this reading and this number.
+fn changes_between(was: Reading, now: Reading, number: Int) -> List<Text> {
+  var changes: List<Text> = if was is :absent { [] } else { ["REMOVE y", "REMOVE x"] }
+  match now {
+    :absent => {}
+    :length(size) => changes.push("MEASURE x = {size} +- 0.1 [m]")
+    :time(size) => changes.push("MEASURE x = {size} +- 0.1 [s]")
+  }
+
+  if now is not :absent { changes.push("DEFINE y = 2 * x") }
+  changes + ["DEFINE number = {number}"]
+}
+
+// Publishes an edition for each reading, from edition 2 on, and then runs the scenario.
+fn with_readings(readings: [Reading], scenario: fn()) {
+  with_server(() => {
+    for at, reading in readings {
+      _ = publish(changes_between(readings.get(at - 1) else :absent, reading, at + 2))
+    }
+
+    scenario()
+  })
+}
+
+// Returns the numbers that a text such as "3" or "3-4" stands for.
+fn spelled_out(editions: Str) -> List<Int> {
+  ends = editions.split('-').map(end => end.to_int() else panic("that isn't a number"))
+  expect ends.size == 1 or (ends.size == 2 and ends[0] < ends[1])
+  List.filled_by(ends[ends.size - 1] - ends[0] + 1, offset => ends[0] + offset)
+}
+
+// Returns the reply that each edition gives to a caller who uses it.
+fn reply_in_each(count: Size, system: Str, request: Str) -> List<Text> {
+  List.filled_by(count, at => send("by hand", "USE {at + 1} {system}\n{request}").lines()[1])
+}
+
+test "HISTORY says what GET does in each edition" (readings: Readings) {
+  with_readings(readings, () => {
+    _ = send("reader", "USE 1 CGS")
+    for asked in ["y", "1 / (x - 2 [m])", "x IN y"] {
+      var replies = List<Text>()
+      for line in send("reader", "HISTORY {asked}").lines()[1..] {
+        (editions, some(reply)) = line.cut(' ') else panic("the line has no reply")
+        expect replies.last() != reply
+        for number in spelled_out(editions) {
+          replies.push(reply)
+          expect number == replies.size
+        }
+      }
+
+      expect replies == reply_in_each(readings.size + 1, "CGS", "GET {asked}")
+    }
+  })
+}
+
+test "CHECK lists the editions in which it would say that the number matches" (readings: Readings) {
+  with_readings(readings + [:length(1)], () => {
+    _ = send("reader", "USE latest CGS")
+    for asked in ["y = 4e2", "1 [m^2] / (x - 2 [m]) = 100"] {
+      listed = check(asked).cut_text("; editions ").1 else panic("it was refused")
+      found = if listed == "none" { [] } else { listed.split(',').list().flat_map(spelled_out) }
+
+      verdicts = reply_in_each(readings.size + 2, "SI", "CHECK {asked} [cm]")
+      numbers = List.filled_by(verdicts.size, at => at + 1)
+      expect found == numbers.filter(number => verdicts[number - 1].starts_with("OK matches "))
+    }
+  })
+}
+
+test "COMPARE says what PREVIEW does of a draft that goes back to an edition" (readings: Readings) {
+  with_readings(readings, () => {
+    for at, reading in readings {
+      _ = send("bo", "USE latest FPS\nREVISE {token_of("bo")}")
+      _ = send("bo", changes_between(readings[readings.size - 1], reading, at + 2).join("\n"))
+      expect send("bo", "COMPARE latest {at + 2}") == send("bo", "PREVIEW")
+      expect send("bo", "DISCARD") == "OK discarded"
+    }
+  })
+}
+
 // ## Two curators against a model
 
 type Curator = ann | bo
