@@ -22,6 +22,8 @@ pub type Quantity {
 pub Quantity is store.Row
 
 pub fn Quantity.exact(value: Ratio, dimension: Dimension = Dimension {}) -> Quantity {
+  claim succeeds == value.is_in_range()
+
   with_value(value, dimension, is_rounded: false)
 }
 
@@ -195,6 +197,13 @@ pub fn Quantity.in_terms_of(self, unit: Quantity) -> Quantity {
 // but it's never too large or too small to give.
 pub fn Quantity.shift_to(self, other: Quantity) -> Ratio {
   require @dimension == other.dimension
+
+  claim if @value == other.value
+      or ((@is_rounded or other.is_rounded) and other.value.is_close_to(@value)) {
+    result.is_zero()
+  } else {
+    result == other.value.minus(@value)
+  }
 
   difference(other.value, @value, @is_rounded or other.is_rounded)
 }

@@ -53,6 +53,47 @@ spec fn Session.is_answered_by(self, query: Query, reply: Reply) -> Bool {
   }
 }
 
+// True if these are the catalogs of all the editions in the store, in order, and so of no draft.
+spec fn are_published(editions: [Frozen<Catalog>]) -> Bool {
+  any saved_state.Database<State>.state(_) returned saved { saved.has_just(editions) }
+}
+
+// The verdict is on the session's own draft or edition, and the list is of what's published.
+spec fn Session.is_checked_by(self, question: Question, number: Scientific, reply: Reply) -> Bool {
+  any tracing.check(own, editions, system, asked, written) returned line {
+    @reads(own, system)
+      and are_published(editions)
+      and identical(asked, question)
+      and written == number
+      and reply == :ok(line)
+  }
+}
+
+spec fn Session.is_history_given_by(self, question: Question, reply: Reply) -> Bool {
+  any tracing.history(editions, system, asked) returned lines {
+    are_published(editions)
+      and system == @agreement?.system
+      and identical(asked, question)
+      and reply == :lines(lines)
+  }
+}
+
+spec fn Session.is_compared_by(self, from: Int?, to: Int?, reply: Reply) -> Bool {
+  any saved_state.Database<State>.state(_) returned saved {
+    @agreement is some(agreed) and shows_every_move(reply, saved, from, to, agreed.system)
+  }
+}
+
+// True if the reply shows every value that differs between two of the store's editions.
+spec fn shows_every_move(reply: Reply, saved: State, from: Int?, to: Int?, system: System) -> Bool {
+  opaque
+
+  reply is :lines(lines)
+    and saved.editions.get(from else saved.latest()) is some(first)
+    and saved.editions.get(to else saved.latest()) is some(second)
+    and preview.shows_every_move(lines, first.catalog, second.catalog, system)
+}
+
 spec fn Session.would_add_constant(self, request: Request) -> Bool {
   request is :change(:enter(name, _))
     and @revision is some(current)
@@ -92,6 +133,14 @@ pub fn Session.respond(
   // PREVIEW's reply shows every value that the draft moves, and nothing else counts as a review.
   claim if succeeds and request is :preview { @is_previewed_by(result) }
   claim if @is_reviewed() and request is not :preview { identical(self, old self) }
+
+  // A question about editions is answered from those that are published, in the session's units.
+  claim if succeeds and request is :check(asked, number) { @is_checked_by(asked, number, result) }
+  claim if succeeds and request is :history(asked) { @is_history_given_by(asked, result) }
+  claim if succeeds and request is :compare(from, to) { @is_compared_by(from, to, result) }
+
+  // Asking about editions leaves the session's edition, units, draft and preview as they were.
+  claim if request is :check(_, _) | :history(_) | :compare(_, _) { identical(self, old self) }
 
   // A draft stays in its session until PUBLISH.
   claim if request is not :publish(_) { saved_state.Database.change never called }
@@ -164,6 +213,8 @@ fn Session.answer(self, query: Query) -> Reply {
 }
 
 fn Session.check(self, question: Question, number: Scientific) -> Reply {
+  claim if succeeds { @is_checked_by(question, number, result) }
+
   agreed = @agreed()
   own = @revision?.draft else agreed.catalog
   editions = database.state().catalogs()
@@ -171,16 +222,27 @@ fn Session.check(self, question: Question, number: Scientific) -> Reply {
 }
 
 fn Session.history(self, question: Question) -> Reply {
+  claim if succeeds { @is_history_given_by(question, result) }
+
   system = @agreed().system
   editions = database.state().catalogs()
   :lines(work.run(() => tracing.history(editions, system, question)))
 }
 
 fn Session.compare(self, from: Int?, to: Int?) -> Reply {
+  claim if succeeds { @is_compared_by(from, to, result) }
+
   system = @agreed().system
   saved = database.state()
   (before, after) = (saved.catalog_of(from), saved.catalog_of(to))
-  :lines(work.run(() => preview.describe(before.value, after.value, system)))
+  lines = work.run(() => preview.describe(before.value, after.value, system))
+  prove preview.shows_every_move(lines, before, after, system)
+  prove saved.editions.get(from else saved.latest()) is some(first)
+    and identical(first.catalog, before)
+  prove saved.editions.get(to else saved.latest()) is some(second)
+    and identical(second.catalog, after)
+  prove shows_every_move(:lines(lines), saved, from, to, system)
+  :lines(lines)
 }
 
 fn Session.revise(edit self, curator: Str) -> Reply {

@@ -70,15 +70,26 @@ pub fn State.latest(self) -> Size { @editions.size() }
 
 // With no number, it's the latest edition's.
 pub fn State.catalog_of(self, wanted: Int?) -> Frozen<Catalog> {
+  claim if succeeds {
+    identical(@editions.get(wanted else @latest())?.catalog, some(result))
+  }
+
   number = wanted else @latest()
   @editions.get(number)?.catalog else fail Refusal.unknown_edition(number)
 }
 
 // Returns every edition's catalog, oldest first.
 pub fn State.catalogs(self) -> List<Frozen<Catalog>> {
+  claim @has_just(result)
+
   List.filled_by(@latest(), at => {
     @editions.get(at + 1)?.catalog else panic("the editions' numbers have no gaps")
   })
+}
+
+pub spec fn State.has_just(self, catalogs: [Frozen<Catalog>]) -> Bool {
+  catalogs.size == @editions.size()
+    and every at, catalog in catalogs { identical(@editions.get(at + 1)?.catalog, some(catalog)) }
 }
 
 pub fn State.check_is_latest(self, number: Int) {
