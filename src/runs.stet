@@ -13,6 +13,7 @@ pub fn of<T: Equal + Copy + Owned>(answers: [T]) -> List<Run<T>> {
 
   var runs = List<Run<T>>()
   for at, answer in answers {
+    // The runs so far are right for the first `at` editions.
     invariant cover(runs, at) and hold(runs, answers)
 
     if runs.last() is some(run) and run.answer == answer {

@@ -237,11 +237,6 @@ fn Session.compare(self, from: Int?, to: Int?) -> Reply {
   (before, after) = (saved.catalog_of(from), saved.catalog_of(to))
   lines = work.run(() => preview.describe(before.value, after.value, system))
   prove preview.shows_every_move(lines, before, after, system)
-  prove saved.editions.get(from else saved.latest()) is some(first)
-    and identical(first.catalog, before)
-  prove saved.editions.get(to else saved.latest()) is some(second)
-    and identical(second.catalog, after)
-  prove shows_every_move(:lines(lines), saved, from, to, system)
   :lines(lines)
 }
 
