@@ -54,7 +54,8 @@ def publish_the_largest_edition():
     readers = [Client() for _ in range(200)]
     curator.expect(f"REVISE {TOKEN}", "OK revising edition 2 as ann")
     curator.expect("MEASURE x0 = 2 +- 0.25 [kg]", "OK drafted")
-    assert len(curator.ask("PREVIEW")) == links + 1
+    preview = curator.ask("PREVIEW")
+    assert len(preview) == links + 1
 
     def read_repeatedly(reader):
         for _ in range(20):
@@ -65,6 +66,7 @@ def publish_the_largest_edition():
         curator.expect("PUBLISH A new first link", "OK published edition 3")
         list(reading)
     read_repeatedly(readers[0])
+    readers[0].expect("COMPARE 2 latest", preview)
     return curator.ask("LIST")
 
 
