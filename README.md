@@ -46,6 +46,50 @@ Connect with any line-based client, such as netcat. What you type is marked `>` 
     > PUBLISH A new neutron mass
     OK published edition 2
 
+## Tracing a number
+
+Say that one of your programs has 1.67262193e-27 for the proton's mass and 1.67492750058e-27 for the
+neutron's, and that edition 2 above has been published. First ask whether they're right.
+
+    > USE latest SI
+    OK edition 2 SI
+    > CHECK m_p = 1.67262193e-27 [kg]
+    OK matches (up, 2.41e-9 relative, 7.97 sigma); editions 1-2
+    > CHECK m_n = 1.67492750058e-27 [kg]
+    OK differs (down, 4.36e-10 relative, 1.03 sigma); editions 1
+
+The proton's is correctly rounded, though that alone puts it 8 sigma away. The neutron's came from
+edition 1. So see what its value has been, and what else has moved since, and check the mended
+number.
+
+    > HISTORY m_n
+    LINES 2
+    1 OK 1.6749275005803862568e-27 +- 8.34891e-37 [kg]
+    2 OK 1.6749275013110234471e-27 +- 7.09948e-37 [kg]
+    > COMPARE 1 latest
+    LINES 2
+    edited Ar_n 1.00866491606 +- 4e-10 [1] -> 1.0086649165 +- 3e-10 [1] (up, 4.36e-10 relative, 1.1 sigma); MEASURE Ar_n = 1.0086649165 +- 3e-10 # our new result
+    moved m_n 1.6749275005803862568e-27 +- 8.34891e-37 [kg] -> 1.6749275013110234471e-27 +- 7.09948e-37 [kg] (up, 4.36e-10 relative, 0.875 sigma)
+    > CHECK m_n = 1.67492750131e-27
+    OK matches (down, 6.11e-13 relative, 0.00144 sigma); editions 2
+
+`CHECK` takes the value to 20 digits, as `GET` gives it in the number's units. The number matches if
+any of these is so:
+- It's that value rounded at the number's last written digit, where a tie may go either way.
+  Trailing zeros count, so `3e8` matches `c` and `300000000` doesn't.
+- It's that value cut off there, toward zero.
+- It differs from that value by at most 1e-15 of the value, as a double may.
+
+Zero matches only zero, and uncertainty plays no part. The parentheses give the move from the full
+value to the number, and say `same value` if subtraction calls the difference zero. An edition isn't
+listed if the formula can't be worked out there, or has another dimension.
+
+The three commands need a `USE` but no token, and see every published edition, even those after the
+session's. If you have a draft, `CHECK`'s verdict and move are for that, but it's never listed. Each
+has one lookup's time and memory for all of its editions together, and gets `ERR limit` past that.
+That's enough for a constant in 1,000 editions of 30, but may not be for a costly formula, or to
+`COMPARE` very large editions.
+
 ## Commands
 
 | Command | What it does |
@@ -54,6 +98,9 @@ Connect with any line-based client, such as netcat. What you type is marked `>` 
 | `GET formula [IN formula]` | Gives a value and its standard uncertainty, in the session's units or as a multiple of the second formula, as in `GET m_p IN m_e`. |
 | `SOURCES formula [IN formula]` | Lists the measurements behind the uncertainty, each with its signed effect and its share of the variance. |
 | `LIST`, `SHOW name` | Give every constant's value, or one's definition. |
+| `CHECK formula = number [units]` | Says whether the number `matches` or `differs`, how far it is from the value, and the editions in which it matches, or `none`. Without units, it's in the session's. |
+| `HISTORY formula [IN formula]` | Lists the reply that `GET` gives in each edition, even if that's a refusal. Neighboring editions with the same reply share a line. |
+| `COMPARE from to` | Lists what `PREVIEW` would if edition `to` were a draft of edition `from`. Each is a number or `latest`, in either order. It doesn't count as a `PREVIEW`. |
 | `EDITIONS`, `UNITS`, `HELP`, `QUIT` | These need no edition. |
 | `REVISE token` | Starts a draft of the session's edition, which has to be the latest. That session's lookups then read the draft. |
 | `MEASURE name = value +- uncertainty [units] # note` | Adds or replaces an independent measurement. The units and the note are optional. |
@@ -103,7 +150,7 @@ Rounding can still show, and the reply doesn't say so:
 - After a subtraction that cancels most of the digits. `sqrt(2) + 1e-45 - sqrt(8) / 2` has only 15
   of its 20 digits right, and taking 1e-45 from that leaves -5e-61, which isn't small beside 1e-45.
 - After powers that multiply it by more than about 1e10, as six nested 99th powers do.
-- In `PREVIEW`, which lists a constant however little it moves.
+- In `PREVIEW` and `COMPARE`, which list a constant however little it moves.
 - In a constant that was published before this rule. Lookups in such an edition follow the rule, but
   its constants keep their values and uncertainties, so one defined as `sqrt(2)^2 - 2` is still
   -2e-60. It's so in later editions too, until it or something that it depends on is entered again.
@@ -117,9 +164,9 @@ editions under half of the limit. The server logs what they take as it starts, a
 limit it answers nobody.
 
 At the limit, the server carries on, and a curator sees one of these:
-- A change, a `PREVIEW` or a lookup gets `ERR limit that takes too much time or memory to work out`,
-  or `ERR busy try again later` if most of the memory is held by editions and other work. The draft
-  and its preview are as they were.
+- A change, a `PREVIEW`, a lookup or a question about editions gets
+  `ERR limit that takes too much time or memory to work out`, or `ERR busy try again later` if most
+  of the memory is held by editions and other work. The draft and its preview are as they were.
 - `PUBLISH` gets `ERR unsaved`, and keeps the draft, if three quarters of the memory is already
   taken.
 - If memory runs out partway through a `PUBLISH`, **the connection closes with no reply, and the
@@ -147,9 +194,9 @@ The numbers are those of the rules in NOTES.md.
    subtraction, shortened if it's long. These are only tested: which quantities are marked, that
    unrounded effects and the fractions' own arithmetic lose nothing, the same rule in sums, products
    and quotients, and that two formulas for one quantity come that close.
-4. **Sessions.** A lookup is answered from the session's own draft, or else its edition, in its own
-   units, and doesn't read the store. The edition and units change only by its own `USE`, which
-   takes what the store has under that number, or its own `PUBLISH`.
+4. **Sessions.** `GET`, `SOURCES`, `LIST` and `SHOW` are answered from the session's own draft, or
+   else its edition, in its own units, and don't read the store. The edition and units change only
+   by its own `USE`, which takes what the store has under that number, or its own `PUBLISH`.
 5. **Editions.** No change to the store alters or removes a published edition, or skips a number.
    Both are also checked before each save. Marking an old edition's rounded constants changes no
    value or uncertainty. That editions survive a crash, and that old ones open, is only tested.
@@ -173,6 +220,20 @@ The numbers are those of the rules in NOTES.md.
     a line has been read, no reply but the one to `QUIT` closes a connection that has a draft. Which
     long lines are skipped, and that none of such a line is run, is only tested. With a draft,
     `REVISE` is refused in the same way whatever its token.
+11. **Tracing.** `HISTORY`'s lines take in every published edition once, in order, and each has the
+    reply that `GET` gives in all of its editions. `CHECK` judges the session's draft or edition,
+    and then every published one, by the same rule and in the same units, and an edition with
+    another dimension never matches. If `GET` refuses the formula, `CHECK` has the same refusal.
+    Zero matches only zero. Once the number and the value are whole numbers of the same last place,
+    they match exactly when one of the three rules above says so, and never if their signs differ.
+    These are only tested: bringing them to that place and to 20 digits, how the editions' numbers
+    are written out, and the move in the parentheses.
+12. **Comparisons.** `COMPARE` has a line with the name and the old and new quantities of every
+    constant that's added, removed, or has a new value or uncertainty between the two editions. That
+    its lines are just those of a `PREVIEW` is only tested.
+13. **Asking.** `CHECK`, `HISTORY` and `COMPARE` leave the session as it was, with its edition,
+    units, draft and preview. Their answers are worked out from published editions and, for `CHECK`,
+    the session's own draft.
 
 It's also proved that replacing or removing a constant, and `PREVIEW`, aren't put under the time and
 memory limit that a lookup has. That they then finish on a large edition is only tested.
@@ -183,13 +244,14 @@ proofs are about requests that finish, and don't rule out a panic, which would c
 They take the libraries for the store, the connection and large numbers at their word. An edition
 that's read from disk is checked for cycles, but its quantities are taken as they were saved.
 
-A session that refused every request would keep rules 4 to 10 too, and it's the tests that show a
+A session that refused every request would keep rules 4 to 13 too, and it's the tests that show a
 valid one being carried out.
 
 Everything else is only tested: values and uncertainties against a floating-point model and CODATA's
 derived values as remembered, units against working them out by hand, revisions against models that
-start afresh each time, two curators' sessions against a model, curators who publish at once, and
+start afresh each time, matching against shortening digits by hand, questions about editions against
+using each one, two curators' sessions against a model, callers who publish or ask at once, and
 crashes, disk faults and a repeated `PUBLISH` in simulation. The scripts in test/ try the built
-server with the longest lines, a full edition, 200 callers, a kill, revisions that are slow or
-large, a draft that's too large to save, a revision at the memory limit, and data from before the
-rule on rounding.
+server with the longest lines, a full edition, 1,000 editions, 200 callers, a kill, revisions that
+are slow or large, a draft that's too large to save, a revision at the memory limit, and data from
+before the rule on rounding.
