@@ -1,7 +1,9 @@
 # Notes
 
 ## Open questions
-None.
+- Should a `PREVIEW OVER` that leaves lines out be enough for `PUBLISH`? The ticket doesn't say, and
+  its one case that publishes leaves none out. Rule 6 says no, so for now it isn't enough, even if
+  the lines that it left out all say `same value`, as those have a new uncertainty or new sources.
 
 ## Rules that must always hold
 1. Quantities with different dimensions are never added or subtracted.
@@ -22,6 +24,8 @@ None.
 12. `COMPARE` leaves out no constant that moved.
 13. Asking about editions never changes my edition, units, draft or preview, and never shows anyone
     else's draft.
+14. `PREVIEW OVER n` never leaves out a move whose sigma figure is over n.
+15. Every line that `PREVIEW OVER` lists is just as plain `PREVIEW` gives it.
 
 ## Other rules
 - Whoever holds a token is a curator, and anyone who can reach the port may read.
@@ -31,6 +35,10 @@ None.
 - Of two curators, the first to publish wins. The other is refused, and starts again from the new
   edition.
 - A preview has been shown once it's sent, so a script may send `PREVIEW` and `PUBLISH` together.
+- `PREVIEW OVER` counts as the draft's preview only if it leaves no line out. Otherwise it neither
+  gives nor takes one, so `PUBLISH` gets `ERR state` unless the draft has had a whole preview.
+- `OVER`'s number is taken exactly, however many digits it has. A fault in how the line is written
+  is reported first, so `PREVIEW OVER 1e5000 [m]` is `ERR syntax`.
 - Edition 1 is src/first_edition.txt, and stays as it is.
 - A constant keeps its dimension, so a slip in the units is refused. To change it, remove the
   constant and add it again.
@@ -66,8 +74,9 @@ None.
 - An edition may take 64 MiB when it's saved. `PUBLISH` refuses a larger draft with `ERR limit`, and
   keeps it. Hundreds of constants that each depend on hundreds of measurements can reach that.
 - Reading a request, looking something up and adding a constant may each take 10 s of processor time
-  and 256 MB. Replacing or removing a constant, and `PREVIEW`, take as long as they need, so that a
-  published measurement can always be revised. Only the process's memory limits them.
+  and 256 MB. Replacing or removing a constant, and `PREVIEW` with or without `OVER`, take as long
+  as they need, so that a published measurement can always be revised. Only the process's memory
+  limits them.
 - `CHECK`, `HISTORY` and `COMPARE` each have a lookup's 10 s and 256 MB for all of their editions
   together. Past that the whole request gets `ERR limit`, and never a shorter answer. So `COMPARE`
   can be refused for a revision that `PREVIEW` showed.
