@@ -6,6 +6,9 @@ import ./ratio { Ratio }
 import ./reply
 import ./units { System }
 
+// How many digits a line gives of how far a value moved.
+const figure_digits = 3
+
 // A constant differs even if only its wording, or the sources of its uncertainty, have changed.
 fn differs(before: Catalog, after: Catalog, name: Str) -> Bool {
   was = before.constants.get(name) else return after.constants.has(name)
@@ -31,6 +34,33 @@ pub fn describe(before: Catalog, after: Catalog, system: System) -> List<Text> {
   claim if succeeds { shows_every_move(result, before, after, system) }
 
   changed_names(before, after).sorted().map(name => describe_one(before, after, name, system))
+}
+
+// The lines of a preview, and whether they're all that `describe` gives.
+pub data Listing { lines: List<Text>, is_whole: Bool }
+
+// Leaves out the `moved` lines of `sigmas` or less, and those that say "same value".
+pub fn describe_over(before: Catalog, after: Catalog, system: System, sigmas: Ratio) -> Listing {
+  changed = changed_names(before, after).sorted()
+  listed = changed.filter(name => not is_small_move(before, after, name, sigmas))
+  Listing {
+    lines: listed.map(name => describe_one(before, after, name, system)),
+    is_whole: listed.size == changed.size,
+  }
+}
+
+fn is_small_move(before: Catalog, after: Catalog, name: Str, sigmas: Ratio) -> Bool {
+  was = before.constants.get(name) else return false
+  now = after.constants.get(name) else return false
+  if was.definition != now.definition { return false }
+  if was.quantity.dimension != now.quantity.dimension { return false }
+
+  shift = now.quantity.value.minus(was.quantity.value)
+  if shift.is_zero() { return true }
+
+  // It's the figure as it's written that counts, so 4.544 sigma isn't over 4.54.
+  figure = size_in(shift, was.quantity.uncertainty()) else return false
+  figure.rounded(figure_digits).to_ratio().is_at_most(sigmas)
 }
 
 fn describe_one(before: Catalog, after: Catalog, name: Str, system: System) -> Text {
@@ -65,12 +95,15 @@ pub fn describe_move(was: Quantity, shift: Ratio) -> Text {
 
   var parts: List<Text> = [if shift.is_negative() { "down" } else { "up" }]
   for (yardstick, label) in [(was.value, "relative"), (was.uncertainty(), "sigma")] {
-    times = shift.times(yardstick.inverse() else continue)
-    parts.push("{notation.format(times.abs(), 3)} {label}")
+    figure = size_in(shift, yardstick) else continue
+    parts.push("{notation.format(figure, figure_digits)} {label}")
   }
 
   parts.join(", ")
 }
+
+// Returns how many yardsticks long a shift is, up or down, or none for a yardstick of 0.
+fn size_in(shift: Ratio, yardstick: Ratio) -> Ratio? { shift.times(try yardstick.inverse()).abs() }
 
 // ## Every value that moves is shown
 

@@ -1,3 +1,4 @@
+import scan
 import ./protocol
 
 fn Catalog.after(self, lines: [Str]) -> Catalog {
@@ -13,14 +14,17 @@ fn Catalog.after(self, lines: [Str]) -> Catalog {
   changed
 }
 
-fn preview_of(lines: [Str], system: System = :si) -> List<Text> {
-  square = Catalog.new().after([
+fn square() -> Catalog {
+  Catalog.new().after([
     "MEASURE side = 2 +- 0.1 [m]",
     "DEFINE area = side^2",
     "DEFINE half = area / 2",
     "DEFINE shape = area / side^2",
   ])
-  describe(square, square.after(lines), system)
+}
+
+fn preview_of(lines: [Str], system: System = :si) -> List<Text> {
+  describe(square(), square().after(lines), system)
 }
 
 test "everything that moves is listed, but not a value that the change cancels out of" {
@@ -62,4 +66,96 @@ expect preview_of(["MEASURE side = 3 +- 0.1 [m]", "MEASURE side = 2 +- 0.1 [m]"]
 test "a value that's out of range in the session's units is given in SI" {
   expect preview_of(["DEFINE huge = 1e1000 [m^9]"], :cgs)
     == ["added huge 1e1000 +- 0 [m^9]; DEFINE huge = 1e1000 [m^9]"]
+}
+
+// ## Only the large moves
+
+fn number(text: Str) -> Ratio {
+  var input = scan.new(text)
+  notation.read_signed(edit input).to_ratio()
+}
+
+// Returns the first two words of each line that's listed.
+fn listed_over(sigmas: Str, lines: [Str], before: Catalog = square()) -> List<Text> {
+  listing = describe_over(before, before.after(lines), :si, number(sigmas))
+  listing.lines.map(line => line.words().list()[..2].join(" "))
+}
+
+test "a move is judged by its figure as it's written, whether it's up or down" {
+  line = Catalog.new().after(["MEASURE x = 0 +- 1", "DEFINE y = x"])
+  (moved, written, just_under) = each(
+    ("4.544", "4.54", "4.539"),
+    ("4.536", "4.54", "4.539"),
+    ("4.545", "4.54", "4.539"),
+    ("4.535", "4.54", "4.53{"9".repeat(700)}"),
+    ("999.6", "1000", "999.9"),
+    ("1e-900", "1e-900", "0"),
+  )
+
+  changes = ["MEASURE x = {each("", "-")}{moved} +- 7"]
+  expect describe(line, line.after(changes), :si)[1].ends_with(", {written} sigma)")
+  expect listed_over(written, changes, line) == ["edited x"]
+  expect listed_over(just_under, changes, line) == ["edited x", "moved y"]
+}
+
+test "a move that keeps its value is left out, even if it had no uncertainty" {
+  expect listed_over("0", ["MEASURE side = 2 +- 50 [m]"]) == ["edited side"]
+
+  exact = Catalog.new().after(["DEFINE x = 1", "DEFINE y = x"])
+  expect listed_over("0", ["MEASURE x = 1 +- 1"], exact) == ["edited x"]
+}
+
+test "a move with no sigma figure is listed, and so is a new dimension with the same number" {
+  exact = Catalog.new().after(["DEFINE x = 1", "DEFINE y = x"])
+  expect listed_over("1e1000", ["MEASURE x = 1.001 +- 1"], exact) == ["edited x", "moved y"]
+
+  length = Catalog.new().after(["MEASURE x = 1 +- 1 [m]", "DEFINE y = x"])
+  to_time = ["REMOVE y", "REMOVE x", "MEASURE x = 1 +- 1 [s]", "DEFINE y = x"]
+  expect listed_over("1e1000", to_time, length) == ["edited x", "moved y"]
+}
+
+fn sigma_figure(line: Str) -> Text? { try (try line.strip_suffix(" sigma)")).cut_last(' ').1 }
+
+// Applies the rule to a line of plain PREVIEW, as a reader would.
+fn is_left_out_by_hand(line: Str, sigmas: F64) -> Bool {
+  if not line.starts_with("moved ") { return false }
+  if line.ends_with("(same value)") { return true }
+  figure = sigma_figure(line) else return false
+  (figure.to_float() else panic("that isn't a number")) <= sigmas
+}
+
+type Spread = Int where 0 <= it <= 9
+data Reading { value: i8, spread: Spread, is_time: Bool }
+
+fn Reading.entered(self) -> Text {
+  units = if @is_time { "[s]" } else { "[m]" }
+  if @spread == 0 { return "DEFINE x = {@value} {units}" }
+  "MEASURE x = {@value} +- {@spread} {units} # (same value)"
+}
+
+// Returns a catalog in which each of the other constants follows x in its own way.
+fn around(reading: Reading, extra: Str) -> Catalog {
+  Catalog.new().after([
+    reading.entered(),
+    "MEASURE other = 3 +- 0.7",
+    "DEFINE sigma = -x",
+    "DEFINE product = x * other",
+    "DEFINE root = sqrt(2) * x^2",
+    "DEFINE nothing = x - x",
+    "DEFINE {extra} = x",
+  ])
+}
+
+test "the large moves are those that a reader would pick out" (was: Reading, now: Reading, n: u8) {
+  (before, after) = (around(was, "first"), around(now, each("first", "second")))
+  all = describe(before, after, :cgs)
+
+  // Each line's own figure is tried too, as that's where the line drops out.
+  figures = all.filter_map(line => sigma_figure(line))
+  for sigmas in figures + ["0", "{n}e-1"] {
+    limit = sigmas.to_float() else panic("that isn't a number")
+    lines = all.filter(line => not is_left_out_by_hand(line, limit))
+    expect describe_over(before, after, :cgs, number(sigmas))
+      == Listing { lines, is_whole: lines == all }
+  }
 }

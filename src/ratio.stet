@@ -36,6 +36,12 @@ pub fn Ratio.is_zero(self) -> Bool { @numerator.is_zero() }
 
 pub fn Ratio.is_negative(self) -> Bool { @numerator.negative }
 
+pub fn Ratio.is_at_most(self, other: Ratio) -> Bool {
+  left = @numerator.mul(other.denominator.to_integer())
+  right = other.numerator.mul((copy @denominator).to_integer())
+  left.compare(right) <= 0
+}
+
 // ## Exact arithmetic
 
 pub fn Ratio.negated(self) -> Ratio { Ratio { ..self, numerator: @numerator.neg() } }

@@ -14,6 +14,7 @@ test "arithmetic follows the school rules" (a: i16, b: Divisor, c: i16, d: Divis
   expect left.plus(right) == fraction(a * d + c * b, b * d)
   expect left.minus(right) == fraction(a * d - c * b, b * d)
   expect left.times(right) == fraction(Int(a) * c, b * d)
+  expect left.is_at_most(right) == (a * d <= c * b) and left.is_at_most(left)
   expect left.squared() == left.times(left)
   expect left.inverse() == if a == 0 { none } else { some(fraction(b, a)) }
 }
