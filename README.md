@@ -46,6 +46,22 @@ Connect with any line-based client, such as netcat. What you type is marked `>` 
     > PUBLISH A new neutron mass
     OK published edition 2
 
+## Picking out the large moves
+
+`PREVIEW OVER n` gives `PREVIEW`'s lines, but leaves out a `moved` line if its sigma figure, as that
+line writes it, is n or less, or if it says `same value`. A move with no sigma figure, such as an
+exact constant's, is still listed, and so is every `added`, `removed` and `edited` line. The number
+is written as in a formula, with no sign or units, and may be zero. For the draft above:
+
+    > PREVIEW OVER 1
+    LINES 1
+    edited Ar_n 1.00866491606 +- 4e-10 [1] -> 1.0086649165 +- 3e-10 [1] (up, 4.36e-10 relative, 1.1 sigma); MEASURE Ar_n = 1.0086649165 +- 3e-10 # our new result
+    > PUBLISH A new neutron mass
+    ERR state PREVIEW the draft as it is now first
+
+Nothing is published until you've been shown every value that moves, so **`PREVIEW OVER` is enough
+for `PUBLISH` only if it left no line out.** Otherwise send a plain `PREVIEW` too, before or after.
+
 ## Tracing a number
 
 Say that one of your programs has 1.67262193e-27 for the proton's mass and 1.67492750058e-27 for the
@@ -107,7 +123,8 @@ That's enough for a constant in 1,000 editions of 30, but may not be for a costl
 | `DEFINE name = formula # note` | Adds or replaces an exact or derived constant. |
 | `REMOVE name` | Removes a constant that no other depends on. |
 | `PREVIEW` | Lists each constant that's `added`, `removed`, `edited` or `moved`, and how far it went, relative to its old value and its old uncertainty. |
-| `PUBLISH title` | Saves the draft as the next edition, and moves this session to it. It needs a `PREVIEW` since the last change. |
+| `PREVIEW OVER n` | Does the same, but leaves out each `moved` line that's of n sigma or less, or says `same value`. |
+| `PUBLISH title` | Saves the draft as the next edition, and moves this session to it. It needs a `PREVIEW` that left nothing out, since the last change. |
 | `DISCARD` | Drops the draft. |
 
 A reply is `OK …`, or `LINES n` and then n lines, or `ERR code message`. The codes are `command`,

@@ -191,6 +191,7 @@ fn outsider_sees(connection: Str) -> List<Text> {
     "MEASURE G = 1 +- 1",
     "REMOVE secret",
     "PREVIEW",
+    "PREVIEW OVER 1",
     "PUBLISH mine",
     "DISCARD",
     "REVISE {token_of("eve")}",
@@ -817,6 +818,105 @@ test "COMPARE says what PREVIEW does of a draft that goes back to an edition" (r
       expect send("bo", "COMPARE latest {at + 2}") == send("bo", "PREVIEW")
       expect send("bo", "DISCARD") == "OK discarded"
     }
+  })
+}
+
+// ## Previewing only the large moves
+
+const unreviewed = "ERR state PREVIEW the draft as it is now first"
+const newer_neutron = "MEASURE Ar_n = 1.0086649165 +- 3e-10"
+
+// "ann" begins with a draft of edition 1 that has these changes.
+fn with_draft(changes: [Str], scenario: fn()) {
+  with_server(() => {
+    expect send("ann", "USE 1 SI\nREVISE {token_of("ann")}").ends_with("revising edition 1 as ann")
+    for change in changes { expect send("ann", change) == "OK drafted" }
+    scenario()
+  })
+}
+
+// Returns the first two words of each line of the reply to ann.
+fn outline(request: Str) -> List<Text> {
+  send("ann", request).lines().map(line => line.words().list()[..2].join(" "))
+}
+
+test "PREVIEW OVER leaves out a small move" {
+  with_draft([newer_neutron], () => {
+    expect send("ann", "PREVIEW OVER 1").lines() == [
+      "LINES 1",
+      "edited Ar_n 1.00866491606 +- 4e-10 [1] -> 1.0086649165 +- 3e-10 [1] (up, 4.36e-10 relative, 1.1 sigma); {newer_neutron}",
+    ]
+
+    expect outline("preview over 0.5") == ["LINES 2", "edited Ar_n", "moved m_n"]
+  })
+}
+
+test "PREVIEW OVER gives PREVIEW's lines, without the moves of that many sigmas or less" {
+  with_draft([older_alpha], () => {
+    whole = send("ann", "PREVIEW")
+    expect whole.starts_with("LINES 10\n") and send("ann", "PREVIEW OVER 0") == whole
+
+    without_neutron = whole.lines()[1..].filter(line => not line.starts_with("moved m_n "))
+    expect send("ann", "PREVIEW OVER 3") == "LINES 9\n{without_neutron.join("\n")}"
+
+    larger = without_neutron.filter(line => {
+      not line.starts_with("moved m_p ") and not line.starts_with("moved m_u ")
+    })
+
+    expect send("ann", "PREVIEW OVER 4.54") == "LINES 7\n{larger.join("\n")}"
+    expect outline("PREVIEW OVER 4.55") == ["LINES 1", "edited alpha"]
+  })
+}
+
+test "PREVIEW OVER leaves out a new uncertainty, so that isn't published unseen" {
+  with_draft(["MEASURE G = 6.6743e-11 +- 1e-15 [m^3/(kg s^2)]"], () => {
+    expect outline("PREVIEW OVER 0") == ["LINES 1", "edited G"]
+    expect send("ann", "PUBLISH A finer G") == unreviewed
+  })
+}
+
+test "PREVIEW OVER lists an exact constant's move, and all that's added, removed or edited" {
+  with_draft(["DEFINE N_A = 6.02214077e23 [1/mol]", "REMOVE g_n", "DEFINE two = 2"], () => {
+    expect outline("PREVIEW OVER 1e6")
+      == ["LINES 5", "moved F", "edited N_A", "moved R", "removed g_n", "added two"]
+  })
+}
+
+test "a PREVIEW OVER that leaves nothing out is enough to publish" {
+  with_draft(["MEASURE G = 6.6755e-11 +- 1e-15 [m^3/(kg s^2)]"], () => {
+    lines = send("ann", "PREVIEW OVER 5").lines()
+    expect lines.map(line => line.words().list()[..2].join(" "))
+      == ["LINES 4", "edited G", "moved l_P", "moved m_P", "moved t_P"]
+    expect lines[1..].all(line => line.contains(", 8 sigma)"))
+    expect send("ann", "PUBLISH A new G") == "OK published edition 2"
+  })
+}
+
+test "a PREVIEW OVER that leaves a move out neither gives nor takes a preview" {
+  with_draft([newer_neutron], () => {
+    expect send("ann", "PREVIEW OVER 1\nPUBLISH early").ends_with("\n{unreviewed}")
+    expect send("ann", "PREVIEW\n{older_alpha}\nPREVIEW OVER 9\nPUBLISH early")
+      .ends_with("\n{unreviewed}")
+    expect send("ann", "PREVIEW\nPREVIEW OVER 9\nPREVIEW OVER -1\nPUBLISH ready")
+      .ends_with("\nOK published edition 2")
+  })
+}
+
+test "PREVIEW OVER needs a draft and one plain number, and COMPARE doesn't take it" {
+  with_draft([], () => {
+    expect send("ann", "PREVIEW OVER 1\nPUBLISH empty")
+      == "LINES 0\nERR state the draft changes nothing"
+    for malformed in [
+      "PREVIEW OVER", "PREVIEW 3", "PREVIEW OVER -1", "PREVIEW OVER 1 [m]", "PREVIEW OVER 1/2",
+      "COMPARE 1 1 OVER 1",
+    ] {
+      expect outline(malformed) == ["ERR syntax"]
+    }
+
+    expect outline("PREVIEW OVER 1e5000") == ["ERR math"]
+    expect send("ann", "DISCARD\nPREVIEW OVER 1")
+      == "OK discarded\nERR state that needs a draft, which REVISE starts"
+    expect send("ann", "HELP").contains("\nPREVIEW [OVER n] - ")
   })
 }
 

@@ -3,7 +3,7 @@ import scan { Scanner }
 import ./definition { Definition }
 import ./formula { Formula }
 import ./notation { expected, skip_symbol }
-import ./ratio { Scientific }
+import ./ratio { Ratio, Scientific }
 import ./refusal { Refusal }
 import ./revision { Change }
 import ./units { System }
@@ -19,7 +19,7 @@ pub type Request =
   | compare(from: Int?, to: Int?)
   | revise(token: Text)
   | change(Change)
-  | preview
+  | preview(over: Ratio?)  // With no number of sigmas, it lists every move.
   | publish(title: Text)
   | discard
   | quit
@@ -46,7 +46,7 @@ pub table Command | arguments: Str             | purpose: Str {
   measure         | "name = value +- uncertainty [units] # note" | "enters a measurement in the draft"
   define          | "name = formula # note"    | "enters an exact or derived constant"
   remove          | "name"                     | "takes a constant out of the draft"
-  preview         | ""                         | "lists every constant that the draft changes or moves"
+  preview         | "[OVER n]"                 | "lists every constant that the draft changes or moves, or leaves out moves of n sigma or less"
   publish         | "title"                    | "makes the previewed draft the next edition"
   discard         | ""                         | "drops the draft"
   quit            | ""                         | "closes the connection"
@@ -65,7 +65,9 @@ pub fn parse(line: [u8]) -> Request {
   }
 
   rest = (after else "").trim()
-  if rest.is_empty() != command.arguments.is_empty() { fail misuse(command) }
+  if command is not :preview and rest.is_empty() != command.arguments.is_empty() {
+    fail misuse(command)
+  }
 
   match command {
     :help => :help
@@ -83,7 +85,7 @@ pub fn parse(line: [u8]) -> Request {
     :measure => entering(definition.read_measured(rest))
     :define => entering(definition.read_derived(rest))
     :remove => :change(:remove(parse_name(rest)))
-    :preview => :preview
+    :preview => parse_preview(rest) else fail misuse(command)
     :publish => :publish(rest)
     :discard => :discard
     :quit => :quit
@@ -103,6 +105,21 @@ fn parse_use(text: Str) -> Request? {
 fn parse_compare(text: Str) -> Request? {
   [from, to] = text.words().list()[..] else return none
   :compare(parse_edition(from, :compare), parse_edition(to, :compare))
+}
+
+fn parse_preview(text: Str) -> Request? {
+  if text.is_empty() { return :preview(none) }
+  [keyword, number] = text.words().list()[..] else return none
+  if not keyword.equals_no_case_ascii("over") { return none }
+
+  // A fault in how the number is written is reported before one in its size.
+  var input = scan.new(number)
+  sigmas = notation.read_number(edit input) catch reason {
+    if reason is :out_of_range and input.is_at_end() { fail reason }
+    return none
+  }
+
+  if input.is_at_end() { :preview(sigmas) } else { none }
 }
 
 // Returns none for the latest.

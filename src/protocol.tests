@@ -28,6 +28,24 @@ test "CHECK takes just one number and its units" {
   }
 }
 
+test "PREVIEW takes nothing, or OVER and one number with no sign or units" {
+  expect parse("PREVIEW") == :preview(none)
+  expect parse("preview\tOver  0") == :preview(Ratio.whole(0))
+  expect parse("PREVIEW OVER {each("3", "3.", "03.0", ".3E+1", "30e-1")}")
+    == :preview(Ratio.whole(3))
+  expect parse(
+    "PREVIEW OVER {each("1e5000", "1e-5000", "1e99999999999999999999")}"
+  ) fails :out_of_range
+
+  for after in [
+    "OVER", "3", "OVER3", "OVER.3", "UNDER 3", "OVER -1", "OVER +1", "OVER -0", "OVER .", "OVER 1e",
+    "OVER pi", "OVER (1)", "OVER 1/2", "OVER 1 2", "OVER 1[m]", "OVER 3 sigma", "OVER 3 # note",
+    "OVER 1 OVER 2", "OVER -1e5000", "OVER 1e5000 [m]", "OVER 1e99999/2",
+  ] {
+    expect parse("PREVIEW {after}") fails :syntax("write PREVIEW [OVER n]")
+  }
+}
+
 test "any line is parsed or refused" (command: Command, rest: List<u8>) {
   _ = parse(concat([command.name, " ", rest])) catch _ { return }
 }

@@ -1,14 +1,15 @@
 // A curator's draft of the next edition. It lives in their session, and nobody else sees it.
 import ./catalog { Catalog }
 import ./definition { Definition }
-import ./preview
+import ./preview { Listing }
+import ./ratio { Ratio }
 import ./refusal { Refusal }
 import ./state { Edition }
 import ./units { System }
 
 pub type Change = enter(name: Text, definition: Definition) | remove(name: Text)
 
-// What a preview of the draft, as it is now, has shown.
+// What a whole preview of the draft, as it is now, has shown.
 type Review = not_done | no_changes | done
 
 pub type Revision {
@@ -43,18 +44,29 @@ pub fn Revision.after(self, change: Change) -> Revision {
 }
 
 // Returns the lines to show the curator, and the revision as it is once they've been shown.
-pub fn Revision.preview(self, system: System) -> (List<Text>, Revision) {
+pub fn Revision.preview(self, system: System, over: Ratio?) -> (List<Text>, Revision) {
   claim if succeeds {
     identical(result.1.draft, @draft) and identical(result.1.original, @original)
   }
 
+  // Only OVER can leave a move out, and then it doesn't count as a review.
   claim if succeeds {
     preview.shows_every_move(result.0, @original, @draft, system)
+      or (over is not none and identical(result.1, self))
   }
 
-  lines = preview.describe(@original.value, @draft.value, system)
-  review: Review = if lines.is_empty() { :no_changes } else { :done }
-  (lines, Revision { ..self, review })
+  listing = match over {
+    none => Listing {
+      lines: preview.describe(@original.value, @draft.value, system),
+      is_whole: true,
+    }
+    some(sigmas) => preview.describe_over(@original.value, @draft.value, system, sigmas)
+  }
+
+  // Nothing is published until its curator has been shown every value that moves.
+  if not listing.is_whole { return (listing.lines, self) }
+  review: Review = if listing.lines.is_empty() { :no_changes } else { :done }
+  (listing.lines, Revision { ..self, review })
 }
 
 pub fn Revision.to_edition(self, title: Str, now: Moment) -> Edition {

@@ -6,7 +6,7 @@ import ./catalog { Catalog }
 import ./preview
 import ./protocol { Command, Query, Question, Request }
 import ./queries
-import ./ratio { Scientific }
+import ./ratio { Ratio, Scientific }
 import ./refusal { Refusal }
 import ./reply { Reply }
 import ./revision { Change, Revision }
@@ -130,9 +130,12 @@ pub fn Session.respond(
 
   claim if request is :query(_) { saved_state.Database.state never called }
 
-  // PREVIEW's reply shows every value that the draft moves, and nothing else counts as a review.
-  claim if succeeds and request is :preview { @is_previewed_by(result) }
-  claim if @is_reviewed() and request is not :preview { identical(self, old self) }
+  // Plain PREVIEW's reply shows every value that the draft moves. Nothing else counts as a review,
+  // except a PREVIEW OVER that shows them all too.
+  claim if succeeds and request is :preview(none) { @is_previewed_by(result) }
+  claim if @is_reviewed() and not identical(self, old self) {
+    succeeds and request is :preview(_) and @is_previewed_by(result)
+  }
 
   // A question about editions is answered from those that are published, in the session's units.
   claim if succeeds and request is :check(asked, number) { @is_checked_by(asked, number, result) }
@@ -173,7 +176,7 @@ pub fn Session.respond(
       @revise(identify(token))
     }
     :change(change) => @change(change)
-    :preview => @preview()
+    :preview(over) => @preview(over)
     :publish(title) => @publish(title)
     :discard => @discard()
     :quit => :goodbye
@@ -268,13 +271,17 @@ fn Session.change(edit self, change: Change) -> Reply {
   :ok("drafted")
 }
 
-fn Session.preview(edit self) -> Reply {
+fn Session.preview(edit self, over: Ratio?) -> Reply {
   claim identical(@agreement, old @agreement) and @curator() == (old self).curator()
-  claim if fails { identical(self, old self) } else { @is_previewed_by(result) }
+  claim if fails {
+    identical(self, old self)
+  } else {
+    @is_previewed_by(result) or (over is not none and identical(self, old self))
+  }
 
   current = @revising()
   system = @agreed().system
-  (lines, reviewed) = work.run_to_end(() => current.preview(system))
+  (lines, reviewed) = work.run_to_end(() => current.preview(system, over))
   @revision = reviewed
   :lines(lines)
 }
