@@ -926,10 +926,11 @@ type Curator = ann | bo
 type Particle = n | p
 type Mass = Int where 2 <= it <= 4
 type Number = Int where 2 <= it <= 10  // The model begins at edition 2, which has round numbers.
-type Request = use(Number) | revise | measure(Particle, Mass) | preview | publish | discard
+type Sigmas = Int where 0 <= it <= 2
+type Request = use(Number) | revise | measure(Particle, Mass) | preview(Sigmas?) | publish | discard
 
 // Few lists of single requests would get as far as a new edition, so some come in runs.
-type Action = request(Request) | start_again(Particle, Mass) | save
+type Action = request(Request) | start_again(Particle, Mass) | save | save_over(Sigmas)
 type Actions = List<(Curator, Action)> where it.size <= 16
 
 // The relative masses of the neutron and the proton, which are all that the requests change.
@@ -962,11 +963,17 @@ fn Model.respond(edit self, curator: Curator, request: Request) -> List<Text> {
       session = ModelSession { edition: session.edition, draft: changed }
       ["OK drafted"]
     }
-    (:preview, some(draft)) => {
-      session.is_reviewed = true
+    (:preview(over), some(draft)) => {
       moved = Particle.all.filter(particle => draft[Int(particle)] != base[Int(particle)])
+
+      // Each mass has an uncertainty of 1, so its shift is its sigma figure.
+      shown = moved.filter(particle => {
+        (draft[Int(particle)] - base[Int(particle)]).abs() > (over else 0)
+      })
+
+      if shown == moved { session.is_reviewed = true }
       lines =
-        moved.map(particle => "edited Ar_{particle}") + moved.map(particle => "moved m_{particle}")
+        moved.map(particle => "edited Ar_{particle}") + shown.map(particle => "moved m_{particle}")
       ["LINES {lines.size}"] + lines
     }
     (:publish, some(draft)) => {
@@ -989,7 +996,8 @@ fn Request.written(self, curator: Curator) -> Text {
     :use(edition) => "USE {edition} SI"
     :revise => "REVISE {token_of(curator.name)}"
     :measure(particle, mass) => "MEASURE Ar_{particle} = {mass} +- 1"
-    :preview => "PREVIEW"
+    :preview(none) => "PREVIEW"
+    :preview(some(sigmas)) => "PREVIEW OVER {sigmas}"
     :publish => "PUBLISH mine"
     :discard => "DISCARD"
   }
@@ -1020,7 +1028,8 @@ test "two curators see what a model says, and every edition is kept" (actions: A
           :revise,
           :measure(particle, mass),
         ]
-        :save => [:preview, :publish]
+        :save => [:preview(none), :publish]
+        :save_over(sigmas) => [:preview(sigmas), :publish]
       }
 
       for request in requests {

@@ -54,8 +54,10 @@ def publish_the_largest_edition():
     readers = [Client() for _ in range(200)]
     curator.expect(f"REVISE {TOKEN}", "OK revising edition 2 as ann")
     curator.expect("MEASURE x0 = 2 +- 0.25 [kg]", "OK drafted")
+    large = curator.ask("PREVIEW OVER 1." + "9" * 4081)
+    assert len(curator.ask("PREVIEW OVER 2")) == 1
     preview = curator.ask("PREVIEW")
-    assert len(preview) == links + 1
+    assert len(preview) == links + 1 and large == preview
 
     def read_repeatedly(reader):
         for _ in range(20):
