@@ -223,7 +223,9 @@ The numbers are those of the rules in NOTES.md.
    dependent is left behind: in the first edition each quantity is what its definition comes to, and
    every revision keeps that so. For editions that go back to before the rule on rounding, that's
    only tested, as are how a quantity is written out and how far a line says that it moved. The
-   server can't know that the curator received the preview, or read it.
+   server can't know that the curator received the preview, or read it. A `PREVIEW OVER` counts only
+   if it has all of those lines, and otherwise leaves the session as it was. That one which leaves
+   nothing out does count is only tested.
 7. **Two curators.** A session gives the store its draft with the number of the edition that the draft
    began from, and the store accepts that exactly when it's the latest. A `PUBLISH` that fails keeps
    that number, which is why sending it again can't save it twice.
@@ -251,9 +253,17 @@ The numbers are those of the rules in NOTES.md.
 13. **Asking.** `CHECK`, `HISTORY` and `COMPARE` leave the session as it was, with its edition,
     units, draft and preview. Their answers are worked out from published editions and, for `CHECK`,
     the session's own draft.
+14. **Large moves.** `PREVIEW OVER n` has a line for every constant that's added, removed, or has a
+    new value or uncertainty, unless it keeps its definition and its dimension, and either keeps its
+    value or moves by at most n of its old uncertainty, to three digits. These are only tested:
+    working that figure out, that it's the one which the line writes, that a constant which is
+    `edited` but keeps its quantity is listed, and that the small moves are in fact left out.
+15. **The same words.** Each line that's picked for `PREVIEW OVER` is one that plain `PREVIEW` gives
+    of the same edition and draft. Their order is only tested.
 
-It's also proved that replacing or removing a constant, and `PREVIEW`, aren't put under the time and
-memory limit that a lookup has. That they then finish on a large edition is only tested.
+It's also proved that replacing or removing a constant, and `PREVIEW` with or without `OVER`, aren't
+put under the time and memory limit that a lookup has. That they then finish on a large edition is
+only tested.
 
 The proofs begin at a request that has been parsed, so reading a line or a formula is only tested.
 So are passing a change on to the draft's constants, and turning a refusal into its `ERR` line. The
@@ -261,14 +271,14 @@ proofs are about requests that finish, and don't rule out a panic, which would c
 They take the libraries for the store, the connection and large numbers at their word. An edition
 that's read from disk is checked for cycles, but its quantities are taken as they were saved.
 
-A session that refused every request would keep rules 4 to 13 too, and it's the tests that show a
+A session that refused every request would keep rules 4 to 15 too, and it's the tests that show a
 valid one being carried out.
 
 Everything else is only tested: values and uncertainties against a floating-point model and CODATA's
 derived values as remembered, units against working them out by hand, revisions against models that
 start afresh each time, matching against shortening digits by hand, questions about editions against
-using each one, two curators' sessions against a model, callers who publish or ask at once, and
-crashes, disk faults and a repeated `PUBLISH` in simulation. The scripts in test/ try the built
-server with the longest lines, a full edition, 1,000 editions, 200 callers, a kill, revisions that
-are slow or large, a draft that's too large to save, a revision at the memory limit, and data from
-before the rule on rounding.
+using each one, `PREVIEW OVER` against reading `PREVIEW`'s lines, two curators' sessions against a
+model, callers who publish or ask at once, and crashes, disk faults and a repeated `PUBLISH` in
+simulation. The scripts in test/ try the built server with the longest lines, a full edition, 1,000
+editions, 200 callers, a kill, revisions that are slow or large, a draft that's too large to save, a
+revision at the memory limit, and data from before the rule on rounding.

@@ -41,15 +41,44 @@ pub data Listing { lines: List<Text>, is_whole: Bool }
 
 // Leaves out the `moved` lines of `sigmas` or less, and those that say "same value".
 pub fn describe_over(before: Catalog, after: Catalog, system: System, sigmas: Ratio) -> Listing {
+  // Every line is just as a plain preview gives it.
+  claim if succeeds and describe(before, after, system) returns all {
+    result.lines.size <= all.size and every line in result.lines { all.has(line) }
+  }
+
+  // Only a small move is ever left out.
+  claim if succeeds {
+    shows_every_move_over(result.lines, before, after, system, sigmas)
+  }
+
+  // A listing that counts as a review hides nothing, however small.
+  claim if succeeds and result.is_whole { shows_every_move(result.lines, before, after, system) }
+
   changed = changed_names(before, after).sorted()
   listed = changed.filter(name => not is_small_move(before, after, name, sigmas))
-  Listing {
-    lines: listed.map(name => describe_one(before, after, name, system)),
-    is_whole: listed.size == changed.size,
+  lines = listed.map(name => describe_one(before, after, name, system))
+  prove every name: Text {
+    is_unmoved(before.quantity_of(name), after.quantity_of(name)) or changed.has(name)
   }
+
+  prove every name in changed {
+    listed.has(name) or may_be_left_out(before, after, name, sigmas)
+  }
+
+  prove if listed.size == changed.size { listed == changed }
+  prove every name in listed {
+    any line in lines {
+      shows(line, name, before.quantity_of(name), after.quantity_of(name), system)
+    }
+  }
+
+  proof lists_every_move(lines, listed, before, after, system, sigmas)
+  Listing { lines, is_whole: listed.size == changed.size }
 }
 
 fn is_small_move(before: Catalog, after: Catalog, name: Str, sigmas: Ratio) -> Bool {
+  claim result == may_be_left_out(before, after, name, sigmas)
+
   was = before.constants.get(name) else return false
   now = after.constants.get(name) else return false
   if was.definition != now.definition { return false }
@@ -121,6 +150,69 @@ pub spec fn shows_every_move(
     (was, now) = (before.quantity_of(name), after.quantity_of(name))
     is_unmoved(was, now) or any line in lines { shows(line, name, was, now, system) }
   }
+}
+
+// The same, except for the moves that a curator asked to have left out.
+pub spec fn shows_every_move_over(
+  lines: [Text],
+  before: Catalog,
+  after: Catalog,
+  system: System,
+  sigmas: Ratio,
+) -> Bool {
+  opaque
+
+  every name: Text {
+    (was, now) = (before.quantity_of(name), after.quantity_of(name))
+    is_unmoved(was, now)
+      or may_be_left_out(before, after, name, sigmas)
+      or any line in lines { shows(line, name, was, now, system) }
+  }
+}
+
+// A line for each name that's listed is enough, if the list has every constant that it should.
+proof fn lists_every_move(
+  lines: [Text],
+  listed: [Text],
+  before: Catalog,
+  after: Catalog,
+  system: System,
+  sigmas: Ratio,
+) {
+  require every name in listed {
+    any line in lines {
+      shows(line, name, before.quantity_of(name), after.quantity_of(name), system)
+    }
+  }
+
+  claim if (every name: Text {
+    is_unmoved(before.quantity_of(name), after.quantity_of(name)) or listed.has(name)
+  }) {
+    shows_every_move(lines, before, after, system)
+  }
+
+  claim if (every name: Text {
+    is_unmoved(before.quantity_of(name), after.quantity_of(name))
+      or listed.has(name)
+      or may_be_left_out(before, after, name, sigmas)
+  }) {
+    shows_every_move_over(lines, before, after, system, sigmas)
+  }
+}
+
+// True if the constant keeps its definition and its dimension, and either keeps its value too or
+// moves by at most `sigmas` of its old uncertainty, to three digits.
+spec fn may_be_left_out(before: Catalog, after: Catalog, name: Text, sigmas: Ratio) -> Bool {
+  opaque
+
+  was = before.constants.get(name) else return false
+  now = after.constants.get(name) else return false
+  shift = now.quantity.value.minus(was.quantity.value)
+  was.definition == now.definition
+    and was.quantity.dimension == now.quantity.dimension
+    and (shift.is_zero()
+      or (was.quantity.uncertainty().inverse() is some(per_sigma)
+        and shift.times(per_sigma).abs().rounded(3).to_ratio().is_at_most(sigmas)))
 }
 
 spec fn is_unmoved(was: Quantity?, now: Quantity?) -> Bool {

@@ -37,6 +37,10 @@ pub fn Ratio.is_zero(self) -> Bool { @numerator.is_zero() }
 pub fn Ratio.is_negative(self) -> Bool { @numerator.negative }
 
 pub fn Ratio.is_at_most(self, other: Ratio) -> Bool {
+  spec mine = @numerator.value() * other.denominator.value()
+  spec theirs = other.numerator.value() * @denominator.value()
+  claim result == (mine <= theirs)
+
   left = @numerator.mul(other.denominator.to_integer())
   right = other.numerator.mul((copy @denominator).to_integer())
   left.compare(right) <= 0

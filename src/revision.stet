@@ -55,6 +55,10 @@ pub fn Revision.preview(self, system: System, over: Ratio?) -> (List<Text>, Revi
       or (over is not none and identical(result.1, self))
   }
 
+  claim if succeeds and over is some(sigmas) {
+    preview.shows_every_move_over(result.0, @original, @draft, system, sigmas)
+  }
+
   listing = match over {
     none => Listing {
       lines: preview.describe(@original.value, @draft.value, system),

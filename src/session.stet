@@ -110,6 +110,15 @@ pub spec fn Session.is_previewed_by(self, reply: Reply) -> Bool {
     and preview.shows_every_move(lines, agreed.catalog, current.draft, agreed.system)
 }
 
+spec fn Session.is_previewed_over(self, sigmas: Ratio, reply: Reply) -> Bool {
+  opaque
+
+  reply is :lines(lines)
+    and @agreement is some(agreed)
+    and @revision is some(current)
+    and preview.shows_every_move_over(lines, agreed.catalog, current.draft, agreed.system, sigmas)
+}
+
 // `identify` returns the name of the curator that a token belongs to.
 pub fn Session.respond(
   edit self,
@@ -136,6 +145,9 @@ pub fn Session.respond(
   claim if @is_reviewed() and not identical(self, old self) {
     succeeds and request is :preview(_) and @is_previewed_by(result)
   }
+
+  // PREVIEW OVER's reply leaves out no move that's larger than was asked.
+  claim if succeeds and request is :preview(some(sigmas)) { @is_previewed_over(sigmas, result) }
 
   // A question about editions is answered from those that are published, in the session's units.
   claim if succeeds and request is :check(asked, number) { @is_checked_by(asked, number, result) }
@@ -279,9 +291,15 @@ fn Session.preview(edit self, over: Ratio?) -> Reply {
     @is_previewed_by(result) or (over is not none and identical(self, old self))
   }
 
+  claim if succeeds and over is some(sigmas) { @is_previewed_over(sigmas, result) }
+
   current = @revising()
   system = @agreed().system
   (lines, reviewed) = work.run_to_end(() => current.preview(system, over))
+  prove if over is some(sigmas) {
+    preview.shows_every_move_over(lines, current.original, current.draft, system, sigmas)
+  }
+
   @revision = reviewed
   :lines(lines)
 }
