@@ -194,85 +194,81 @@ file.
 
 ## What's proved
 
-The numbers are those of the rules in NOTES.md.
+The numbers are those of the rules in NOTES.md. These gaps apply to all of them:
+- **The figures are only tested.** That covers the arithmetic on values and uncertainties, each named
+  unit's size and dimension, and how far a value is said to have moved.
+- Reading a line or a formula is only tested. So are passing a change on to the draft's constants,
+  and writing out a number, its units or an `ERR` line.
+- A server that refused every request would keep rules 4 to 15. It's the tests that show a valid
+  request being carried out.
+- The proofs are about requests that finish. A panic, a timeout or running out of memory can still
+  close a connection, and lose its draft.
+- The libraries for the store, the connection and large numbers are taken at their word.
 
 1. **Dimensions.** No part of a formula adds or subtracts unlike dimensions, in a `GET`, a `SOURCES`
-   or a definition, and nor does a conversion. A result has the dimension that its products,
-   quotients, powers and roots give, and a formula whose units work out is never refused as a
-   mismatch. The dimension of each named unit is only tested.
+   or a definition. A result has the dimension that its products, quotients, powers and roots give,
+   and a formula whose units work out is never refused as a mismatch. A conversion refuses unlike
+   dimensions too, but that every reply goes through one is only tested.
 2. **Cycles.** No edition or draft has a constant that depends on itself, however long the chain. A
    definition gets `ERR cycle` exactly when it would make one, and the chain that it's given is a
    real one. `REMOVE` takes out a constant exactly when no other names it. That a definition with
    nothing wrong is accepted is only tested.
 3. **Zero.** If a formula has a value, then that formula minus itself is exactly zero, with no
-   source of uncertainty. If `GET` can give it in the units that were asked for, it says `0 +- 0`.
-   One subtraction also gives exactly zero if either side is marked as rounded, and their values and
-   each of their effects are within 1e-50. If neither is, its value is that of the fractions' own
-   subtraction, shortened if it's long. These are only tested: which quantities are marked, that
-   unrounded effects and the fractions' own arithmetic lose nothing, the same rule in sums, products
-   and quotients, and that two formulas for one quantity come that close.
-4. **Sessions.** `GET`, `SOURCES`, `LIST` and `SHOW` are answered from the session's own draft, or
-   else its edition, in its own units, and don't read the store. The edition and units change only
-   by its own `USE`, which takes what the store has under that number, or its own `PUBLISH`.
+   uncertainty, and any answer from `GET` says `0 +- 0`. A subtraction also gives exactly zero if
+   either side is marked as rounded, and their values and all of their effects agree to 1 part in
+   1e50. If neither is marked, that rule isn't applied to the value. These are only tested: which
+   quantities are marked, that a real difference between unrounded ones is never lost, the 1e-50
+   rule in sums, products and quotients, and that two formulas for one quantity come that close.
+4. **Sessions.** `GET`, `SOURCES`, `LIST` and `SHOW` are answered from your own draft, or else your
+   edition, in your own units. Your edition and units change only by your own `USE`, which gives you
+   the edition that you asked for, or by your own `PUBLISH`.
 5. **Editions.** No change to the store alters or removes a published edition, or skips a number.
    Both are also checked before each save. Marking an old edition's rounded constants changes no
-   value or uncertainty. That editions survive a crash, and that old ones open, is only tested.
-6. **Previews.** Only a draft that has had a `PREVIEW` since its last change can be published, and
-   by then the server has sent that reply. It has a line with the name and the old and new
-   quantities of every constant that's added, removed, or has a new value or uncertainty. No
-   dependent is left behind: in the first edition each quantity is what its definition comes to, and
-   every revision keeps that so. For editions that go back to before the rule on rounding, that's
-   only tested, as are how a quantity is written out and how far a line says that it moved. The
-   server can't know that the curator received the preview, or read it. A `PREVIEW OVER` counts only
-   if it has all of those lines, and otherwise leaves the session as it was. That one which leaves
-   nothing out does count is only tested.
-7. **Two curators.** A session gives the store its draft with the number of the edition that the draft
-   began from, and the store accepts that exactly when it's the latest. A `PUBLISH` that fails keeps
-   that number, which is why sending it again can't save it twice.
+   value or uncertainty. That editions survive a crash, and that old ones open, is only tested. One
+   that's read from disk is checked for cycles, but its quantities are taken as they were saved.
+6. **Previews.** A draft can be published only after the server has sent a whole preview of it,
+   since its last change. A whole preview has a line for every *changed* constant, meaning one that's
+   added, removed, or has a new value or uncertainty. The line gives its name and its old and new
+   quantities. The server can't know that you received it, or read it. A `PREVIEW OVER` that lacks
+   one of those lines leaves your session as it was. That one which has them all allows `PUBLISH` is
+   only tested.
+
+   A revision leaves no dependent behind: every constant is what its definition comes to. That's
+   only tested if the server's editions go back to before the rule on rounding.
+7. **Two curators.** A draft is saved only if the edition that it began from is still the latest. So
+   it can't undo someone else's edition, and sending `PUBLISH` again can't save it twice.
 8. **Tokens.** Apart from the first edition, nothing is saved except by a `PUBLISH` from a caller whose
    own `REVISE` had a curator's token, and the edition bears that curator's name. Reading `CURATORS`
    and comparing a token are the library's work, and are only tested here.
-9. **Secrets.** No request but `PUBLISH` writes to the store. The code that answers callers has only
-   the tokens' hashes, and can't read the settings. That an outsider's replies are the same whatever
-   the tokens and drafts are is only tested.
-10. **Slips.** A refused request leaves the session as it was, with its draft and its preview. Once
-    a line has been read, no reply but the one to `QUIT` closes a connection that has a draft. Which
-    long lines are skipped, and that none of such a line is run, is only tested. With a draft,
+9. **Secrets.** No request but `PUBLISH` writes to the store. The code that answers callers can't
+   read `CURATORS`, and has only the hashes of its tokens. That no reply gives away a token or
+   someone else's draft is only tested.
+10. **Slips.** A refused request leaves your session as it was, with its draft and its preview. If
+    you have a draft, no refusal closes the connection, except of a line that's too long to skip.
+    Which long lines are skipped, and that none of such a line is run, is only tested. With a draft,
     `REVISE` is refused in the same way whatever its token.
 11. **Tracing.** `HISTORY`'s lines take in every published edition once, in order, and each has the
-    reply that `GET` gives in all of its editions. `CHECK` judges the session's draft or edition,
-    and then every published one, by the same rule and in the same units, and an edition with
-    another dimension never matches. If `GET` refuses the formula, `CHECK` has the same refusal.
-    Zero matches only zero. Once the number and the value are whole numbers of the same last place,
-    they match exactly when one of the three rules above says so, and never if their signs differ.
-    These are only tested: bringing them to that place and to 20 digits, how the editions' numbers
-    are written out, and the move in the parentheses.
-12. **Comparisons.** `COMPARE` has a line with the name and the old and new quantities of every
-    constant that's added, removed, or has a new value or uncertainty between the two editions. That
-    its lines are just those of a `PREVIEW` is only tested.
-13. **Asking.** `CHECK`, `HISTORY` and `COMPARE` leave the session as it was, with its edition,
-    units, draft and preview. Their answers are worked out from published editions and, for `CHECK`,
-    the session's own draft.
-14. **Large moves.** `PREVIEW OVER n` has a line for every constant that's added, removed, or has a
-    new value or uncertainty, unless it keeps its definition and its dimension, and either keeps its
-    value or moves by at most n of its old uncertainty, to three digits. These are only tested:
-    working that figure out, that it's the one which the line writes, that a constant which is
-    `edited` but keeps its quantity is listed, and that the small moves are in fact left out.
-15. **The same words.** Each line that's picked for `PREVIEW OVER` is one that plain `PREVIEW` gives
-    of the same edition and draft. Their order is only tested.
+    reply that `GET` gives in those editions. `CHECK` judges your draft or edition, and every
+    published one, by the same rule and in the same units. An edition with another dimension never
+    matches, and a written zero matches only zero. If `GET` refuses the formula, `CHECK` has the same
+    refusal. Whether any other number matches is only partly proved: the three rules under "Tracing
+    a number" are, for whole numbers, but scaling your number and the value to those is only tested.
+    So is how the editions' numbers are written out.
+12. **Comparisons.** `COMPARE` has a line for every constant that changed between the two editions,
+    with its name and its old and new quantities. That its lines are just those of a `PREVIEW` is
+    only tested.
+13. **Asking.** `CHECK`, `HISTORY` and `COMPARE` leave your edition, units, draft and preview as they
+    were. Their answers come from published editions and, for `CHECK`, your own draft.
+14. **Large moves.** `PREVIEW OVER n` leaves out a changed constant only if it keeps its definition
+    and its dimension, and its value stays the same or moves by at most n sigma, to three digits.
+    These are only tested: that this is the sigma figure which the line writes, that small moves are
+    in fact left out, and that an `edited` constant is listed even if its quantity is the same.
+15. **The same words.** Each line that `PREVIEW OVER` picks is one that plain `PREVIEW` gives. That
+    the reply has only those lines, and their order, are only tested.
 
-It's also proved that replacing or removing a constant, and `PREVIEW` with or without `OVER`, aren't
-put under the time and memory limit that a lookup has. That they then finish on a large edition is
-only tested.
-
-The proofs begin at a request that has been parsed, so reading a line or a formula is only tested.
-So are passing a change on to the draft's constants, and turning a refusal into its `ERR` line. The
-proofs are about requests that finish, and don't rule out a panic, which would close that connection.
-They take the libraries for the store, the connection and large numbers at their word. An edition
-that's read from disk is checked for cycles, but its quantities are taken as they were saved.
-
-A session that refused every request would keep rules 4 to 15 too, and it's the tests that show a
-valid one being carried out.
+It's also proved that replacing or removing a constant, and `PREVIEW` with or without `OVER`, don't
+go through the code that limits a lookup's time and memory. That nothing else stops them on a large
+edition is only tested.
 
 Everything else is only tested: values and uncertainties against a floating-point model and CODATA's
 derived values as remembered, units against working them out by hand, revisions against models that
