@@ -29,8 +29,8 @@ I found one small bug, in which error `CHECK` reports, and no wrong value or los
    that title, with the old `G`. NOTES.md allows it, and README.md advises keeping commands in a file.
 2. **A published edition can be too large to take any new constant.** Enter
    `MEASURE y0 = 2 +- 0.1 [kg]` up to `y799`, `DEFINE mean = y0`, `DEFINE xN = N * mean * 1` for N from
-   1 to 1,165, and `DEFINE mean = (y0+…+y799) / 800`, and publish. That's 1,995 constants, and under
-   half of the 64 MiB. In the next draft `DEFINE two = 2` gets `ERR limit`, also after a restart, with
+   1 to 1,165, and `DEFINE mean = (y0+…+y799) / 800`, and publish. That's 1,995 constants, and it's
+   saved. In the next draft `DEFINE two = 2` gets `ERR limit`, also after a restart, with
    over 20 GB free. It's NOTES.md's 256 MB for adding a constant, but nothing warns of it at `PUBLISH`.
 3. **`PUBLISH` can lose the draft when memory is short,** as README.md warns. With 1,000 constants of
    800 measurements each and `STET_MEMORY` at 400M, 500M or 600M, the change and `PREVIEW` worked, and
