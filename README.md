@@ -251,9 +251,8 @@ The numbers are those of the rules in NOTES.md. These gaps apply to all of them:
     reply that `GET` gives in those editions. `CHECK` judges your draft or edition, and every
     published one, by the same rule and in the same units. An edition with another dimension never
     matches, and a written zero matches only zero. If `GET` refuses the formula, `CHECK` has the same
-    refusal. Whether any other number matches is only partly proved: the three rules under "Tracing
-    a number" are, for whole numbers, but scaling your number and the value to those is only tested.
-    So is how the editions' numbers are written out.
+    refusal. The three rules for a match are proved for whole numbers. Scaling your number and the
+    value to whole numbers is only tested, and so is how the editions' numbers are written out.
 12. **Comparisons.** `COMPARE` has a line for every constant that changed between the two editions,
     with its name and its old and new quantities. That its lines are just those of a `PREVIEW` is
     only tested.
