@@ -48,3 +48,55 @@ I found one small bug, in which error `CHECK` reports, and no wrong value or los
    server's folder has its log cut short, the server starts without the last editions, and only its
    own log says so. After a clean stop it refuses to start. And a `PUBLISH` just after the folder is
    moved aside and replaced gets `OK`, but goes into the old folder. Three seconds later it's refused.
+
+## 2027-01-09, a second review, at 5636507
+
+I looked where the review above didn't. I found one bug, which loses a draft at the memory limit, and
+no wrong value or lost edition. The `CHECK` bug above is still there.
+
+### What I tried, on the built server
+- Drafts at the memory limit beside another curator's revision, and beside up to 1,000 strangers who
+  don't read their replies. The strangers cost no draft.
+- 25 kills and SIGTERMs in the middle of publishing, which lost none of about 71,800 editions, and
+  then `HISTORY` and `CHECK` over them all. A `PUBLISH` whose write fails, and then works again.
+- Data written by a build from before the rule on rounding (5afc8da), opened, revised and reopened.
+- Extreme numbers, names, notes and titles, compared in all four systems after a kill and a clean stop.
+- The server's own output sent back in: `SHOW` as a change, and `LIST` as a `CHECK` and a `MEASURE`.
+- Odd `CURATORS`, blank lines before long pauses, a wrong token in a long file, changes that are undone
+  again, units that look like constants, and drafts of about 500 MB, which `PUBLISH` refuses and keeps.
+
+### Bug
+1. **A large `PREVIEW` at the memory limit can close the connection and lose the draft,** even when
+   it's another curator who is using the memory. Start with `STET_MEMORY=300M` and two curators.
+   - Ann enters `MEASURE yN = 2 +- 0.1 # xxx…`, with a note of 2,000 bytes, for N from 0 to 1,899.
+   - Bob enters `MEASURE yN = 2 +- 0.1` for N from 0 to 799, `DEFINE t = y0`, and `DEFINE xN = N * t`
+     for N from 1 to 1,100.
+   - Bob sends `DEFINE t = (y0+…+y799) * 1e900`. Until he's answered, Ann repeats `PREVIEW`.
+
+   Each `PREVIEW` should get its lines, `ERR limit` or `ERR busy`, with the draft kept. README.md's
+   "Memory" promises that, and there and in NOTES.md only `PUBLISH` can close the connection, though
+   "What's proved" warns that no proof covers it. Bob gets `ERR limit`, and Ann's connection is reset
+   with no reply, so her draft is gone. That happened in 5 runs of 5, and in 2 of 2 at `1G`. The
+   preview is 4 MB. One of 2 MB was lost in 2 runs of 2, and I never lost one of about 1 MB or less.
+
+### Gaps for the owner to decide, worst first
+1. **`[hbar]` is a hectobar.** `DEFINE spin = 0.5 [hbar]` is accepted, and `GET spin` gives
+   `5000000 +- 0 [kg m^-1 s^-2]`, a pressure. It follows from the prefixes, and `PREVIEW` shows the
+   units. But `hbar` is one of the first edition's constants, and README.md warns only of `[h]`.
+2. **The length of an uncertain zero comes out as exact.** With `MEASURE dx = 0 +- 1 [mm]` and the same
+   for `dy`, `GET sqrt(dx^2 + dy^2)` gives `0 +- 0 [m]`, and so does `GET sqrt(dx^2)`. That follows from
+   NOTES.md's square of 0 +- 1, but here what's dropped is about 1 mm, as large as the uncertainty
+   itself. The root of a plain 0 +- 1 is refused.
+3. **`CHECK` says `matches` of a one-digit number that's far off.** `CHECK c = 2e8` matches, a third too
+   low, and so does `CHECK G = 1e-10`, half too high. Both follow README.md's rules, and the reply gives
+   the distance, but a script that reads only the verdict would pass them.
+4. **Revising many measurements takes minutes.** I published 100 measurements, their harmonic mean `hm`
+   and root mean square `rms`, and 300 constants like `1.5 * hm^2 * m_p / rms`. Entering new figures for
+   the 100 took 237 s, or 2.4 s each, since every change is checked against all of its dependents.
+5. **Old editions slow the later starts too.** With 29 editions from before the rule on rounding, each
+   with 300 constants of 200 measurements, the old build started in 12 s. This one took over 80 s on each
+   of three starts, with a `PUBLISH` and a clean stop in between. README.md's "a few seconds" is for
+   each such edition.
+6. **A file whose last line has no newline silently doesn't publish.** Piped in, its changes get `OK`,
+   its `PREVIEW` is listed, and its closing `PUBLISH` gets no reply at all. NOTES.md says so, but
+   README.md, which advises keeping commands in a file, doesn't.
