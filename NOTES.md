@@ -1,10 +1,5 @@
 # Notes
 
-## Open questions
-- Should a `PREVIEW OVER` that leaves lines out be enough for `PUBLISH`? The ticket doesn't say, and
-  its one case that publishes leaves none out. Rule 6 says no, so for now it isn't enough, even if
-  the lines that it left out all say `same value`, as those have a new uncertainty or new sources.
-
 ## Rules that must always hold
 1. Quantities with different dimensions are never added or subtracted.
 2. No constant depends on itself, directly or through others.
