@@ -920,6 +920,50 @@ test "PREVIEW OVER needs a draft and one plain number, and COMPARE doesn't take 
   })
 }
 
+// ## Publishing after a refused line
+
+fn warning_of(lines: Str) -> Text {
+  "ERR state {lines} refused, so send PUBLISH again if the draft is right"
+}
+
+test "a file of commands doesn't publish half of a revision" {
+  with_draft([], () => {
+    new_g_line = "MEASURE G = 6.6755e-11 +- 1e-15 [m^3/kg s^2]"
+    expect outline("{new_g_line}\n{newer_neutron}\nPREVIEW\nPUBLISH New G and neutron")
+      == ["ERR syntax", "OK drafted", "LINES 2", "edited Ar_n", "moved m_n", "ERR state"]
+    expect revisions("ann") == []
+    expect send("ann", "PUBLISH New neutron") == "OK published edition 2"
+  })
+}
+
+test "a file of commands with no refused line publishes at once" {
+  with_draft([], () => {
+    new_g_line = "MEASURE G = 6.6755e-11 +- 1e-15 [m^3/(kg s^2)]"
+    replies = send("ann", "{new_g_line}\n{newer_neutron}\nPREVIEW\nPUBLISH New G and neutron")
+    expect replies.lines()[2] == "LINES 6" and replies.ends_with("\nOK published edition 2")
+  })
+}
+
+test "PUBLISH warns of the lines that were refused since its last warning" {
+  with_draft([], () => {
+    _ = send("ann", "MESURE G = 1 +- 1\n{"x".repeat(5_000)}\nDEFINE two = 2")
+    expect send("ann", "PUBLISH Two") == unreviewed
+    _ = send("ann", "PREVIEW")
+    expect send("ann", "PUBLISH Two") == warning_of("2 lines were")
+    expect send("ann", "REVISE {token_of("ann")}") == has_draft_already
+    expect send("ann", "PUBLISH Two") == warning_of("1 line was")
+    expect send("ann", "PUBLISH Two") == "OK published edition 2"
+  })
+}
+
+test "a line that was refused before the draft began doesn't count" {
+  with_draft([], () => {
+    _ = send("ann", "GET nothing\nDISCARD\nGET nothing\nREVISE {token_of("ann")}")
+    _ = send("ann", "DEFINE two = 2\nPREVIEW")
+    expect send("ann", "PUBLISH Two") == "OK published edition 2"
+  })
+}
+
 // ## Two curators against a model
 
 type Curator = ann | bo
