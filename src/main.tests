@@ -964,6 +964,65 @@ test "a line that was refused before the draft began doesn't count" {
   })
 }
 
+// Some of these are refused, and others only look so, or get no reply.
+const other_lines: List<Text> = [
+  "",
+  "GET c",
+  "HISTORY nothing",
+  "CHECK c = 1",
+  "COMPARE 1 1",
+  "DEFINE two = 2",
+  "PUBLISH",
+  " publish\t",
+  "PUBLISH \u{1b}",
+  "PUBLISHED it",
+]
+
+type ScriptLine = slip(Slip) | other(u8) | preview | publish | start_again
+type Script = List<ScriptLine> where it.size <= 12
+
+fn ScriptLine.written(self) -> List<u8> {
+  match self {
+    :slip(slip) => slip.written()
+    :other(pick) => copy other_lines[pick % other_lines.size].bytes
+    :preview => concat(["PREVIEW"])
+    :publish => concat(["PUBLISH mine"])
+    :start_again => concat(["DISCARD\nGET nothing\nREVISE {token_of("ann")}\nDEFINE two = 2"])
+  }
+}
+
+// This goes by the replies alone, so it doesn't matter why a line was refused.
+test "a draft is published only once its curator is warned of each refused line" (script: Script) {
+  with_draft([newer_neutron], () => {
+    var unwarned = 0, is_previewed = false
+    for line in script + [:preview, :publish, :publish] {
+      written = line.written()
+      reply = write_bytes("ann", concat([written, "\n"]), 10s).bytes().utf8_lossy().trim_end()
+      is_publish =
+        written.size <= 4_096 and written.lower_ascii().words().first() == "publish".bytes
+      if reply.starts_with("ERR ") and not is_publish { unwarned += 1 }
+      if reply.ends_with("OK drafted") { is_previewed = false }
+
+      match line {
+        :slip(_) | :other(_) => {}
+        :preview => is_previewed = true
+        :start_again => unwarned = 0
+        :publish if not is_previewed => expect reply == unreviewed
+        :publish if unwarned > 0 => {
+          expect reply
+            == warning_of(if unwarned == 1 { "1 line was" } else { "{unwarned} lines were" })
+          expect revisions("reader") == []
+          unwarned = 0
+        }
+        :publish => {
+          expect reply == "OK published edition 2"
+          return
+        }
+      }
+    }
+  })
+}
+
 // ## Two curators against a model
 
 type Curator = ann | bo
@@ -979,7 +1038,14 @@ type Actions = List<(Curator, Action)> where it.size <= 16
 
 // The relative masses of the neutron and the proton, which are all that the requests change.
 type Masses = [Int; 2]
-data ModelSession { edition: Int, draft: Masses? = none, is_reviewed: Bool = false }
+
+data ModelSession {
+  edition: Int,
+  draft: Masses? = none,
+  is_reviewed: Bool = false,
+  needs_warning: Bool = false,
+}
+
 data Model { editions: Map<Int, Masses>, sessions: List<ModelSession> }
 
 fn Model.latest(self) -> Int { @editions.size + 1 }
@@ -1004,7 +1070,7 @@ fn Model.respond(edit self, curator: Curator, request: Request) -> List<Text> {
     (:measure(particle, mass), some(draft)) => {
       var changed = copy draft
       changed[Int(particle)] = mass
-      session = ModelSession { edition: session.edition, draft: changed }
+      session = ModelSession { ..session, draft: changed, is_reviewed: false }
       ["OK drafted"]
     }
     (:preview(over), some(draft)) => {
@@ -1022,6 +1088,7 @@ fn Model.respond(edit self, curator: Curator, request: Request) -> List<Text> {
     }
     (:publish, some(draft)) => {
       if not session.is_reviewed or draft == base { return ["ERR state"] }
+      if replace(edit session.needs_warning, false) { return ["ERR state"] }
       if is_stale { return ["ERR stale"] }
       session = ModelSession { edition: latest + 1 }
       @editions[latest + 1] = draft
@@ -1030,6 +1097,10 @@ fn Model.respond(edit self, curator: Curator, request: Request) -> List<Text> {
     (:discard, some(_)) => {
       session = ModelSession { edition: session.edition }
       ["OK discarded"]
+    }
+    (:use(_) | :revise, some(_)) => {
+      session.needs_warning = true
+      ["ERR state"]
     }
     else => ["ERR state"]
   }
