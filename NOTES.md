@@ -13,7 +13,7 @@
 8. Only the holder of a curator's token can publish, and only in that curator's name.
 9. Nobody else sees a draft until it's published, and no reply gives a token away.
 10. A request that's refused on a connection that stays open leaves my draft, and its preview, as
-    they were.
+    they were. That goes for `PUBLISH`'s warning too.
 11. What `CHECK` and `HISTORY` say of an edition is what I'd find by using it myself, and they skip
     none.
 12. `COMPARE` leaves out no constant that moved.
@@ -21,6 +21,7 @@
     else's draft.
 14. `PREVIEW OVER n` never leaves out a move whose sigma figure is over n.
 15. Every line that `PREVIEW OVER` lists is just as plain `PREVIEW` gives it.
+16. A draft during which a line was refused is never published until `PUBLISH` has warned me of it.
 
 ## Other rules
 - Whoever holds a token is a curator, and anyone who can reach the port may read.
@@ -32,6 +33,10 @@
 - A preview has been shown once it's sent, so a script may send `PREVIEW` and `PUBLISH` together.
 - `PREVIEW OVER` counts as the draft's preview only if it leaves no line out. Otherwise it neither
   gives nor takes one, so `PUBLISH` gets `ERR state` unless the draft has had a whole preview.
+- A line whose first word is `PUBLISH` doesn't count toward the warning, even if it has no title. But
+  a line that's too long always counts, since none of it is read. An `ERR` in `HISTORY`'s lines isn't
+  a refusal.
+- The warning comes before `ERR stale`, and before any refusal to save.
 - `OVER`'s number is taken exactly, however many digits it has. A fault in how the line is written
   is reported first, so `PREVIEW OVER 1e5000 [m]` is `ERR syntax`.
 - Edition 1 is src/first_edition.txt, and stays as it is.

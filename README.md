@@ -46,6 +46,21 @@ Connect with any line-based client, such as netcat. What you type is marked `>` 
     > PUBLISH A new neutron mass
     OK published edition 2
 
+## Publishing after a refused line
+
+The server can't know whether a refused line mattered. So if any line but a `PUBLISH` has been
+refused since the draft began, or since the last such warning, `PUBLISH` saves nothing and warns you.
+The draft and its preview are kept, so sending it again publishes. A file of commands should
+therefore have just one `PUBLISH` for a draft.
+
+    > PUBLISH New G and neutron
+    ERR state 1 line was refused, so send PUBLISH again if the draft is right
+    > PUBLISH New neutron
+    OK published edition 2
+
+The refusals for a missing preview and for a draft that changes nothing come first, and don't use up
+the warning.
+
 ## Picking out the large moves
 
 `PREVIEW OVER n` gives `PREVIEW`'s lines, but leaves out a `moved` line if its sigma figure, as that
@@ -124,13 +139,14 @@ That's enough for a constant in 1,000 editions of 30, but may not be for a costl
 | `REMOVE name` | Removes a constant that no other depends on. |
 | `PREVIEW` | Lists each constant that's `added`, `removed`, `edited` or `moved`, and how far it went, relative to its old value and its old uncertainty. |
 | `PREVIEW OVER n` | Does the same, but leaves out each `moved` line that's of n sigma or less, or says `same value`. |
-| `PUBLISH title` | Saves the draft as the next edition, and moves this session to it. It needs a `PREVIEW` that left nothing out, since the last change. |
+| `PUBLISH title` | Saves the draft as the next edition, and moves this session to it. It needs a `PREVIEW` that left nothing out, since the last change, and warns first if a line was refused. |
 | `DISCARD` | Drops the draft. |
 
 A reply is `OK …`, or `LINES n` and then n lines, or `ERR code message`. The codes are `command`,
 `syntax`, `unknown`, `dimension`, `math`, `cycle`, `dependent`, `state`, `stale`, `denied`, `limit`,
-`busy`, `unsaved` and `unconfirmed`. A refused request changes nothing, except that after
-`unconfirmed` an edition may have been saved. Sending `PUBLISH` again never saves it twice.
+`busy`, `unsaved` and `unconfirmed`. A refused request changes nothing, except that it counts toward
+`PUBLISH`'s warning, and that after `unconfirmed` an edition may have been saved. Sending `PUBLISH`
+again never saves it twice.
 
 A line may have 4,096 bytes. After `USE`, one of up to 65,536 gets `ERR limit`, none of it is run,
 and the session goes on. `REVISE` gets `ERR state` while there's a draft, whatever its token. A

@@ -346,6 +346,7 @@ test "a line that's too long isn't run, and the draft keeps its preview" {
       expect send("ann", "DISCARD".pad_start(size)) == line_too_long
     }
 
+    expect send("ann", "PUBLISH z") == warning_of(2)
     expect send("ann", "PUBLISH z") == "OK published edition 2"
   })
 }
@@ -395,6 +396,10 @@ test "each slip gets one refusal, and leaves the draft and its preview" (slips: 
         :token(_) => expect refusal == has_draft_already
         :noise(_) | :mistake(_) => expect refusal.starts_with("ERR ")
       }
+    }
+
+    if not slips.is_empty() {
+      expect send("ann", "PUBLISH New G") == warning_of(slips.size)
     }
 
     expect send("ann", "PUBLISH New G\nGET G") == "OK published edition 2\n{new_g}"
@@ -898,7 +903,8 @@ test "a PREVIEW OVER that leaves a move out neither gives nor takes a preview" {
     expect send("ann", "PREVIEW\n{older_alpha}\nPREVIEW OVER 9\nPUBLISH early")
       .ends_with("\n{unreviewed}")
     expect send("ann", "PREVIEW\nPREVIEW OVER 9\nPREVIEW OVER -1\nPUBLISH ready")
-      .ends_with("\nOK published edition 2")
+      .ends_with("\n{warning_of(1)}")
+    expect send("ann", "PUBLISH ready") == "OK published edition 2"
   })
 }
 
@@ -922,7 +928,8 @@ test "PREVIEW OVER needs a draft and one plain number, and COMPARE doesn't take 
 
 // ## Publishing after a refused line
 
-fn warning_of(lines: Str) -> Text {
+fn warning_of(count: Int) -> Text {
+  lines = if count == 1 { "1 line was" } else { "{count} lines were" }
   "ERR state {lines} refused, so send PUBLISH again if the draft is right"
 }
 
@@ -949,9 +956,9 @@ test "PUBLISH warns of the lines that were refused since its last warning" {
     _ = send("ann", "MESURE G = 1 +- 1\n{"x".repeat(5_000)}\nDEFINE two = 2")
     expect send("ann", "PUBLISH Two") == unreviewed
     _ = send("ann", "PREVIEW")
-    expect send("ann", "PUBLISH Two") == warning_of("2 lines were")
+    expect send("ann", "PUBLISH Two") == warning_of(2)
     expect send("ann", "REVISE {token_of("ann")}") == has_draft_already
-    expect send("ann", "PUBLISH Two") == warning_of("1 line was")
+    expect send("ann", "PUBLISH Two") == warning_of(1)
     expect send("ann", "PUBLISH Two") == "OK published edition 2"
   })
 }
@@ -961,6 +968,26 @@ test "a line that was refused before the draft began doesn't count" {
     _ = send("ann", "GET nothing\nDISCARD\nGET nothing\nREVISE {token_of("ann")}")
     _ = send("ann", "DEFINE two = 2\nPREVIEW")
     expect send("ann", "PUBLISH Two") == "OK published edition 2"
+  })
+}
+
+test "a draft that changes nothing is refused first, and that doesn't use up the warning" {
+  with_draft([], () => {
+    expect send("ann", "GET nothing\nPREVIEW\nPUBLISH none").ends_with("the draft changes nothing")
+    expect send("ann", "DEFINE two = 2\nPREVIEW\nPUBLISH Two").ends_with(warning_of(1))
+  })
+}
+
+test "the warning is given even while the store can't save" {
+  with_draft([newer_neutron], () => {
+    set_disk_fault(each(:error, :full))
+    expect send("ann", "PREVIEW\nPUBLISH first try").contains("\nERR un")
+    expect send("ann", "GET nothing\nPUBLISH second try").ends_with(warning_of(1))
+    expect send("ann", "PUBLISH third try").starts_with("ERR unsaved ")
+
+    set_disk_fault(:ok)
+    wait(1m)
+    expect send("ann", "PUBLISH fourth try") == "OK published edition 2"
   })
 }
 
@@ -1009,8 +1036,7 @@ test "a draft is published only once its curator is warned of each refused line"
         :start_again => unwarned = 0
         :publish if not is_previewed => expect reply == unreviewed
         :publish if unwarned > 0 => {
-          expect reply
-            == warning_of(if unwarned == 1 { "1 line was" } else { "{unwarned} lines were" })
+          expect reply == warning_of(unwarned)
           expect revisions("reader") == []
           unwarned = 0
         }

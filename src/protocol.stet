@@ -54,17 +54,21 @@ pub table Command | arguments: Str             | purpose: Str {
 
 pub fn Command.usage(self) -> Text { "{@name.upper_ascii()} {@arguments}".trim_end() }
 
+// Returns the command that a line begins with, whether or not the rest of it is right.
+pub fn command_in(line: [u8]) -> Command? {
+  Command.from_name(line.trim().cut(' ').0.cut('\t').0.utf8_lossy().lower_ascii())
+}
+
 pub fn parse(line: [u8]) -> Request {
+  command = command_in(line) else fail Refusal.unknown_command
   text = line.utf8_lossy().replace("\t", " ")
-  (word, after) = text.trim().cut(' ')
-  command = Command.from_name(word.lower_ascii()) else fail Refusal.unknown_command
 
   // Parts of a line can end up on other people's terminals.
   if line.utf8() is none or text.char_list().any(char => char.is_unsafe_to_print()) {
     fail Refusal.syntax("a line has to be UTF-8, with no control characters")
   }
 
-  rest = (after else "").trim()
+  rest = (text.trim().cut(' ').1 else "").trim()
   if command is not :preview and rest.is_empty() != command.arguments.is_empty() {
     fail misuse(command)
   }

@@ -17,6 +17,7 @@ pub type Revision {
   pub readonly original: Frozen<Catalog>,
   pub readonly draft: Frozen<Catalog>,
   review: Review = :not_done,
+  pub readonly refused_lines: Size = 0,  // This counts those that PUBLISH hasn't warned of yet.
 }
   claim if @original.is_up_to_date() { @draft.is_up_to_date() }
 
@@ -73,16 +74,23 @@ pub fn Revision.preview(self, system: System, over: Ratio?) -> (List<Text>, Revi
   (listing.lines, Revision { ..self, review })
 }
 
-pub fn Revision.to_edition(self, title: Str, now: Moment) -> Edition {
-  // What's published is the draft that was previewed.
-  claim succeeds == (@review is :done)
-  claim if succeeds {
-    identical(result.catalog, @draft) and result.curator == @curator
-  }
+pub fn Revision.with_refused_lines(self, count: Size) -> Revision {
+  Revision { ..self, refused_lines: count }
+}
+
+pub fn Revision.check_can_publish(self) {
+  claim succeeds == (@review is :done and @refused_lines == 0)
 
   match @review {
     :not_done => fail Refusal.unreviewed
     :no_changes => fail Refusal.nothing_to_publish
-    :done => Edition { title, curator: @curator, published: now, catalog: @draft }
+    :done => if @refused_lines > 0 { fail Refusal.lines_were_refused(@refused_lines) }
   }
+}
+
+pub fn Revision.to_edition(self, title: Str, now: Moment) -> Edition {
+  // What's published is the draft that was previewed.
+  claim identical(result.catalog, @draft) and result.curator == @curator
+
+  Edition { title, curator: @curator, published: now, catalog: @draft }
 }

@@ -195,6 +195,17 @@ pub fn Session.respond(
   }
 }
 
+// A refused line may have been meant for the draft, so it's counted until PUBLISH has warned of it.
+pub fn Session.record_refusal(edit self, reason: Refusal, command: Command?) {
+  if @revision is some(current) {
+    if reason is :lines_were_refused(_) {
+      @revision = current.with_refused_lines(0)
+    } else if command is not some(:publish) {
+      @revision = current.with_refused_lines(current.refused_lines + 1)
+    }
+  }
+}
+
 fn Session.agreed(self) -> Agreement { @agreement else fail Refusal.no_edition_chosen }
 
 fn Session.revising(self) -> Revision { @revision else fail Refusal.not_revising }
@@ -321,6 +332,7 @@ fn Session.publish(edit self, title: Str) -> Reply {
     old @agreement is some(agreed)
       and old @revision is some(current)
       and current.is_reviewed()
+      and current.refused_lines == 0
       and base == agreed.edition
       and identical(edition.catalog, current.draft)
       and edition.curator == current.curator
@@ -341,6 +353,7 @@ fn Session.publish(edit self, title: Str) -> Reply {
 
   current = @revising()
   agreed = @agreed()
+  current.check_can_publish()
   number = database.change(rules.no_caller(), (state, tx) => {
     state.publish(agreed.edition, current.to_edition(title, tx.now))
   }) catch error.Error(failure) {

@@ -42,12 +42,20 @@ pub fn handle_connection(edit connection: listener.Connection, curators: config.
     invariant if session.is_reviewed() { has_sent_preview(session) }
 
     connection.mark_idle()  // A shutdown doesn't wait for a connection that is between requests.
-    reply: Reply = match next_line(edit connection, can_skip: session.has_agreed()) {
+    next = next_line(edit connection, can_skip: session.has_agreed())
+    reply: Reply = match next {
       none => :refused(:line_too_long(max_line_size))
       some(line) if line.trim().is_empty() => continue
       some(line) => respond(edit session, line, connection.socket, curators) catch reason {
         :refused(reason)
       }
+    }
+
+    if reply is :refused(reason) {
+      session.record_refusal(
+        reason,
+        if next is some(line) { protocol.command_in(line) } else { none },
+      )
     }
 
     connection.send(reply.encode())

@@ -20,6 +20,10 @@ def start_server():
     return server
 
 
+def warning_of(lines):
+    return f"ERR state {lines} refused, so send PUBLISH again if the draft is right"
+
+
 class Client:
     def __init__(self):
         self.socket = socket.create_connection(("127.0.0.1", PORT), timeout=100)

@@ -2,7 +2,7 @@
 """Makes a revision that needs more than the server's memory limit, as README.md describes."""
 import os
 
-from console import TOKEN, Client, start_server
+from console import TOKEN, Client, start_server, warning_of
 
 os.environ["STET_MEMORY"] = "64M"
 server = start_server()
@@ -21,6 +21,7 @@ try:
         f"DEFINE total = ({total}) * pi^9",
         "ERR limit that takes too much time or memory to work out",
     )
+    curator.expect("PUBLISH As it was", warning_of("1 line was"))
     curator.expect("PUBLISH As it was", "OK published edition 2")
     Client().expect("GET x400", "OK 800 +- 40 [1]")
 finally:

@@ -3,7 +3,7 @@
 import time
 from concurrent.futures import ThreadPoolExecutor
 
-from console import TOKEN, Client, start_server
+from console import TOKEN, Client, start_server, warning_of
 
 
 def try_the_longest_lines():
@@ -49,6 +49,7 @@ def publish_the_largest_edition():
     curator.expect("DEFINE more = 1", "ERR limit an edition may have 2000 constants")
     assert curator.ask(f"DEFINE x0 = x{links}").count("->") == links + 1
     assert len(curator.ask("PREVIEW")) == links + 1
+    curator.expect("PUBLISH A long chain", warning_of("2 lines were"))
     curator.expect("PUBLISH A long chain", "OK published edition 2")
 
     readers = [Client() for _ in range(200)]
