@@ -8,12 +8,17 @@ import subprocess
 
 PORT = int(os.environ["PORT"])
 TOKEN = "0123456789abcdef0123456789abcdef"
+OTHER_TOKEN = "fedcba9876543210fedcba9876543210"
+SHORT_OF_MEMORY = (
+    "ERR limit that takes too much time or memory to work out",
+    "ERR busy try again later",
+)
 
 
 def start_server():
     server = subprocess.Popen(
         [os.environ["PROGRAM"], "--listen", f"127.0.0.1:{PORT}", "--data", "data"],
-        env={**os.environ, "CURATORS": f"ann:{TOKEN}"},
+        env={**os.environ, "CURATORS": f"ann:{TOKEN},bo:{OTHER_TOKEN}"},
         stdout=subprocess.PIPE,
     )
     assert server.stdout.readline().startswith(b"listening"), "the server didn't start"
