@@ -45,7 +45,6 @@
 - A change is refused if any constant that depends on it could no longer be worked out.
 - A draft that changes nothing can't be published.
 - A draft is lost when its connection ends. `USE` is refused while there's a draft.
-- A `PUBLISH` that runs out of memory may close the connection with no reply, and lose the draft.
 - A new edition inherits an old constant's rounding. One that was published as -2e-60 stays so until
   it or something that it depends on is entered again.
 - Commands and systems may be in either case, but the names of constants and units are exact. A name

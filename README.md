@@ -151,7 +151,8 @@ again never saves it twice.
 A line may have 4,096 bytes. After `USE`, one of up to 65,536 gets `ERR limit`, none of it is run,
 and the session goes on. `REVISE` gets `ERR state` while there's a draft, whatever its token. A
 draft is lost if its connection closes, as it does after a still longer line, a line that takes over
-30 s to arrive, or an hour of silence.
+30 s to arrive, or an hour of silence, and as it may when memory is nearly full (see
+"Memory").
 
 ## Formulas
 
@@ -196,14 +197,19 @@ edition stays in memory, and changing or publishing a draft takes a few times it
 editions under half of the limit. The server logs what they take as it starts, and if they fill the
 limit it answers nobody.
 
-At the limit, the server carries on, and a curator sees one of these:
-- A change, a `PREVIEW`, a lookup or a question about editions gets
+At the limit, the server carries on, and the draft and its preview are as they were:
+- A request gets its whole reply, however long, or else
   `ERR limit that takes too much time or memory to work out`, or `ERR busy try again later` if most
-  of the memory is held by editions and other work. The draft and its preview are as they were.
-- `PUBLISH` gets `ERR unsaved`, and keeps the draft, if three quarters of the memory is already
-  taken.
-- If memory runs out partway through a `PUBLISH`, **the connection closes with no reply, and the
-  draft is lost.** Look at `EDITIONS` before you enter it again.
+  of the memory is held by editions and other work. A preview that's refused doesn't count as shown.
+- `PUBLISH` may also get `ERR unsaved`, if three quarters of the memory is already taken, or
+  `ERR unconfirmed`, if memory ran out after it began to write.
+
+**A connection can still close with no reply, and lose its draft, once about seven eighths of the
+memory is taken.** Large requests are refused before they get that far. It takes editions, drafts and
+open connections that fill that much between them, as when hundreds of callers keep sending requests
+and don't read the replies. The first to close are those that send many lines ahead of their replies,
+and past fifteen sixteenths any may. If yours closes during a `PUBLISH`, look at `EDITIONS` before
+you enter the draft again.
 
 Raising the limit takes a restart, which ends every draft, so keep a large revision's commands in a
 file.
@@ -217,8 +223,8 @@ The numbers are those of the rules in NOTES.md. These gaps apply to all of them:
   and writing out a number, its units or an `ERR` line.
 - A server that refused every request would keep rules 4 to 15. It's the tests that show a valid
   request being carried out.
-- The proofs are about requests that finish. A panic, a timeout or running out of memory can still
-  close a connection, and lose its draft.
+- The proofs are about requests that finish. A panic or a timeout can still close a connection, and
+  lose its draft. That running out of memory ends only the request is only tested.
 - The libraries for the store, the connection and large numbers are taken at their word.
 
 1. **Dimensions.** No part of a formula adds or subtracts unlike dimensions, in a `GET`, a `SOURCES`
@@ -292,4 +298,4 @@ using each one, `PREVIEW OVER` against reading `PREVIEW`'s lines, two curators' 
 model, callers who publish or ask at once, and crashes, disk faults and a repeated `PUBLISH` in
 simulation. The scripts in test/ try the built server with the longest lines, a full edition, 1,000
 editions, 200 callers, a kill, revisions that are slow or large, a draft that's too large to save, a
-revision at the memory limit, and data from before the rule on rounding.
+revision, a `PUBLISH` and long replies at the memory limit, and data from before the rule on rounding.

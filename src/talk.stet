@@ -3,7 +3,7 @@ import net
 import server/auth_throttle
 import server/config
 import server/listener
-import ./protocol
+import ./protocol { Command }
 import ./refusal { Refusal }
 import ./reply { Reply }
 import ./session { Session }
@@ -42,28 +42,16 @@ pub fn handle_connection(edit connection: listener.Connection, curators: config.
     invariant if session.is_reviewed() { has_sent_preview(session) }
 
     connection.mark_idle()  // A shutdown doesn't wait for a connection that is between requests.
-    next = next_line(edit connection, can_skip: session.has_agreed())
-    reply: Reply = match next {
-      none => :refused(:line_too_long(max_line_size))
-      some(line) if line.trim().is_empty() => continue
-      some(line) => respond(edit session, line, connection.socket, curators) catch reason {
-        :refused(reason)
-      }
-    }
+    line = next_line(edit connection, can_skip: session.has_agreed())
+    if line is some(text) and text.trim().is_empty() { continue }
 
-    if reply is :refused(reason) {
-      session.record_refusal(
-        reason,
-        if next is some(line) { protocol.command_in(line) } else { none },
-      )
-    }
-
-    connection.send(reply.encode())
+    answer = answer_line(edit session, line, connection.socket, curators)
+    connection.send(answer.text.value)
 
     // `send` holds a reply back if another request has arrived. That could be a PUBLISH, which
     // mustn't be saved while its preview is still here.
     if session.has_draft() { connection.flush() }
-    if is_last(reply, session) { return }
+    if answer.is_last { return }
   }
 }
 
@@ -94,6 +82,39 @@ spec fn has_sent_preview(session: Session) -> Bool {
     session.is_previewed_by(reply)
       and any listener.Connection.send(_, sent) returned _ { sent == reply.encode().bytes }
   }) and after listener.Connection.send(_, _) returned _ { listener.Connection.flush returned _ }
+}
+
+// A reply that's ready to send. Its text is frozen, so that it isn't copied into the connection's
+// task, and doesn't count as that task's memory.
+data Answer { text: Frozen<Text>, is_last: Bool }
+
+// A task that runs out of memory is stopped, and the connection's task holds the draft. So all that
+// can be large, from reading the line to writing out its reply, is done in another task, on a copy
+// of the session. `line` is none if it was too long.
+fn answer_line(
+  edit session: Session,
+  line: List<u8>?,
+  socket: net.Conn,
+  curators: config.Tokens,
+) -> Answer {
+  text = line else return conclude(edit session, :refused(:line_too_long(max_line_size)), none)
+  command = protocol.command_in(text)
+  (changed, answer) = work.run_apart(may_save: command is some(:publish), () => {
+    var own = copy session
+    reply: Reply = respond(edit own, text, socket, curators) catch reason { :refused(reason) }
+    given = conclude(edit own, reply, command)
+    (own, given)
+  }) catch reason {
+    return conclude(edit session, :refused(reason), command)
+  }
+
+  session = changed
+  answer
+}
+
+fn conclude(edit session: Session, reply: Reply, command: Command?) -> Answer {
+  if reply is :refused(reason) { session.record_refusal(reason, command) }
+  Answer { text: Frozen.of(reply.encode()), is_last: is_last(reply, session) }
 }
 
 fn respond(edit session: Session, line: [u8], socket: net.Conn, curators: config.Tokens) -> Reply {

@@ -17,6 +17,14 @@ pub fn run_to_end<T: Copy + Owned>(job: pure fn() -> T fails Refusal) -> T {
   run_within(tasks.Limits {}, job)
 }
 
+// Runs a whole request in a task of its own, so that running out of memory ends only the request.
+pub fn run_apart<T: Copy + Owned>(may_save: Bool, request: concurrent fn() -> T) -> T {
+  tasks.isolated(f: request) catch tasks.StopReport(report) {
+    reason = refusal_for(report)
+    fail if may_save and report.had_side_effect { Refusal.maybe_saved } else { reason }
+  }
+}
+
 fn run_within<T: Copy + Owned>(limits: tasks.Limits, job: pure fn() -> T fails Refusal) -> T {
   outcome = tasks.isolated(limits, f: () => cores.compute(job)) catch tasks.StopReport(report) {
     fail refusal_for(report)
