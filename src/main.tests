@@ -690,6 +690,18 @@ test "CHECK is refused as GET would be, and needs a USE" {
   })
 }
 
+test "CHECK reports how its line is written ahead of a number's size" {
+  with_four_editions(() => {
+    for malformed in ["c = 1e10000 x", "c = 1e-10000 x", "1e5000 = x", "1e5000 + = 1"] {
+      expect check(malformed).starts_with("ERR syntax ")
+    }
+
+    for too_large in ["c = 1e10000", "1e5000 = 1"] {
+      expect check(too_large).starts_with("ERR math ")
+    }
+  })
+}
+
 test "only CHECK's verdict reads a draft, and asking neither gives nor takes a preview" {
   with_four_editions(() => {
     _ = send("ann", "REVISE {token_of("ann")}\nMEASURE x = 2.7 +- 0.1 [s]")
