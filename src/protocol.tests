@@ -28,6 +28,47 @@ test "CHECK takes just one number and its units" {
   }
 }
 
+// Each of these can be read, but is refused for what it says.
+table Piece  | harmless: Str | faulty: Text {
+  large      | "1e5"         | "1e5000"
+  small      | "1e-5"        | "1e-10000"
+  huge       | "1e9"         | "1e99999999999999999999"
+  long       | "11"          | "1".repeat(1_100)
+  amount     | "1 [Qm]"      | "1e1000 [Qm]"
+  power      | "c^10"        | "c^100"
+  huge_power | "c^(-9)"      | "c^(-99999999999999999999)"
+  unit_power | "[m^10]"      | "[m^100]"
+  unit_size  | "[Qm^9]"      | "[Qm^99]"
+  product    | "[m^9 m]"     | "[m^99 m]"
+  quotient   | "[m^-9/m]"    | "[m^-99/m]"
+  unit       | "[m]"         | "[furlong]"
+}
+
+const joints: List<Text> = [" + ", " * ", " = ", " = -", " ", " x ", " ^ ", " ( ", " ) ", " +- "]
+
+type Pieces = List<(u8, Piece)> where it.size <= 3
+
+fn is_malformed(line: Str) -> Bool {
+  _ = parse(line) catch reason { return reason is :syntax(_) }
+  false
+}
+
+test "whether a CHECK is malformed doesn't depend on what its numbers and units are" (
+  first: Piece,
+  rest: Pieces,
+  has_number: Bool,
+) {
+  var harmless = "CHECK {first.harmless}", faulty = "CHECK {first.faulty}"
+  for (pick, piece) in rest {
+    harmless.add(joints[pick % joints.size] + piece.harmless)
+    faulty.add(joints[pick % joints.size] + piece.faulty)
+  }
+
+  ending = if has_number { " = 1" } else { "" }
+  expect is_malformed(faulty + ending) == is_malformed(harmless + ending)
+  expect parse(faulty + ending) fails _
+}
+
 test "PREVIEW takes nothing, or OVER and one number with no sign or units" {
   expect parse("PREVIEW") == :preview(none)
   expect parse("preview\tOver  0") == :preview(Ratio.whole(0))
