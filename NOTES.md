@@ -60,7 +60,9 @@
   list one that keeps its figures and only starts or stops counting as rounded.
 - `CHECK`, `HISTORY` and `COMPARE` see the editions that had been published when the request began.
 - `CHECK` reads its whole line before it works anything out, so a fault in how the line is written
-  is the one that's reported. A number that a formula couldn't hold, such as 1e5000, is `ERR math`.
+  is the one that's reported, ahead of any number or power that's out of range and any unknown unit.
+  Otherwise a number that a formula couldn't hold, such as 1e5000, is `ERR math`. Reading stops where
+  a formula is nested too deeply, which is `ERR limit`.
 - `COMPARE` reads an edition's number as `USE` does, so one with a sign, or of 2^63 or more, is
   `ERR syntax`.
 - A blank line gets no reply, and a last line with no newline isn't run. A line that isn't UTF-8, or

@@ -1,4 +1,3 @@
-import scan
 import ./formula
 import ./notation
 import ./ratio
@@ -178,8 +177,7 @@ fn from_measurements(entries: Map<Name, Entry>) -> List<Quantity> {
 
   Name.all.map(name => {
     text = spelled_out(entries, name)
-    var input = scan.new(text)
-    formula.read(edit input).evaluate(measurements)
+    notation.read_text(text, formula.read).evaluate(measurements)
   })
 }
 

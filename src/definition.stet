@@ -1,7 +1,7 @@
 // What a curator says that a constant is.
 import scan { Scanner }
 import ./formula { Formula }
-import ./notation { expected, read_number, skip_symbol }
+import ./notation { expected, read_number, Reading, skip_symbol }
 import ./quantity { Quantity }
 import ./ratio { Ratio }
 import ./units
@@ -49,33 +49,42 @@ pub fn Definition.read_again(self, name: Str) -> Definition? {
 
 // Reads "name = value +- uncertainty [units] # note", where the units and the note are optional.
 pub fn read_measured(text: Str) -> (Text, Definition) {
-  read_with(text, input => {
+  read_with(text, (input, reading) => {
     is_negative = input.eat_token("-")
-    size = read_number(edit input)
+    size = read_number(edit input, edit reading)
     skip_symbol(edit input, "+-")
-    uncertainty = read_number(edit input)
+    uncertainty = read_number(edit input, edit reading)
     has_units = input.skip_to_token() == '['
-    unit = if has_units { units.read(edit input) } else { Quantity.exact(Ratio.whole(1)) }
+    unit = if has_units {
+      units.read(edit input, edit reading)
+    } else {
+      Quantity.exact(Ratio.whole(1))
+    }
+
     :measured(if is_negative { size.negated() } else { size }, uncertainty, unit)
   })
 }
 
 // Reads "name = formula # note", where the note is optional.
 pub fn read_derived(text: Str) -> (Text, Definition) {
-  read_with(text, input => :derived(formula.read(edit input)))
+  read_with(text, (input, reading) => :derived(formula.read(edit input, edit reading)))
 }
 
-fn read_with<E>(text: Str, read_origin: fn(edit Scanner) -> Origin fails E) -> (Text, Definition) {
-  var input = scan.new(text)
-  name = formula.read_name(edit input)
-  skip_symbol(edit input, "=")
-  written: Text = input.rest.trim()
-  origin = read_origin(edit input)
-  if input.skip_to_token() is some(next) and next != '#' {
-    fail expected(input, "# or the end of the line")
-  }
+fn read_with<E>(
+  text: Str,
+  read_origin: fn(edit Scanner, edit Reading) -> Origin fails E,
+) -> (Text, Definition) {
+  notation.read_text(text, (input, reading) => {
+    name = formula.read_name(edit input)
+    skip_symbol(edit input, "=")
+    written: Text = input.rest.trim()
+    origin = read_origin(edit input, edit reading)
+    if input.skip_to_token() is some(next) and next != '#' {
+      fail expected(input, "# or the end of the line")
+    }
 
-  (name, Definition { origin, written })
+    (name, Definition { origin, written })
+  })
 }
 
 test "a definition is shown as it was entered" {

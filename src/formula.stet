@@ -4,7 +4,7 @@ import scan { Scanner }
 import server/store
 import ./by_hand { is_minus_itself, powers_after, powers_in, stack_after, step_powers, take_step }
 import ./dimension { Exponent }
-import ./notation { expected, read_number, read_power, skip_symbol }
+import ./notation { expected, read_number, read_power, Reading, skip_symbol }
 import ./quantity { Quantity }
 import ./refusal { Refusal }
 import ./units
@@ -184,15 +184,15 @@ fn Operator.apply(self, left: Quantity, right: Quantity) -> Quantity {
 // ## Reading a formula
 
 // Reads as much as belongs to one formula, and leaves the rest.
-pub fn read(edit input: Scanner) -> Formula {
+pub fn read(edit input: Scanner, edit reading: Reading) -> Formula {
   var steps = List<Step>()
-  read_sum(edit input, edit steps) catch TooDeep(_) { fail Refusal.too_deep }
+  read_sum(edit input, edit reading, edit steps) catch TooDeep(_) { fail Refusal.too_deep }
   Formula { steps }
 }
 
 // Reads units in square brackets as a whole formula, and leaves the rest.
-pub fn read_units(edit input: Scanner) -> Formula {
-  Formula { steps: [:literal(units.read(edit input))] }
+pub fn read_units(edit input: Scanner, edit reading: Reading) -> Formula {
+  Formula { steps: [:literal(units.read(edit input, edit reading))] }
 }
 
 // Reads the name of a constant.
@@ -213,10 +213,10 @@ pub fn read_name(edit input: Scanner) -> Text {
   name
 }
 
-fn read_sum(edit input: Scanner, edit steps: List<Step>) {
+fn read_sum(edit input: Scanner, edit reading: Reading, edit steps: List<Step>) {
   max_depth 64
 
-  read_product(edit input, edit steps)
+  read_product(edit input, edit reading, edit steps)
   loop {
     // Read as arithmetic, "5 +- 0.1" would quietly be 4.9.
     if input.eat_token("+-") { fail Refusal.syntax("only MEASURE takes an uncertainty") }
@@ -228,13 +228,13 @@ fn read_sum(edit input: Scanner, edit steps: List<Step>) {
       return
     }
 
-    read_product(edit input, edit steps)
+    read_product(edit input, edit reading, edit steps)
     steps.push(:binary(operator))
   }
 }
 
-fn read_product(edit input: Scanner, edit steps: List<Step>) {
-  read_factor(edit input, edit steps)
+fn read_product(edit input: Scanner, edit reading: Reading, edit steps: List<Step>) {
+  read_factor(edit input, edit reading, edit steps)
   loop {
     _ = input.skip_to_token()
     operator: Operator = if input.eat("*") {
@@ -245,53 +245,55 @@ fn read_product(edit input: Scanner, edit steps: List<Step>) {
       return
     }
 
-    read_factor(edit input, edit steps)
+    read_factor(edit input, edit reading, edit steps)
     steps.push(:binary(operator))
   }
 }
 
-fn read_factor(edit input: Scanner, edit steps: List<Step>) {
+fn read_factor(edit input: Scanner, edit reading: Reading, edit steps: List<Step>) {
   is_negated = input.eat_token("-")
-  read_operand(edit input, edit steps)
-  if input.eat_token("^") { steps.push(:power(read_power(edit input))) }
+  read_operand(edit input, edit reading, edit steps)
+  if input.eat_token("^") { steps.push(:power(read_power(edit input, edit reading))) }
   if is_negated { steps.push(:negate) }
 }
 
-fn read_operand(edit input: Scanner, edit steps: List<Step>) {
+fn read_operand(edit input: Scanner, edit reading: Reading, edit steps: List<Step>) {
   if input.eat_keyword("pi", notation.name_characters) {
-    var digits = scan.new(pi_text)
-    return steps.push(:literal(Quantity.exact(read_number(edit digits))))
+    return steps.push(:literal(Quantity.exact(notation.read_text(pi_text, read_number))))
   }
 
   if input.eat_keyword("sqrt", notation.name_characters) {
-    read_enclosed(edit input, edit steps)
+    read_enclosed(edit input, edit reading, edit steps)
     return steps.push(:sqrt)
   }
 
   match input.skip_to_token() {
-    some('(') => read_enclosed(edit input, edit steps)
-    some('[') => steps.push(:literal(units.read(edit input)))
-    some('0'..='9' | '.') => steps.push(:literal(read_amount(edit input)))
+    some('(') => read_enclosed(edit input, edit reading, edit steps)
+    some('[') => steps.push(:literal(units.read(edit input, edit reading)))
+    some('0'..='9' | '.') => steps.push(:literal(read_amount(edit input, edit reading)))
     some('a'..='z' | 'A'..='Z') => steps.push(:constant(read_name(edit input)))
     else => fail expected(input, "a number, a name, [units] or (")
   }
 }
 
-fn read_enclosed(edit input: Scanner, edit steps: List<Step>) {
+fn read_enclosed(edit input: Scanner, edit reading: Reading, edit steps: List<Step>) {
   skip_symbol(edit input, "(")
-  read_sum(edit input, edit steps)
+  read_sum(edit input, edit reading, edit steps)
   skip_symbol(edit input, ")")
 }
 
 // Reads a number and any units after it.
-fn read_amount(edit input: Scanner) -> Quantity {
-  number = Quantity.exact(read_number(edit input))
+fn read_amount(edit input: Scanner, edit reading: Reading) -> Quantity {
+  number = Quantity.exact(read_number(edit input, edit reading))
   if input.skip_to_token() != '[' { return number }
 
-  amount = number.times(units.read(edit input))
+  unit = units.read(edit input, edit reading)
   if input.skip_to_token() == '^' {
     fail Refusal.syntax("write 2 [m^2] or (2 [m])^2, since 2 [m]^2 could mean either")
   }
 
-  amount
+  number.times(unit) catch fault {
+    reading.hold(fault)
+    unit
+  }
 }

@@ -15,9 +15,11 @@ Letters is Scope {
 
 // Works out a formula in which a is 3 +- 1, b is 5 +- 2 and c is 7 +- 3.
 fn evaluate(text: Str) -> Quantity {
-  var input = scan.new(text)
-  formula = read(edit input)
-  if input.skip_to_token() is not none { fail expected(input, "the end") }
+  formula = notation.read_text(text, (input, reading) => {
+    found = read(edit input, edit reading)
+    if input.skip_to_token() is not none { fail expected(input, "the end") }
+    found
+  })
 
   formula.evaluate(Letters {})
 }

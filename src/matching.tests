@@ -1,10 +1,6 @@
-import scan
 import ./notation
 
-fn read(text: Str) -> Scientific {
-  var input = scan.new(text)
-  notation.read_signed(edit input)
-}
+fn read(text: Str) -> Scientific { notation.read_text(text, notation.read_signed) }
 
 fn is_match(number: Str, value: Str) -> Bool { matches(read(number), read(value).to_ratio()) }
 

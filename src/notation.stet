@@ -11,6 +11,26 @@ pub const name_characters = ascii_set_where(c => c.is_letter() or c.is_digit() o
 // This only keeps a huge power from being worked out. `Ratio.is_in_range` has the real limit.
 const max_written_exponent = 9_999
 
+// One reading of a text. A fault in how the text is written comes first, wherever it is. So a
+// reader holds any other, such as a number that's out of range, and goes on with some value in its
+// place.
+pub type Reading { held: Refusal? = none }
+
+pub fn Reading.hold(edit self, fault: Refusal) {
+  if @held is none { @held = fault }
+}
+
+// This is the only way to start a reading, so no value gets out of one that has held a fault.
+pub fn read_text<T, E>(
+  text: Str,
+  read: fn(edit Scanner, edit Reading) -> T fails E | Refusal,
+) -> T {
+  var input = scan.new(text), reading = Reading {}
+  found = read(edit input, edit reading)
+  if reading.held is some(fault) { fail fault }
+  found
+}
+
 // Returns a failure that says what should have come next.
 pub fn expected(input: Scanner, what: Str) -> Refusal {
   rest = input.rest.trim()
@@ -36,40 +56,46 @@ fn read_integer(edit input: Scanner) -> Int? {
 }
 
 // Reads the whole number after a "^", which may be in parentheses.
-pub fn read_power(edit input: Scanner) -> Exponent {
+pub fn read_power(edit input: Scanner, edit reading: Reading) -> Exponent {
   is_enclosed = input.eat_token("(")
   _ = input.skip_to_token()
-  power = read_integer(edit input) else fail Refusal.exponent_too_large
+  written = read_integer(edit input)
   if input.peek_byte() == '.' or (is_enclosed and not input.eat_token(")")) {
     fail Refusal.syntax("a power has to be a whole number")
   }
 
-  Exponent.of(power) else fail Refusal.exponent_too_large
+  if written is some(whole) and Exponent.of(whole) is some(power) { return power }
+  reading.hold(:exponent_too_large)
+  1
 }
 
 // Reads a number with no sign, and keeps all of its digits.
-pub fn read_number(edit input: Scanner) -> Ratio {
-  number = read_unsigned(edit input).to_ratio()
-  if number.is_in_range() { number } else { fail Refusal.out_of_range }
+pub fn read_number(edit input: Scanner, edit reading: Reading) -> Ratio {
+  number = read_unsigned(edit input, edit reading).to_ratio()
+  if number.is_in_range() { return number }
+  reading.hold(:out_of_range)
+  Ratio.whole(1)
 }
 
 // Reads a number that may have a minus sign, just as it's written. So 1.50 is 150e-2, and not
 // 15e-1.
-pub fn read_signed(edit input: Scanner) -> Scientific {
+pub fn read_signed(edit input: Scanner, edit reading: Reading) -> Scientific {
   is_negative = input.eat_token("-")
-  size = read_unsigned(edit input)
+  size = read_unsigned(edit input, edit reading)
   if is_negative { Scientific { ..size, digits: size.digits.neg() } } else { size }
 }
 
-fn read_unsigned(edit input: Scanner) -> Scientific {
+fn read_unsigned(edit input: Scanner, edit reading: Reading) -> Scientific {
   whole = input.eat_word(digits)
   fraction = if input.eat(".") { input.eat_while(digits) } else { "" }
   written = Integer.parse_decimal(whole + fraction) else fail expected(input, "a number")
 
   var exponent = 0
   if input.eat("e") or input.eat("E") {
-    exponent = read_integer(edit input) else fail Refusal.out_of_range
-    if not -max_written_exponent <= exponent <= max_written_exponent { fail Refusal.out_of_range }
+    match read_integer(edit input) {
+      some(given) if -max_written_exponent <= given <= max_written_exponent => exponent = given
+      else => reading.hold(:out_of_range)
+    }
   }
 
   Scientific { digits: written, exponent: exponent - fraction.size }

@@ -1,8 +1,9 @@
 fn read(text: Str) -> Ratio {
-  var input = scan.new(text)
-  number = read_number(edit input)
-  expect input.is_at_end()
-  number
+  read_text(text, (input, reading) => {
+    number = read_number(edit input, edit reading)
+    expect input.is_at_end()
+    number
+  })
 }
 
 test "a number is written as it's read" {

@@ -1,4 +1,3 @@
-import scan
 import ./protocol
 
 fn Catalog.after(self, lines: [Str]) -> Catalog {
@@ -70,10 +69,7 @@ test "a value that's out of range in the session's units is given in SI" {
 
 // ## Only the large moves
 
-fn number(text: Str) -> Ratio {
-  var input = scan.new(text)
-  notation.read_signed(edit input).to_ratio()
-}
+fn number(text: Str) -> Ratio { notation.read_text(text, notation.read_signed).to_ratio() }
 
 // Returns the first two words of each line that's listed.
 fn listed_over(sigmas: Str, lines: [Str], before: Catalog = square()) -> List<Text> {

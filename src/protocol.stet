@@ -2,7 +2,7 @@
 import scan { Scanner }
 import ./definition { Definition }
 import ./formula { Formula }
-import ./notation { expected, skip_symbol }
+import ./notation { expected, read_text, Reading, skip_symbol }
 import ./ratio { Ratio, Scientific }
 import ./refusal { Refusal }
 import ./revision { Change }
@@ -80,10 +80,10 @@ pub fn parse(line: [u8]) -> Request {
     :use => parse_use(rest) else fail misuse(command)
     :list => :query(:list)
     :show => :query(:show(parse_name(rest)))
-    :get => :query(:get(parse_question(rest)))
-    :sources => :query(:sources(parse_question(rest)))
-    :check => parse_check(rest)
-    :history => :history(parse_question(rest))
+    :get => :query(:get(read_text(rest, read_question)))
+    :sources => :query(:sources(read_text(rest, read_question)))
+    :check => read_text(rest, read_check)
+    :history => :history(read_text(rest, read_question))
     :compare => parse_compare(rest) else fail misuse(command)
     :revise => :revise(rest)
     :measure => entering(definition.read_measured(rest))
@@ -116,14 +116,13 @@ fn parse_preview(text: Str) -> Request? {
   [keyword, number] = text.words().list()[..] else return none
   if not keyword.equals_no_case_ascii("over") { return none }
 
-  // A fault in how the number is written is reported before one in its size.
-  var input = scan.new(number)
-  sigmas = notation.read_number(edit input) catch reason {
-    if reason is :out_of_range and input.is_at_end() { fail reason }
+  read_text(number, (input, reading) => {
+    sigmas = notation.read_number(edit input, edit reading)
+    check_at_end(edit input)
+    Request.preview(sigmas)
+  }) catch :syntax(_) {
     return none
   }
-
-  if input.is_at_end() { :preview(sigmas) } else { none }
 }
 
 // Returns none for the latest.
@@ -139,26 +138,26 @@ fn parse_name(text: Str) -> Text {
   name
 }
 
-fn parse_question(text: Str) -> Question {
-  var input = scan.new(text), target: Target? = none
-  asked = formula.read(edit input)
+fn read_question(edit input: Scanner, edit reading: Reading) -> Question {
+  var target: Target? = none
+  asked = formula.read(edit input, edit reading)
   if ["IN", "in"].any(word => input.eat_keyword(word, notation.name_characters)) {
     written: Text = input.rest.trim()
-    target = Target { formula: formula.read(edit input), written }
+    target = Target { formula: formula.read(edit input, edit reading), written }
   }
 
   check_at_end(edit input)
   Question { formula: asked, target }
 }
 
-fn parse_check(text: Str) -> Request {
-  var input = scan.new(text), target: Target? = none
-  asked = formula.read(edit input)
+fn read_check(edit input: Scanner, edit reading: Reading) -> Request {
+  var target: Target? = none
+  asked = formula.read(edit input, edit reading)
   skip_symbol(edit input, "=")
-  number = notation.read_signed(edit input)
+  number = notation.read_signed(edit input, edit reading)
   if input.skip_to_token() == '[' {
     written: Text = input.rest
-    target = Target { formula: formula.read_units(edit input), written }
+    target = Target { formula: formula.read_units(edit input, edit reading), written }
   }
 
   check_at_end(edit input)

@@ -2,7 +2,7 @@
 // One that has to be measured, such as the dalton, is a constant.
 import scan { Scanner }
 import ./dimension { BaseUnits, Dimension }
-import ./notation { expected, read_power, skip_symbol }
+import ./notation { expected, read_power, Reading, skip_symbol }
 import ./quantity { Quantity }
 import ./ratio { Ratio, Scientific }
 import ./refusal { Refusal }
@@ -92,9 +92,9 @@ fn define_all() -> Units {
   }
 
   for i, (symbol, factor, parts) in prefixable_units + other_units {
-    var factor_input = scan.new(factor), parts_input = scan.new(parts)
-    size = Quantity.exact(notation.read_number(edit factor_input))
-      .times(read_product(edit parts_input, units))
+    product =
+      notation.read_text(parts, (input, reading) => read_product(edit input, edit reading, units))
+    size = Quantity.exact(notation.read_text(factor, notation.read_number)).times(product)
     units[symbol] = Unit { size, takes_prefixes: i < prefixable_units.size }
   }
 
@@ -116,43 +116,55 @@ fn look_up(symbol: Str, units: Units) -> Quantity {
 // ## Reading units
 
 // Reads units in square brackets, and returns one of them as a quantity.
-pub fn read(edit input: Scanner) -> Quantity {
+pub fn read(edit input: Scanner, edit reading: Reading) -> Quantity {
   skip_symbol(edit input, "[")
-  unit = read_product(edit input, known) catch TooDeep(_) { fail Refusal.too_deep }
+  unit = read_product(edit input, edit reading, known) catch TooDeep(_) { fail Refusal.too_deep }
   skip_symbol(edit input, "]")
   unit
 }
 
 // Nothing may be multiplied after a division, since people read "J/kg K" in two ways.
-fn read_product(edit input: Scanner, units: Units) -> Quantity {
+fn read_product(edit input: Scanner, edit reading: Reading, units: Units) -> Quantity {
   max_depth 64
 
-  var product = read_factor(edit input, units)
+  var product = read_factor(edit input, edit reading, units)
   while input.eat_token("*") or (input.skip_to_token() is some(next) and starts_factor(next)) {
-    product = product.times(read_factor(edit input, units))
+    factor = read_factor(edit input, edit reading, units)
+    product = product.times(factor) catch fault { stand_in(edit reading, fault) }
   }
 
-  while input.eat_token("/") { product = product.over(read_factor(edit input, units)) }
+  while input.eat_token("/") {
+    divisor = read_factor(edit input, edit reading, units)
+    product = product.over(divisor) catch fault { stand_in(edit reading, fault) }
+  }
 
   product
 }
 
 fn starts_factor(byte: u8) -> Bool { byte.is_letter() or byte == '(' }
 
-fn read_factor(edit input: Scanner, units: Units) -> Quantity {
+fn read_factor(edit input: Scanner, edit reading: Reading, units: Units) -> Quantity {
   base = if input.eat_token("(") {
-    inner = read_product(edit input, units)
+    inner = read_product(edit input, edit reading, units)
     skip_symbol(edit input, ")")
     inner
   } else {
     match input.eat_word(notation.name_characters) {
       "" => fail expected(input, "a unit")
       "1" => Quantity.exact(Ratio.whole(1))
-      symbol => look_up(symbol, units)
+      symbol => look_up(symbol, units) catch fault { stand_in(edit reading, fault) }
     }
   }
 
-  if input.eat_token("^") { base.power(read_power(edit input)) } else { base }
+  if not input.eat_token("^") { return base }
+  exponent = read_power(edit input, edit reading)
+  base.power(exponent) catch fault { stand_in(edit reading, fault) }
+}
+
+// Holds a fault, and returns a unit to go on with.
+fn stand_in(edit reading: Reading, fault: Refusal) -> Quantity {
+  reading.hold(fault)
+  Quantity.exact(Ratio.whole(1))
 }
 
 // ## Systems
@@ -171,8 +183,7 @@ pub data Scale { unit: Quantity, label: Text }
 // The unit is read from its label, so the two can't disagree.
 pub fn System.scale_for(self, kind: Dimension) -> Scale {
   label = kind.in_units([@mass, @length, @time, "A", "K", "mol", "cd"])
-  var input = scan.new(label)
-  Scale { unit: read(edit input), label }
+  Scale { unit: notation.read_text(label, read), label }
 }
 
 // Returns a line for each system, and then lines that list the units and the prefixes.

@@ -1,7 +1,4 @@
-fn unit(text: Str) -> Quantity {
-  var input = scan.new("[{text}]")
-  read(edit input)
-}
+fn unit(text: Str) -> Quantity { notation.read_text("[{text}]", read) }
 
 fn convert(from: Str, to: Str) -> Text {
   notation.format(unit(from).in_terms_of(unit(to)).value, 12)
