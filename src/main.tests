@@ -129,6 +129,26 @@ test "a refused change leaves the draft as it was" {
   })
 }
 
+test "hbar is refused wherever units are read, and the other units stay" {
+  with_draft([], () => {
+    for request in [
+      "DEFINE spin = 0.5 [hbar]",
+      "MEASURE spin = 0.5 +- 0.1 [hbar]",
+      "GET 1 [hbar/s]",
+      "GET hbar IN [hbar]",
+      "CHECK hbar = 1 [hbar]",
+      "SOURCES [J/(hbar)^2]",
+      "HISTORY [hbar]",
+    ] {
+      expect send("ann", request)
+        == "ERR unknown hbar is a constant and not a unit, so it goes outside the brackets"
+    }
+
+    expect send("ann", "GET 0.5 * hbar") == "OK 5.2728590882307819563e-35 +- 0 [kg m^2 s^-1]"
+    expect send("ann", "GET 1 [kbar] IN [hPa]") == "OK 1000000 +- 0 [hPa]"
+  })
+}
+
 test "nothing can be changed without a curator's token" {
   with_server(() => {
     expect send("reader", "USE 1 SI") == "OK edition 1 SI"
