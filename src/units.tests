@@ -1,3 +1,5 @@
+import ./first_edition
+
 fn unit(text: Str) -> Quantity { notation.read_text("[{text}]", read) }
 
 fn convert(from: Str, to: Str) -> Text {
@@ -50,6 +52,26 @@ test "no symbol can be read in two ways" {
     if not entry.takes_prefixes { continue }
     for (prefix, _) in prefixes {
       expect readings.add(prefix + symbol) or prefix + symbol == "kg"
+    }
+  }
+}
+
+test "a constant's name is never taken for a prefix and a unit" {
+  for name, _ in first_edition.build().constants {
+    if not known.has(name) {
+      expect unit(name) fails reason and reason.code() == "unknown"
+    }
+  }
+}
+
+test "every other prefix goes with every unit that takes one" {
+  constants = first_edition.build().constants
+  for symbol, entry in known {
+    expect unit(symbol) == entry.size
+    for (prefix, exponent) in prefixes {
+      if entry.takes_prefixes and not constants.has(prefix + symbol) {
+        expect unit(prefix + symbol).in_terms_of(entry.size).value == ratio.ten_to(exponent)
+      }
     }
   }
 }
