@@ -159,7 +159,8 @@ draft is lost if its connection closes, as it does after a still longer line, a 
 A formula has numbers, constants, `+ - * /`, parentheses, whole powers such as `x^-2`, `sqrt(…)` and
 `pi`. Units go in square brackets, so `h` is Planck's constant and `[h]` is an hour. They belong to
 the number before them, so `1/2 [s]` is half a hertz. Write `[J/(kg K)]`, since `[J/kg K]` is
-refused as ambiguous.
+refused as ambiguous. `[hbar]` gets `ERR unknown`, and isn't a hectobar, so write `0.5 * hbar`. A
+constant that was published with `[hbar]` keeps its definition, in which it's still a hectobar.
 
 A reply rounds a value to 20 digits and an uncertainty to 6. Uncertainty is carried to first order,
 which suits one that's small beside its value: the square of 0 +- 1 comes out as 0 +- 0.

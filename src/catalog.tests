@@ -227,3 +227,16 @@ test "a catalog that was saved without its marks gets the same ones back" (edits
 
   expect unmarked.with_marks() == real
 }
+
+// Returns whether `last` gets a mark, in an edition that was saved with it after the other lines.
+fn is_marked_later(lines: [Str], last: Str) -> Bool {
+  var unmarked = catalog_of(lines)
+  (name, published) = definition.read_derived(last, is_published: true)
+  unmarked.append(name, published, Quantity.exact(ratio.Ratio.whole(1)))
+  unmarked.with_marks().constant(name).quantity.is_rounded
+}
+
+test "a published definition gets its mark even if it would be refused today" {
+  expect is_marked_later([], "p = 2 [hbar] * sqrt(2)")
+  expect not is_marked_later([], "p = 2 [hbar] * sqrt(4)")
+}

@@ -33,13 +33,18 @@ pub fn Definition.as_command(self, name: Str) -> Text {
   "{verb} {name} = {@written}"
 }
 
-// Reads the definition's text again. Returns none if it's refused, or names other constants.
+// Reads a published definition's text again. Returns none if it's refused, or names other
+// constants.
 pub fn Definition.read_again(self, name: Str) -> Definition? {
   claim if result is some(again) { again.inputs() == @inputs() }
 
   text = "{name} = {@written}"
   (_, again) = {
-    if @origin is :derived(_) { read_derived(text) } else { read_measured(text) }
+    if @origin is :derived(_) {
+      read_derived(text, is_published: true)
+    } else {
+      read_measured(text, is_published: true)
+    }
   } catch _ {
     return none
   }
@@ -48,8 +53,8 @@ pub fn Definition.read_again(self, name: Str) -> Definition? {
 }
 
 // Reads "name = value +- uncertainty [units] # note", where the units and the note are optional.
-pub fn read_measured(text: Str) -> (Text, Definition) {
-  read_with(text, (input, reading) => {
+pub fn read_measured(text: Str, is_published: Bool = false) -> (Text, Definition) {
+  read_with(text, is_published, (input, reading) => {
     is_negative = input.eat_token("-")
     size = read_number(edit input, edit reading)
     skip_symbol(edit input, "+-")
@@ -66,15 +71,20 @@ pub fn read_measured(text: Str) -> (Text, Definition) {
 }
 
 // Reads "name = formula # note", where the note is optional.
-pub fn read_derived(text: Str) -> (Text, Definition) {
-  read_with(text, (input, reading) => :derived(formula.read(edit input, edit reading)))
+pub fn read_derived(text: Str, is_published: Bool = false) -> (Text, Definition) {
+  read_with(
+    text,
+    is_published,
+    (input, reading) => :derived(formula.read(edit input, edit reading)),
+  )
 }
 
 fn read_with<E>(
   text: Str,
+  is_published: Bool,
   read_origin: fn(edit Scanner, edit Reading) -> Origin fails E,
 ) -> (Text, Definition) {
-  notation.read_text(text, (input, reading) => {
+  notation.read_text(text, is_published: is_published, read: (input, reading) => {
     name = formula.read_name(edit input)
     skip_symbol(edit input, "=")
     written: Text = input.rest.trim()

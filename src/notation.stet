@@ -14,7 +14,10 @@ const max_written_exponent = 9_999
 // One reading of a text. A fault in how the text is written comes first, wherever it is. So a
 // reader holds any other, such as a number that's out of range, and goes on with some value in its
 // place.
-pub type Reading { held: Refusal? = none }
+pub type Reading {
+  pub readonly is_published: Bool,  // The text is an edition's, and means what it did then.
+  held: Refusal? = none,
+}
 
 pub fn Reading.hold(edit self, fault: Refusal) {
   if @held is none { @held = fault }
@@ -24,8 +27,9 @@ pub fn Reading.hold(edit self, fault: Refusal) {
 pub fn read_text<T, E>(
   text: Str,
   read: fn(edit Scanner, edit Reading) -> T fails E | Refusal,
+  is_published: Bool = false,
 ) -> T {
-  var input = scan.new(text), reading = Reading {}
+  var input = scan.new(text), reading = Reading { is_published }
   found = read(edit input, edit reading)
   if reading.held is some(fault) { fail fault }
   found

@@ -9,6 +9,7 @@ pub type Refusal =
   | too_deep
   | unknown_system(Text)
   | unknown_unit(Text)
+  | hbar_as_unit
   | mismatch(Dimension, Dimension)
   | no_root_of(Dimension)
   | exponent_too_large
@@ -44,6 +45,7 @@ pub fn Refusal.code(self) -> Str {
     :unknown_command => "command"
     :line_too_long(_) | :too_deep | :full(_) | :too_large_to_save(_) | :too_costly => "limit"
     :unknown_edition(_) | :unknown_system(_) | :unknown_unit(_) | :unknown_constant(_) => "unknown"
+    :hbar_as_unit => "unknown"
     :mismatch(_, _) | :no_root_of(_) | :changes_dimension(_, _, _) => "dimension"
     :exponent_too_large | :out_of_range | :division_by_zero => "math"
     :root_of_negative | :root_of_uncertain_zero => "math"
@@ -68,6 +70,7 @@ pub fn Refusal.message(self) -> Text {
     :line_too_long(max_bytes) => "a line may have {max_bytes} bytes"
     :too_deep => "that's nested too deeply"
     :unknown_unit(symbol) => "there's no unit named {symbol}"
+    :hbar_as_unit => "hbar is a constant and not a unit, so it goes outside the brackets"
     :mismatch(left, right) => "{left.in_units()} and {right.in_units()} are different dimensions"
     :no_root_of(kind) => "{kind.in_units()} has no square root"
     :exponent_too_large => "a power has to be from -99 to 99, and so does a unit's in a result"

@@ -11,7 +11,7 @@ pub data Edition { title: Text, curator: Text, published: Moment, catalog: Froze
 // an `upgrade`, since that may not call code that could panic, as the arithmetic does.
 //
 // So `stet accept` asks you to vouch for any change to the parser, the arithmetic or Refusal.
-// test/open_unmarked_editions.py shows whether old editions still read as they did.
+// The scripts test/open_*.py show whether old editions still read as they did.
 pub data SavedEdition {
   title: Text,
   curator: Text,

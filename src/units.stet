@@ -152,6 +152,9 @@ fn read_factor(edit input: Scanner, edit reading: Reading, units: Units) -> Quan
     match input.eat_word(notation.name_characters) {
       "" => fail expected(input, "a unit")
       "1" => Quantity.exact(Ratio.whole(1))
+
+      // By its prefix this is a hectobar, which nobody means.
+      "hbar" if not reading.is_published => stand_in(edit reading, :hbar_as_unit)
       symbol => look_up(symbol, units) catch fault { stand_in(edit reading, fault) }
     }
   }

@@ -1,0 +1,52 @@
+#!/usr/bin/env python3
+"""Opens and revises an edition whose definitions would be refused today.
+
+since_refused/data.tar.xz is a data folder that an earlier server wrote. Its edition 2 adds dx and dy,
+each 0 +- 1 mm, and the two constants that are shown below.
+"""
+import tarfile
+from pathlib import Path
+
+from console import TOKEN, Client, start_server
+
+
+def read_old_edition():
+    client = Client()
+    client.expect("USE 2 SI", "OK edition 2 SI")
+    client.expect("SHOW p", "OK DEFINE p = 2 [hbar] * Ar_n")
+    client.expect("SHOW r", "OK DEFINE r = sqrt(dx^2 + dy^2)")
+    client.expect("GET p", "OK 20173298.3212 +- 0.008 [kg m^-1 s^-2]")
+    client.expect("GET r", "OK 0 +- 0 [m]")
+
+
+def expect_revised(client):
+    client.expect("GET p", "OK 20173298.33 +- 0.006 [kg m^-1 s^-2]")
+    client.expect("GET r", "OK 0.003 +- 0.001 [m]")
+
+
+def revise_old_edition():
+    curator = Client()
+    curator.expect(f"REVISE {TOKEN}", "OK revising edition 2 as ann")
+    curator.expect("MEASURE Ar_n = 1.0086649165 +- 3e-10", "OK drafted")
+    curator.expect("GET r", "OK 0 +- 0 [m]")
+    curator.expect("MEASURE dx = 3 +- 1 [mm]", "OK drafted")
+    expect_revised(curator)
+    assert len(curator.ask("PREVIEW")) == 5
+    curator.expect("PUBLISH Revised", "OK published edition 3")
+
+
+with tarfile.open(Path(__file__).parent / "since_refused" / "data.tar.xz") as archive:
+    archive.extractall()
+
+server = start_server()
+try:
+    read_old_edition()
+    revise_old_edition()
+
+    server.kill()
+    server.wait()
+    server = start_server()
+    read_old_edition()
+    expect_revised(Client())
+finally:
+    server.kill()
