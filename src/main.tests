@@ -149,6 +149,34 @@ test "hbar is refused wherever units are read, and the other units stay" {
   })
 }
 
+test "the length of an uncertain zero is refused, in lookups and in definitions" {
+  with_draft(["MEASURE dx = 0 +- 1 [mm]", "MEASURE dy = 0 +- 1 [mm]"], () => {
+    refusal = send("ann", "GET sqrt(dx * 1 [m])")
+    expect refusal.starts_with("ERR math ")
+    for request in [
+      "GET sqrt(dx^2 + dy^2)",
+      "GET sqrt(dx * dy)",
+      "GET sqrt((dx - dy)^2)",
+      "DEFINE r = sqrt(dx^2)",
+      "SOURCES sqrt(dx^2)",
+      "CHECK sqrt(dx^2) = 0",
+      "GET 1 [m] IN 1 [m] + sqrt(dx^2)",
+    ] {
+      expect send("ann", request) == refusal
+    }
+
+    expect send("ann", "GET sqrt((dx - dx)^2)") == "OK 0 +- 0 [m]"
+    expect send("ann", "GET sqrt(m_e^2 - m_e^2)") == "OK 0 +- 0 [kg]"
+    expect send("ann", "GET sqrt(dx^2 + 1 [mm^2])") == "OK 0.001 +- 0 [m]"
+    expect send("ann", "DEFINE area = dx^2\nGET dx^2\nGET sqrt(area)")
+      == "OK drafted\nOK 0 +- 0 [m^2]\nOK 0 +- 0 [m]"
+
+    _ = send("ann", "MEASURE dx = 3 +- 1 [mm]\nDEFINE r = sqrt(dx^2 + dy^2)")
+    expect send("ann", "GET r") == "OK 0.003 +- 0.001 [m]"
+    expect send("ann", "MEASURE dx = 0 +- 1 [mm]").starts_with("ERR dependent r ")
+  })
+}
+
 test "nothing can be changed without a curator's token" {
   with_server(() => {
     expect send("reader", "USE 1 SI") == "OK edition 1 SI"
