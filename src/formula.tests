@@ -141,6 +141,95 @@ test "a jumble of tokens is worked out or refused" (picks: List<u8>) {
   _ = evaluate(picks.map(pick => tokens[pick % tokens.size]).join("")) catch _ { return }
 }
 
+// ## Generated formulas with uncertain zeros
+
+type Weight = Int where -1 <= it <= 1
+data Component { of_a: Weight, of_b: Weight, is_written_twice: Bool }
+type Components = List<Component> where it.size <= 4
+
+test "a length is called exactly zero only if no measurement could move it" (parts: Components) {
+  squares = parts.map(part => {
+    text = "({part.of_a} * (a - 3) + {part.of_b} * (b - 5))"
+    if part.is_written_twice { " + {text} * {text}" } else { " + {text}^2" }
+  })
+
+  length = "sqrt(0{squares.join("")})"
+  if parts.all(part => part.of_a == 0 and part.of_b == 0) {
+    expect evaluate(length) == Quantity.exact(Ratio.whole(0))
+  } else {
+    expect evaluate(length) fails :root_of_uncertain_zero
+  }
+}
+
+const small_operands: List<Text> = ["(a - 3)", "(b - 5)", "0", "1", "(a - 2)"]
+
+type Degree = Int where -1 <= it <= 3
+
+type Small =
+  | operand(u8)
+  | binary(Small, Operator, Small)
+  | negated(Small)
+  | power(Small, Degree)
+  | root(Small)
+
+fn Small.written(self) -> Text {
+  match self {
+    :operand(pick) => small_operands[pick % small_operands.size]
+    :binary(left, operator, right) =>
+      "({left.written()} {["+", "-", "*", "/"][Int(operator)]} {right.written()})"
+    :negated(inner) => "(-{inner.written()})"
+    :power(base, degree) => "({base.written()}^{degree})"
+    :root(inner) => "sqrt({inner.written()})"
+  }
+}
+
+// Returns this and all that's written in it, with each part after its own parts.
+fn Small.parts(self) -> List<Small> {
+  inner: List<Small> = match self {
+    :operand(_) => []
+    :binary(left, _, right) => left.parts() + right.parts()
+    :negated(only) | :power(only, _) | :root(only) => only.parts()
+  }
+
+  inner + [self]
+}
+
+fn Small.is_uncertain_zero(self) -> Bool {
+  found = evaluate(@written())
+  found.value.is_zero() and not found.uncertainty().is_zero()
+}
+
+fn Small.multiplies_uncertain_zeros(self) -> Bool {
+  match self {
+    :binary(left, :times, right) => left.is_uncertain_zero() and right.is_uncertain_zero()
+    :power(base, degree) => degree >= 2 and base.is_uncertain_zero()
+    else => false
+  }
+}
+
+test "a root of zero is refused just if it's uncertain, or multiplies uncertain zeros" (
+  beside: Small,
+  under: Small,
+) {
+  // The product makes sure that plenty of the roots are of zero.
+  whole: Small = :binary(beside, :plus, :root(:binary(under, :times, :operand(2))))
+  for part in whole.parts() {
+    if part is :root(inner)
+        and evaluate(inner.written()).value.is_zero()
+        and (inner.is_uncertain_zero()
+          or inner.parts().any(each => each.multiplies_uncertain_zeros())) {
+      expect evaluate(part.written()) fails :root_of_uncertain_zero
+      expect evaluate(whole.written()) fails :root_of_uncertain_zero
+      return
+    }
+
+    _ = evaluate(part.written()) catch reason {
+      expect reason is :division_by_zero | :root_of_negative | :out_of_range
+      return
+    }
+  }
+}
+
 // ## Generated formulas that are rounded
 
 // Each is in proportion to one measurement, or to none. The last soon makes a long fraction.
