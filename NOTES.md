@@ -1,5 +1,12 @@
 # Notes
 
+## Open questions
+- What should happen when a change reaches a published root that would be refused today, and leaves
+  it a root of zero, as `MEASURE dx = 0 +- 2 [mm]` does for `r = sqrt(dx^2 + dy^2)`? The ticket says
+  that such a constant keeps its value and that its edition can be revised, but also that the refusal
+  goes for definitions. For now that change gets `ERR dependent`, as it would for a new constant,
+  until `r` is redefined or removed. Changes that don't reach `r` leave it as it was published.
+
 ## Rules that must always hold
 1. Quantities with different dimensions are never added or subtracted.
 2. No constant depends on itself, directly or through others.
@@ -7,7 +14,8 @@
    differ by no more than the rounding that README.md describes. A real difference between unrounded
    quantities is never called zero.
 4. My session's edition never changes when someone else publishes.
-5. A published edition is never changed or lost.
+5. A published edition is never changed or lost, and gives its constants just as before, even those
+   that would be refused today.
 6. Nothing is published until its curator has been shown every value that moves.
 7. Publishing never undoes another curator's edition unseen.
 8. Only the holder of a curator's token can publish, and only in that curator's name.
@@ -27,7 +35,8 @@
 - Whoever holds a token is a curator, and anyone who can reach the port may read.
 - Measurements are independent of each other. A curator enters a shared effect as a measurement of
   its own, and derives the others from it.
-- Uncertainty is first order, so the square of 0 +- 1 is 0 +- 0, and isn't refused.
+- Uncertainty is first order, so the square of 0 +- 1 is 0 +- 0, and isn't refused. Its root is, but
+  a root that has no dimension, such as `sqrt(dx^3)` for a length, gets `ERR dimension` first.
 - Of two curators, the first to publish wins. The other is refused, and starts again from the new
   edition.
 - A preview has been shown once it's sent, so a script may send `PREVIEW` and `PUBLISH` together.

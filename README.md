@@ -165,6 +165,15 @@ constant that was published with `[hbar]` keeps its definition, in which it's st
 A reply rounds a value to 20 digits and an uncertainty to 6. Uncertainty is carried to first order,
 which suits one that's small beside its value: the square of 0 +- 1 comes out as 0 +- 0.
 
+An *uncertain zero* has a value of zero and an uncertainty that isn't. A square root gets `ERR math`
+if what's under it is one, or if that comes to zero and anywhere multiplies two of them, or raises one
+to a power of 2 or more. So with `dx` and `dy` each 0 +- 1 mm, `sqrt(dx^2 + dy^2)` is refused, in a
+definition as in a lookup. **That goes only by what's written under the root,** so these are still
+given as 0 +- 0, though they aren't exact:
+- The root of a constant that's defined as `dx^2`.
+- A square that's written another way, such as `sqrt(x^2 - 6 * x + 9)` where `x` is 3 +- 1.
+- A constant that was published with such a root before it was refused.
+
 ## Rounding
 
 Arithmetic is on exact fractions, and `pi` is one of 60 digits. An irrational root keeps 60 digits,

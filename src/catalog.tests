@@ -239,4 +239,5 @@ fn is_marked_later(lines: [Str], last: Str) -> Bool {
 test "a published definition gets its mark even if it would be refused today" {
   expect is_marked_later([], "p = 2 [hbar] * sqrt(2)")
   expect not is_marked_later([], "p = 2 [hbar] * sqrt(4)")
+  expect is_marked_later(["dx = 0 +- 1"], "r = sqrt(dx^2) + sqrt(2)")
 }

@@ -79,6 +79,10 @@ pub fn Formula.evaluate<S: Scope>(self, scope: S) -> Quantity {
 
   proof by_hand.ends_on_equal_operands(@steps, scope)
   var stack = List<Quantity>()
+
+  // How far up the stack the last quantity is that has a product of uncertain zeros written in it.
+  // To first order that product is exact, but its root wouldn't be.
+  var product_height = 0
   for done, step in @steps {
     invariant stack_after(@steps[..done], scope) returns expected and identical(expected, stack)
     invariant every base in 0..7 {
@@ -101,14 +105,30 @@ pub fn Formula.evaluate<S: Scope>(self, scope: S) -> Quantity {
       by_hand.mistakes_stay(@steps, done + 1, base, scope)
     }
 
+    is_product = step.multiplies_uncertain_zeros(stack)
+    hides_uncertainty = step.takes_root_of_zero(stack) and product_height == stack.size
     step.apply(edit stack, scope)
+    if hides_uncertainty { fail Refusal.root_of_uncertain_zero }
+    product_height = if is_product { stack.size } else { min(product_height, stack.size) }
   }
 
   pop(edit stack)
 }
 
+fn Step.multiplies_uncertain_zeros(self, stack: [Quantity]) -> Bool {
+  match self {
+    :binary(:times) => stack.last_items(2).all(factor => factor.is_uncertain_zero())
+    :power(exponent) => exponent >= 2 and stack.last() is some(base) and base.is_uncertain_zero()
+    :literal(_) | :constant(_) | :binary(_) | :negate | :sqrt => false
+  }
+}
+
+fn Step.takes_root_of_zero(self, stack: [Quantity]) -> Bool {
+  self is :sqrt and stack.last() is some(under) and under.value.is_zero()
+}
+
 // This stops at the first rounded step. That's quicker than `evaluate`, and it works for an old
-// definition that divides by rounding which is now called zero.
+// definition that divides by rounding which is now called zero, or has a root that's now refused.
 pub fn Formula.is_rounded<S: Scope>(self, scope: S) -> Bool {
   var stack = List<Quantity>()
   for step in @steps {

@@ -38,6 +38,8 @@ expect value("1 [km] + 50 [cm] + [m]") == "1001.5"
 expect value("6 / 2 [ms]") == "3000"
 
 expect value("1 [m] + 1 [s]") fails :mismatch(_, _)
+expect value("sqrt((a - 3)^2 * [m])") fails :no_root_of(_)
+expect value("sqrt(a^2 - 6 * a + 9)") == "0"  // No uncertain zeros are multiplied as it's written.
 expect value("5 +- 0.1") fails :syntax("only MEASURE takes an uncertainty")
 expect value("2 [m]^2") fails :syntax(_)
 expect value("2^3^2") fails :syntax("expected the end at \"^2\"")

@@ -39,6 +39,8 @@ pub spec fn Quantity.power_of(self, base: Int) -> Int { @dimension.powers.get(ba
 
 pub spec fn Quantity.is_exactly_zero(self) -> Bool { @value.is_zero() and @sources.is_empty() }
 
+pub fn Quantity.is_uncertain_zero(self) -> Bool { @value.is_zero() and not @sources.is_empty() }
+
 spec fn Quantity.effect_of(self, name: Text) -> Ratio { @sources.get(name) else Ratio.whole(0) }
 
 spec fn Quantity.differs_only_by_rounding_from(self, other: Quantity) -> Bool {

@@ -7,7 +7,7 @@ each 0 +- 1 mm, and the two constants that are shown below.
 import tarfile
 from pathlib import Path
 
-from console import TOKEN, Client, start_server
+from console import TOKEN, Client, start_server, warning_of
 
 
 def read_old_edition():
@@ -29,9 +29,11 @@ def revise_old_edition():
     curator.expect(f"REVISE {TOKEN}", "OK revising edition 2 as ann")
     curator.expect("MEASURE Ar_n = 1.0086649165 +- 3e-10", "OK drafted")
     curator.expect("GET r", "OK 0 +- 0 [m]")
+    assert curator.ask("MEASURE dx = 0 +- 2 [mm]").startswith("ERR dependent r ")
     curator.expect("MEASURE dx = 3 +- 1 [mm]", "OK drafted")
     expect_revised(curator)
     assert len(curator.ask("PREVIEW")) == 5
+    curator.expect("PUBLISH Revised", warning_of("1 line was"))
     curator.expect("PUBLISH Revised", "OK published edition 3")
 
 
