@@ -231,7 +231,7 @@ The numbers are those of the rules in NOTES.md. These gaps apply to all of them:
   unit's size and dimension, and how far a value is said to have moved.
 - Reading a line or a formula is only tested. So are passing a change on to the draft's constants,
   and writing out a number, its units or an `ERR` line.
-- A server that refused every request would keep rules 4 to 15. It's the tests that show a valid
+- A server that refused every request would keep rules 4 to 16. It's the tests that show a valid
   request being carried out.
 - The proofs are about requests that finish. A panic or a timeout can still close a connection, and
   lose its draft. That running out of memory ends only the request is only tested.
@@ -275,10 +275,10 @@ The numbers are those of the rules in NOTES.md. These gaps apply to all of them:
 9. **Secrets.** No request but `PUBLISH` writes to the store. The code that answers callers can't
    read `CURATORS`, and has only the hashes of its tokens. That no reply gives away a token or
    someone else's draft is only tested.
-10. **Slips.** A refused request leaves your session as it was, with its draft and its preview. If
-    you have a draft, no refusal closes the connection, except of a line that's too long to skip.
-    Which long lines are skipped, and that none of such a line is run, is only tested. With a draft,
-    `REVISE` is refused in the same way whatever its token.
+10. **Slips.** A refused request, and `PUBLISH`'s warning, leave your edition, units, draft and
+    preview as they were. If you have a draft, no refusal closes the connection, except of a line
+    that's too long to skip. Which long lines are skipped, and that none of such a line is run, is
+    only tested. With a draft, `REVISE` is refused in the same way whatever its token.
 11. **Tracing.** `HISTORY`'s lines take in every published edition once, in order, and each has the
     reply that `GET` gives in those editions. `CHECK` judges your draft or edition, and every
     published one, by the same rule and in the same units. An edition with another dimension never
@@ -296,6 +296,13 @@ The numbers are those of the rules in NOTES.md. These gaps apply to all of them:
     in fact left out, and that an `edited` constant is listed even if its quantity is the same.
 15. **The same words.** Each line that `PREVIEW OVER` picks is one that plain `PREVIEW` gives. That
     the reply has only those lines, and their order, are only tested.
+16. **Warnings.** A draft counts each line but a `PUBLISH` that's refused, for whatever reason. Only
+    the warning clears that count, and nothing is published until it's clear. Telling which lines are
+    a `PUBLISH`, the number that the warning gives, and which refusal comes first are only tested.
+
+A formula is proved to have no value if it takes the root of a zero in which uncertain zeros are
+multiplied or raised to a power of 2 or more, and that rule refuses no other formula. Telling which
+quantities are uncertain zeros, and that every command goes by the rule, are only tested.
 
 It's also proved that replacing or removing a constant, and `PREVIEW` with or without `OVER`, don't
 go through the code that limits a lookup's time and memory. That nothing else stops them on a large
@@ -308,4 +315,5 @@ using each one, `PREVIEW OVER` against reading `PREVIEW`'s lines, two curators' 
 model, callers who publish or ask at once, and crashes, disk faults and a repeated `PUBLISH` in
 simulation. The scripts in test/ try the built server with the longest lines, a full edition, 1,000
 editions, 200 callers, a kill, revisions that are slow or large, a draft that's too large to save, a
-revision, a `PUBLISH` and long replies at the memory limit, and data from before the rule on rounding.
+revision, a `PUBLISH` and long replies at the memory limit, data from before the rule on rounding,
+and data with definitions that would be refused today.

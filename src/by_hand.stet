@@ -142,6 +142,62 @@ pub proof fn same_names_same_result<S: Scope>(steps: [Step], one: S, other: S) {
   if steps.size > 0 { same_names_same_result(steps[..steps.size - 1], one, other) }
 }
 
+// ## Roots of uncertain zeros
+
+// For each quantity that some steps leave, says whether what's written for it anywhere multiplies
+// two uncertain zeros, or raises one to a power of 2 or more. Returns none if the steps take the
+// root of such a quantity that comes to zero.
+pub spec fn products_after<S: Scope>(steps: [Step], scope: S) -> [Bool]? {
+  claim if result is some(products) and stack_after(steps, scope) returns stack {
+    products.size == stack.size
+  }
+
+  step = steps.last() else return some([])
+  earlier = steps[..steps.size - 1]
+  if stack_after(earlier, scope) returns stack {
+    step_products(try products_after(earlier, scope), step, stack)
+  } else {
+    none
+  }
+}
+
+pub spec fn step_products(products: [Bool], step: Step, stack: [Quantity]) -> [Bool]? {
+  opaque
+
+  claim if result is some(next) {
+    products.size == stack.size and next.size == stack.size - operand_count(step) + 1
+  }
+
+  kept = stack.size - operand_count(step)
+  if kept < 0 or products.size != stack.size { return none }
+  products[..kept] + [
+    match step {
+      :literal(_) | :constant(_) => false
+      :binary(operator) => products[kept]
+        or products[kept + 1]
+        or (operator is :times
+          and stack[kept].is_uncertain_zero()
+          and stack[kept + 1].is_uncertain_zero())
+      :negate => products[kept]
+      :power(exponent) => products[kept] or (exponent >= 2 and stack[kept].is_uncertain_zero())
+      :sqrt => if products[kept] and stack[kept].value.is_zero() {
+        return none
+      } else {
+        products[kept]
+      }
+    },
+  ]
+}
+
+// Once a root is refused, so is the whole formula.
+pub proof fn refused_roots_stay<S: Scope>(steps: [Step], done: Int, scope: S) {
+  require 0 <= done <= steps.size
+
+  claim if products_after(steps[..done], scope) is none { products_after(steps, scope) is none }
+
+  if done < steps.size { refused_roots_stay(steps[..steps.size - 1], done, scope) }
+}
+
 // ## A formula minus itself
 
 // True of the steps of "(f) - (f)", for any formula f that has a value.
@@ -150,6 +206,7 @@ pub spec fn is_minus_itself<S: Scope>(steps: [Step], scope: S) -> Bool {
   identical(steps, half + half + [:binary(:minus)])
     and stack_after(half, scope) returns stack
     and stack.size == 1
+    and products_after(half, scope) is not none
 }
 
 pub proof fn ends_on_equal_operands<S: Scope>(steps: [Step], scope: S) {
@@ -158,10 +215,12 @@ pub proof fn ends_on_equal_operands<S: Scope>(steps: [Step], scope: S) {
       and stack_after(steps[..steps.size - 1], scope) returns stack
       and stack.size == 2
       and identical(stack[0], stack[1])
+      and products_after(steps, scope) is not none
   }
 
   half = steps[..steps.size / 2]
   steps_stack_up(half, half, scope)
+  products_stack_up(half, half, scope)
 }
 
 // Steps that have a value by themselves put it on top of whatever came before them.
@@ -171,4 +230,17 @@ proof fn steps_stack_up<S: Scope>(first: [Step], second: [Step], scope: S) {
   }
 
   if second.size > 0 { steps_stack_up(first, second[..second.size - 1], scope) }
+}
+
+proof fn products_stack_up<S: Scope>(first: [Step], second: [Step], scope: S) {
+  claim if stack_after(first, scope) returns _
+      and products_after(first, scope) is some(below)
+      and products_after(second, scope) is some(above) {
+    products_after(first + second, scope) == below + above
+  }
+
+  if second.size > 0 {
+    steps_stack_up(first, second[..second.size - 1], scope)
+    products_stack_up(first, second[..second.size - 1], scope)
+  }
 }

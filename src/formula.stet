@@ -2,7 +2,9 @@
 // and units go in brackets, so Planck's h is never taken for an hour.
 import scan { Scanner }
 import server/store
-import ./by_hand { is_minus_itself, powers_after, powers_in, stack_after, step_powers, take_step }
+import ./by_hand {
+  is_minus_itself, powers_after, powers_in, products_after, stack_after, step_powers, take_step,
+}
 import ./dimension { Exponent }
 import ./notation { expected, read_number, read_power, Reading, skip_symbol }
 import ./quantity { Quantity }
@@ -47,12 +49,17 @@ pub fn Formula.names(self) -> List<Text> {
 pub trait Scope { look_up(self, name: Str) -> Quantity fails Refusal }
 
 pub fn Formula.evaluate<S: Scope>(self, scope: S) -> Quantity {
-  // It gives what the steps come to, and is refused only if one of them is.
+  // It gives what the steps come to, and is refused only if one of them is, or for a root.
   claim if succeeds {
     stack_after(@steps, scope) returns stack and identical(stack.last(), some(result))
   }
 
-  claim if fails { stack_after(@steps, scope) fails _ }
+  claim if fails {
+    stack_after(@steps, scope) fails _ or products_after(@steps, scope) is none
+  }
+
+  // It never takes the root of a zero in which uncertain zeros are multiplied.
+  claim if succeeds { products_after(@steps, scope) is not none }
 
   // A catalog relies on these two, to keep its constants in order and to report only real cycles.
   claim if succeeds {
@@ -89,6 +96,12 @@ pub fn Formula.evaluate<S: Scope>(self, scope: S) -> Quantity {
       powers_after(@steps[..done], base, scope) == powers_in(stack, base)
     }
 
+    invariant products_after(@steps[..done], scope) is some(products)
+      and products.size == stack.size
+      and 0 <= product_height <= stack.size
+      and (product_height == 0 or products[product_height - 1])
+      and every at in product_height..products.size { not products[at] }
+
     invariant if done == @steps.size and is_minus_itself(@steps, scope) {
       stack.last() is some(top) and top.is_exactly_zero()
     }
@@ -105,6 +118,7 @@ pub fn Formula.evaluate<S: Scope>(self, scope: S) -> Quantity {
       by_hand.mistakes_stay(@steps, done + 1, base, scope)
     }
 
+    proof by_hand.refused_roots_stay(@steps, done + 1, scope)
     is_product = step.multiplies_uncertain_zeros(stack)
     hides_uncertainty = step.takes_root_of_zero(stack) and product_height == stack.size
     step.apply(edit stack, scope)

@@ -25,6 +25,7 @@ pub spec fn Revision.is_reviewed(self) -> Bool { @review is :done }
 
 pub fn Revision.new(curator: Str, original: Frozen<Catalog>) -> Revision {
   claim result.review is :not_done
+    and result.refused_lines == 0
     and identical(result.draft, original)
     and identical(result.original, original)
 
@@ -33,7 +34,9 @@ pub fn Revision.new(curator: Str, original: Frozen<Catalog>) -> Revision {
 
 pub fn Revision.after(self, change: Change) -> Revision {
   claim if succeeds {
-    result.review is :not_done and identical(result.original, @original)
+    result.review is :not_done
+      and identical(result.original, @original)
+      and result.refused_lines == @refused_lines
   }
 
   draft = match change {
@@ -47,7 +50,9 @@ pub fn Revision.after(self, change: Change) -> Revision {
 // Returns the lines to show the curator, and the revision as it is once they've been shown.
 pub fn Revision.preview(self, system: System, over: Ratio?) -> (List<Text>, Revision) {
   claim if succeeds {
-    identical(result.1.draft, @draft) and identical(result.1.original, @original)
+    identical(result.1.draft, @draft)
+      and identical(result.1.original, @original)
+      and result.1.refused_lines == @refused_lines
   }
 
   // Only OVER can leave a move out, and then it doesn't count as a review.

@@ -37,6 +37,18 @@ pub spec fn Session.is_reviewed(self) -> Bool {
   @revision is some(current) and current.is_reviewed()
 }
 
+// How many of the lines that were refused during the draft PUBLISH has yet to warn of.
+pub spec fn Session.refused_lines(self) -> Int { @revision?.refused_lines else 0 }
+
+// True if the two have the same edition, units, draft and preview.
+pub spec fn Session.differs_only_in_refused_lines(self, other: Session) -> Bool {
+  identical(@agreement, other.agreement)
+    and identical(
+      @revision.map(current => current.with_refused_lines(0)),
+      other.revision.map(current => current.with_refused_lines(0)),
+    )
+}
+
 // True if these are the session's units, and its draft or else its edition.
 spec fn Session.reads(self, catalog: Catalog, system: System) -> Bool {
   @agreement is some(agreed)
@@ -110,6 +122,13 @@ pub spec fn Session.is_previewed_by(self, reply: Reply) -> Bool {
     and preview.shows_every_move(lines, agreed.catalog, current.draft, agreed.system)
 }
 
+pub proof fn Session.previews_ignore_refused_lines(one: Session, other: Session) {
+  claim if other.differs_only_in_refused_lines(one) {
+    other.is_reviewed() == one.is_reviewed()
+      and every reply: Reply { other.is_previewed_by(reply) == one.is_previewed_by(reply) }
+  }
+}
+
 spec fn Session.is_previewed_over(self, sigmas: Ratio, reply: Reply) -> Bool {
   opaque
 
@@ -168,7 +187,12 @@ pub fn Session.respond(
   }
 
   // A refused request leaves the session as it was.
-  claim if fails { identical(self, old self) }
+  claim if fails { identical(self, old self) } else { result is not :refused(_) }
+
+  // Nothing is published while a warning is owed, and no request gets out of one but by ending the
+  // draft.
+  claim before State.publish(_, _, _) { (old self).refused_lines() == 0 }
+  claim if @has_draft() { @refused_lines() == (old self).refused_lines() }
 
   // The connection stays open if there's a draft, so the reply mustn't tell whether a token is
   // right.
@@ -197,6 +221,8 @@ pub fn Session.respond(
 
 // A refused line may have been meant for the draft, so it's counted until PUBLISH has warned of it.
 pub fn Session.record_refusal(edit self, reason: Refusal, command: Command?) {
+  claim @differs_only_in_refused_lines(old self)
+
   if @revision is some(current) {
     if reason is :lines_were_refused(_) {
       @revision = current.with_refused_lines(0)
@@ -221,7 +247,7 @@ fn Session.use(edit self, wanted: Int?, system: System) -> Reply {
       }
   }
 
-  claim if fails { identical(self, old self) } else { @revision is none }
+  claim if fails { identical(self, old self) } else { @revision is none and result is :ok(_) }
 
   if @revision is not none { fail Refusal.already_revising }
   saved = database.state()
@@ -231,7 +257,7 @@ fn Session.use(edit self, wanted: Int?, system: System) -> Reply {
 }
 
 fn Session.answer(self, query: Query) -> Reply {
-  claim if succeeds { @is_answered_by(query, result) }
+  claim if succeeds { @is_answered_by(query, result) and result is not :refused(_) }
 
   agreed = @agreed()
   catalog = @revision?.draft else agreed.catalog
@@ -256,7 +282,7 @@ fn Session.history(self, question: Question) -> Reply {
 }
 
 fn Session.compare(self, from: Int?, to: Int?) -> Reply {
-  claim if succeeds { @is_compared_by(from, to, result) }
+  claim if succeeds { @is_compared_by(from, to, result) and result is :lines(_) }
 
   system = @agreed().system
   saved = database.state()
@@ -269,8 +295,8 @@ fn Session.compare(self, from: Int?, to: Int?) -> Reply {
 fn Session.revise(edit self, curator: Str) -> Reply {
   proved require not @has_draft()
   claim identical(@agreement, old @agreement)
-  claim if succeeds { @curator() == curator }
-  claim if fails { identical(self, old self) } else { not @is_reviewed() }
+  claim if succeeds { @curator() == curator and @refused_lines() == 0 }
+  claim if fails { identical(self, old self) } else { not @is_reviewed() and result is :ok(_) }
 
   agreed = @agreed()
 
@@ -282,7 +308,8 @@ fn Session.revise(edit self, curator: Str) -> Reply {
 
 fn Session.change(edit self, change: Change) -> Reply {
   claim identical(@agreement, old @agreement) and @curator() == (old self).curator()
-  claim if fails { identical(self, old self) } else { not @is_reviewed() }
+  claim @refused_lines() == (old self).refused_lines()
+  claim if fails { identical(self, old self) } else { not @is_reviewed() and result is :ok(_) }
 
   current = @revising()
   @revision = if change is :enter(name, _) and not current.draft.constants.has(name) {
@@ -296,12 +323,14 @@ fn Session.change(edit self, change: Change) -> Reply {
 
 fn Session.preview(edit self, over: Ratio?) -> Reply {
   claim identical(@agreement, old @agreement) and @curator() == (old self).curator()
+  claim @refused_lines() == (old self).refused_lines()
   claim if fails {
     identical(self, old self)
   } else {
     @is_previewed_by(result) or (over is not none and identical(self, old self))
   }
 
+  claim if succeeds { result is :lines(_) }
   claim if succeeds and over is some(sigmas) { @is_previewed_over(sigmas, result) }
 
   current = @revising()
@@ -317,7 +346,7 @@ fn Session.preview(edit self, over: Ratio?) -> Reply {
 
 fn Session.discard(edit self) -> Reply {
   claim identical(@agreement, old @agreement)
-  claim if fails { identical(self, old self) } else { @revision is none }
+  claim if fails { identical(self, old self) } else { @revision is none and result is :ok(_) }
 
   _ = @revising()
   @revision = none
@@ -349,7 +378,7 @@ fn Session.publish(edit self, title: Str) -> Reply {
       }
   }
 
-  claim if fails { identical(self, old self) } else { @revision is none }
+  claim if fails { identical(self, old self) } else { @revision is none and result is :ok(_) }
 
   current = @revising()
   agreed = @agreed()

@@ -31,11 +31,6 @@ pub fn handle_connection(edit connection: listener.Connection, curators: config.
     if publisher.is_reviewed() { has_sent_preview(publisher) }
   }
 
-  // A draft lives in its connection, so no reply but the one to QUIT may be the last.
-  claim every is_last(reply, current) returned is_closing {
-    if is_closing and current.has_draft() { reply is :goodbye }
-  }
-
   var session = Session.new()
   loop {
     invariant if session.curator() is some(name) { is_verified(name, curators) }
@@ -45,7 +40,9 @@ pub fn handle_connection(edit connection: listener.Connection, curators: config.
     line = next_line(edit connection, can_skip: session.has_agreed())
     if line is some(text) and text.trim().is_empty() { continue }
 
+    spec before = session
     answer = answer_line(edit session, line, connection.socket, curators)
+    proof Session.previews_ignore_refused_lines(before, session)
     connection.send(answer.text.value)
 
     // `send` holds a reply back if another request has arrived. That could be a PUBLISH, which
@@ -78,15 +75,15 @@ spec fn is_verified(name: Text, curators: config.Tokens) -> Bool {
 }
 
 spec fn has_sent_preview(session: Session) -> Bool {
-  (any respond(_, _, _, _) returned reply {
-    session.is_previewed_by(reply)
-      and any listener.Connection.send(_, sent) returned _ { sent == reply.encode().bytes }
+  (any answer_line(_, _, _, _) returned answer {
+    session.is_previewed_by(answer.reply)
+      and any listener.Connection.send(_, sent) returned _ { sent == answer.reply.encode().bytes }
   }) and after listener.Connection.send(_, _) returned _ { listener.Connection.flush returned _ }
 }
 
 // A reply that's ready to send. Its text is frozen, so that it isn't copied into the connection's
 // task, and doesn't count as that task's memory.
-data Answer { text: Frozen<Text>, is_last: Bool }
+data Answer { text: Frozen<Text>, is_last: Bool, reply: ProofOnly<Reply> }
 
 // A task that runs out of memory is stopped, and the connection's task holds the draft. So all that
 // can be large, from reading the line to writing out its reply, is done in another task, on a copy
@@ -97,6 +94,31 @@ fn answer_line(
   socket: net.Conn,
   curators: config.Tokens,
 ) -> Answer {
+  claim result.text.value == result.reply.encode()
+
+  // A refused line never costs the draft or its preview, even if it was stopped partway.
+  claim if result.reply is :refused(_) { session.differs_only_in_refused_lines(old session) }
+
+  // A draft lives in its connection, so no reply but the one to QUIT may be the last.
+  claim if result.is_last and session.has_draft() { result.reply is :goodbye }
+
+  // A draft becomes reviewed only by a reply that shows all of its moves.
+  claim if session.is_reviewed() {
+    session.is_previewed_by(result.reply) or session.differs_only_in_refused_lines(old session)
+  }
+
+  // A draft counts each refused line but a PUBLISH, and only the warning clears that count. Nothing
+  // is published until it's clear.
+  claim if session.has_draft() {
+    session.refused_lines() == match result.reply {
+      :refused(:lines_were_refused(_)) => 0
+      :refused(_) if not is_publish(line) => (old session).refused_lines() + 1
+      else => (old session).refused_lines()
+    }
+  }
+
+  claim before State.publish(_, _, _) { (old session).refused_lines() == 0 }
+
   text = line else return conclude(edit session, :refused(:line_too_long(max_line_size)), none)
   command = protocol.command_in(text)
   (changed, answer) = work.run_apart(may_save: command is some(:publish), () => {
@@ -112,9 +134,21 @@ fn answer_line(
   answer
 }
 
+spec fn is_publish(line: List<u8>?) -> Bool {
+  line is some(text) and protocol.command_in(text) is some(:publish)
+}
+
 fn conclude(edit session: Session, reply: Reply, command: Command?) -> Answer {
+  claim identical(result.reply, reply) and result.text.value == reply.encode()
+  claim session.differs_only_in_refused_lines(old session)
+  claim if reply is not :refused(_) { identical(session, old session) }
+
   if reply is :refused(reason) { session.record_refusal(reason, command) }
-  Answer { text: Frozen.of(reply.encode()), is_last: is_last(reply, session) }
+  Answer {
+    text: Frozen.of(reply.encode()),
+    is_last: is_last(reply, session),
+    reply: proof_only(reply),
+  }
 }
 
 fn respond(edit session: Session, line: [u8], socket: net.Conn, curators: config.Tokens) -> Reply {
@@ -124,7 +158,11 @@ fn respond(edit session: Session, line: [u8], socket: net.Conn, curators: config
   }
 
   // A refused line leaves the draft, and its preview, as they were.
-  claim if fails { identical(session, old session) }
+  claim if fails { identical(session, old session) } else { result is not :refused(_) }
+
+  claim if session.is_reviewed() and not identical(session, old session) {
+    succeeds and session.is_previewed_by(result)
+  }
 
   claim before auth_throttle.verify_token_text(_, token, _) {
     any protocol.parse(read) returned :revise(given) { read == line and given == token }
