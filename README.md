@@ -14,8 +14,8 @@ Without it, the server can only be read. Nothing is encrypted, so use a trusted 
 
 If the data has editions from before the rule on rounding, the server works out which of their
 constants are rounded as it starts, which takes a few seconds for a very large edition. Copy the
-data folder before the first such start, since an older server may not be able to read it
-afterwards.
+data folder before you first start any newer server on it, since an older one may not be able to read
+it afterwards.
 
 ## A session
 

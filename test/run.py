@@ -12,6 +12,9 @@ def try_the_longest_lines():
     client.expect("GET 0." + "3" * 4090, "OK 0.33333333333333333333 +- 0 [1]")
     client.expect("GET " + "(" * 4092, "ERR limit that's nested too deeply")
     client.expect("GET " + "(" * 63 + "[" + "(" * 63 + "m" + ")" * 63 + "]" + ")" * 63, "OK 1 +- 0 [m]")
+    too_large = "CHECK " + "1e9999+[Qm^99]+" * 272 + "1 = "
+    assert client.ask(too_large + "1").startswith("ERR math ")
+    assert client.ask(too_large + "x").startswith("ERR syntax ")
     client.expect("GET 111" + "+1" * 2045, "ERR limit a line may have 4096 bytes")
     client.expect("QUIT".rjust(65536), "ERR limit a line may have 4096 bytes")
     client.expect("GET 1 + 1", "OK 2 +- 0 [1]")
