@@ -49,8 +49,8 @@ Connect with any line-based client, such as netcat. What you type is marked `>` 
 ## Publishing after a refused line
 
 The server can't know whether a refused line mattered. So if any line but a `PUBLISH` has been
-refused since the draft began, or since the last such warning, `PUBLISH` saves nothing and warns you.
-The draft and its preview are kept, so sending it again publishes. A file of commands should
+refused since the draft began, or since the last such warning, `PUBLISH` saves nothing and warns
+you. The draft and its preview are kept, so sending it again publishes. A file of commands should
 therefore have just one `PUBLISH` for a draft.
 
     > PUBLISH New G and neutron
@@ -151,8 +151,7 @@ again never saves it twice.
 A line may have 4,096 bytes. After `USE`, one of up to 65,536 gets `ERR limit`, none of it is run,
 and the session goes on. `REVISE` gets `ERR state` while there's a draft, whatever its token. A
 draft is lost if its connection closes, as it does after a still longer line, a line that takes over
-30 s to arrive, or an hour of silence, and as it may when memory is nearly full (see
-"Memory").
+30 s to arrive, or an hour of silence, and as it may when memory is nearly full (see "Memory").
 
 ## Formulas
 
@@ -166,10 +165,10 @@ A reply rounds a value to 20 digits and an uncertainty to 6. Uncertainty is carr
 which suits one that's small beside its value: the square of 0 +- 1 comes out as 0 +- 0.
 
 An *uncertain zero* has a value of zero and an uncertainty that isn't. A square root gets `ERR math`
-if what's under it is one, or if that comes to zero and anywhere multiplies two of them, or raises one
-to a power of 2 or more. So with `dx` and `dy` each 0 +- 1 mm, `sqrt(dx^2 + dy^2)` is refused, in a
-definition as in a lookup. **That goes only by what's written under the root,** so these are still
-given as 0 +- 0, though they aren't exact:
+if what's under it is one, or if that comes to zero and anywhere multiplies two of them, or raises
+one to a power of 2 or more. So with `dx` and `dy` each 0 +- 1 mm, `sqrt(dx^2 + dy^2)` is refused,
+in a definition as in a lookup. **That goes only by what's written under the root,** so these are
+still given as 0 +- 0, though they aren't exact:
 - The root of a constant that's defined as `dx^2`.
 - A square that's written another way, such as `sqrt(x^2 - 6 * x + 9)` where `x` is 3 +- 1.
 - A constant that was published with such a root before it was refused.
@@ -215,11 +214,11 @@ At the limit, the server carries on, and the draft and its preview are as they w
   `ERR unconfirmed`, if memory ran out after it began to write.
 
 **A connection can still close with no reply, and lose its draft, once about seven eighths of the
-memory is taken.** Large requests are refused before they get that far. It takes editions, drafts and
-open connections that fill that much between them, as when hundreds of callers keep sending requests
-and don't read the replies. The first to close are those that send many lines ahead of their replies,
-and past fifteen sixteenths any may. If yours closes during a `PUBLISH`, look at `EDITIONS` before
-you enter the draft again.
+memory is taken.** Large requests are refused before they get that far. It takes editions, drafts
+and open connections that fill that much between them, as when hundreds of callers keep sending
+requests and don't read the replies. The first to close are those that send many lines ahead of
+their replies, and past fifteen sixteenths any may. If yours closes during a `PUBLISH`, look at
+`EDITIONS` before you enter the draft again.
 
 Raising the limit takes a restart, which ends every draft, so keep a large revision's commands in a
 file.

@@ -1,8 +1,8 @@
 #!/usr/bin/env python3
 """Opens and revises an edition whose definitions would be refused today.
 
-since_refused/data.tar.xz is a data folder that an earlier server wrote. Its edition 2 adds dx and dy,
-each 0 +- 1 mm, and the two constants that are shown below.
+since_refused/data.tar.xz is a data folder that an earlier server wrote. Its edition 2 adds dx and
+dy, each 0 +- 1 mm, and the two constants that are shown below.
 """
 import tarfile
 from pathlib import Path
