@@ -230,7 +230,7 @@ The numbers are those of the rules in NOTES.md. These gaps apply to all of them:
   unit's size and dimension, and how far a value is said to have moved.
 - Reading a line or a formula is only tested. So are passing a change on to the draft's constants,
   and writing out a number, its units or an `ERR` line.
-- A server that refused every request would keep rules 4 to 16. It's the tests that show a valid
+- A server that refused every request would keep rules 4 to 13. It's the tests that show a valid
   request being carried out.
 - The proofs are about requests that finish. A panic or a timeout can still close a connection, and
   lose its draft. That running out of memory ends only the request is only tested.
@@ -252,7 +252,12 @@ The numbers are those of the rules in NOTES.md. These gaps apply to all of them:
    rule in sums, products and quotients, and that two formulas for one quantity come that close.
 4. **Sessions.** `GET`, `SOURCES`, `LIST` and `SHOW` are answered from your own draft, or else your
    edition, in your own units. Your edition and units change only by your own `USE`, which gives you
-   the edition that you asked for, or by your own `PUBLISH`.
+   the edition that you asked for, or by your own `PUBLISH`. `CHECK`, `HISTORY`, `COMPARE`, a refused
+   request and `PUBLISH`'s warning all leave your edition, units, draft and preview as they were.
+
+   If you have a draft, no refusal closes the connection, except of a line that's too long to skip,
+   and `REVISE` is refused in the same way whatever its token. Which long lines are skipped, and that
+   none of such a line is run, is only tested.
 5. **Editions.** No change to the store alters or removes a published edition, or skips a number.
    Both are also checked before each save. Marking an old edition's rounded constants changes no
    value or uncertainty. That editions survive a crash, and that old ones open, is only tested. One
@@ -272,30 +277,25 @@ The numbers are those of the rules in NOTES.md. These gaps apply to all of them:
    own `REVISE` had a curator's token, and the edition bears that curator's name. Reading `CURATORS`
    and comparing a token are the library's work, and are only tested here.
 9. **Secrets.** No request but `PUBLISH` writes to the store. The code that answers callers can't
-   read `CURATORS`, and has only the hashes of its tokens. That no reply gives away a token or
-   someone else's draft is only tested.
-10. **Slips.** A refused request, and `PUBLISH`'s warning, leave your edition, units, draft and
-    preview as they were. If you have a draft, no refusal closes the connection, except of a line
-    that's too long to skip. Which long lines are skipped, and that none of such a line is run, is
-    only tested. With a draft, `REVISE` is refused in the same way whatever its token.
-11. **Tracing.** `HISTORY`'s lines take in every published edition once, in order, and each has the
+   read `CURATORS`, and has only the hashes of its tokens. The answers of `CHECK`, `HISTORY` and
+   `COMPARE` come from published editions and, for `CHECK`, your own draft. That no reply gives away a
+   token or someone else's draft is only tested.
+10. **Tracing.** `HISTORY`'s lines take in every published edition once, in order, and each has the
     reply that `GET` gives in those editions. `CHECK` judges your draft or edition, and every
     published one, by the same rule and in the same units. An edition with another dimension never
     matches, and a written zero matches only zero. If `GET` refuses the formula, `CHECK` has the same
     refusal. The three rules for a match are proved for whole numbers. Scaling your number and the
     value to whole numbers is only tested, and so is how the editions' numbers are written out.
-12. **Comparisons.** `COMPARE` has a line for every constant that changed between the two editions,
+11. **Comparisons.** `COMPARE` has a line for every constant that changed between the two editions,
     with its name and its old and new quantities. That its lines are just those of a `PREVIEW` is
     only tested.
-13. **Asking.** `CHECK`, `HISTORY` and `COMPARE` leave your edition, units, draft and preview as they
-    were. Their answers come from published editions and, for `CHECK`, your own draft.
-14. **Large moves.** `PREVIEW OVER n` leaves out a changed constant only if it keeps its definition
+12. **Large moves.** `PREVIEW OVER n` leaves out a changed constant only if it keeps its definition
     and its dimension, and its value stays the same or moves by at most n sigma, to three digits.
-    These are only tested: that this is the sigma figure which the line writes, that small moves are
-    in fact left out, and that an `edited` constant is listed even if its quantity is the same.
-15. **The same words.** Each line that `PREVIEW OVER` picks is one that plain `PREVIEW` gives. That
-    the reply has only those lines, and their order, are only tested.
-16. **Warnings.** A draft counts each line but a `PUBLISH` that's refused, for whatever reason. Only
+    Each line that it picks is one that plain `PREVIEW` gives. These are only tested: that this is
+    the sigma figure which the line writes, that small moves are in fact left out, that an `edited`
+    constant is listed even if its quantity is the same, that the reply has only the lines that were
+    picked, and their order.
+13. **Warnings.** A draft counts each line but a `PUBLISH` that's refused, for whatever reason. Only
     the warning clears that count, and nothing is published until it's clear. Telling which lines are
     a `PUBLISH`, the number that the warning gives, and which refusal comes first are only tested.
 
