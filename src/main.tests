@@ -79,6 +79,52 @@ test "a line that's too long closes the connection before USE" {
   })
 }
 
+test "a line that's malformed is refused for that, whatever else is wrong with it" {
+  with_draft([], () => {
+    for malformed in [
+      "DEFINE x = 1e5000 y",
+      "MEASURE x = 1e5000 +- 1 [m",
+      "SOURCES [hbar] )",
+      "HISTORY c^100 IN",
+    ] {
+      expect outline(malformed) == ["ERR syntax"]
+    }
+  })
+}
+
+test "the first bad number or unit is the one that's reported, ahead of any unknown constant" {
+  with_server(() => {
+    expect send("ann", "USE 1 SI") == "OK edition 1 SI"
+    expect send("ann", "GET 1 [furlong] + 1e5000") == "ERR unknown there's no unit named furlong"
+    expect outline("GET 1e5000 + 1 [furlong]") == ["ERR math"]
+    expect outline("GET nothing + 1e5000") == ["ERR math"]
+  })
+}
+
+test "a name begins with a letter, may have 64 characters, and isn't a word of the language" {
+  with_draft(["DEFINE PI = 3", "DEFINE {"a".repeat(64)} = 1"], () => {
+    expect send("ann", "GET PI") == "OK 3 +- 0 [1]"
+    for name in ["In", "sqrt", "_x"] { expect outline("DEFINE {name} = 1") == ["ERR syntax"] }
+  })
+}
+
+test "CGS keeps the ampere, and a radian is a plain number" {
+  with_server(() => {
+    expect send("ann", "USE 1 CGS") == "OK edition 1 CGS"
+    expect send("ann", "GET e") == "OK 1.602176634e-19 +- 0 [s A]"
+    expect send("ann", "GET 1 [rad/s] IN [Hz]") == "OK 1 +- 0 [Hz]"
+  })
+}
+
+test "a value that's out of range in the session's units is refused by GET, and listed in SI" {
+  with_server(() => {
+    _ = send("ann", "USE 1 CGS\nREVISE {token_of("ann")}")
+    expect send("ann", "DEFINE huge = 1e1000 [m^9]") == "OK drafted"
+    expect outline("GET huge") == ["ERR math"]
+    expect send("ann", "LIST").lines().has("huge 1e1000 +- 0 [m^9]")
+  })
+}
+
 // ## Revising
 
 const old_g = "OK 6.6743e-11 +- 1.5e-15 [kg^-1 m^3 s^-2]"
@@ -609,7 +655,10 @@ test "COMPARE needs a USE, and two editions that exist" {
     expect send("new", "COMPARE 1 2\nUSE 1 SI") == "{no_edition_chosen}\nOK edition 1 SI"
     expect send("reader", "COMPARE 1 9") == "ERR unknown there's no edition 9"
     expect send("reader", "COMPARE 0 1") == "ERR unknown there's no edition 0"
-    expect send("reader", "COMPARE 1") == "ERR syntax write COMPARE from to"
+    expect send("reader", "COMPARE 9223372036854775807 1").starts_with("ERR unknown ")
+    for malformed in ["COMPARE 1", "COMPARE 9223372036854775808 1", "COMPARE +1 1"] {
+      expect send("reader", malformed) == "ERR syntax write COMPARE from to"
+    }
   })
 }
 
@@ -683,6 +732,7 @@ test "CHECK at the edges of matching" {
     expect check("hbar = 1.0545718176461565e-34")
       == "OK matches (up, 1.03e-16 relative); editions 1-4"
     expect check("c = 3e8") == "OK matches (up, 6.92e-4 relative); editions 1-4"
+    expect check("c = 2e8") == "OK matches (down, 0.333 relative); editions 1-4"
     expect check("c = 300000000") == "OK differs (up, 6.92e-4 relative); editions none"
     expect check("-e = -1.602e-19") == "OK matches (up, 1.1e-4 relative); editions 1-4"
     expect check("G = 0") == "OK differs (down, 1 relative, 44500 sigma); editions none"
@@ -1035,6 +1085,17 @@ test "a draft that changes nothing is refused first, and that doesn't use up the
   with_draft([], () => {
     expect send("ann", "GET nothing\nPREVIEW\nPUBLISH none").ends_with("the draft changes nothing")
     expect send("ann", "DEFINE two = 2\nPREVIEW\nPUBLISH Two").ends_with(warning_of(1))
+  })
+}
+
+test "the warning comes before a draft is refused as stale, and the draft is kept" {
+  with_draft(["DEFINE two = 2"], () => {
+    _ = send("bo", "USE 1 SI\nREVISE {token_of("bo")}\nDEFINE three = 3\nGET nothing\nPREVIEW")
+    expect send("ann", "PREVIEW\nPUBLISH Two").ends_with("\nOK published edition 2")
+    expect send("bo", "PUBLISH Three") == warning_of(1)
+    expect send("bo", "PUBLISH Three")
+      == "ERR stale only the latest edition can be revised, and that's now 2"
+    expect send("bo", "GET three") == "OK 3 +- 0 [1]"
   })
 }
 
