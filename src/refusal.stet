@@ -38,6 +38,8 @@ pub type Refusal =
   | too_costly
   | busy
 
+pub fn Refusal.encode(self) -> Text { "ERR {@code()} {@message()}\n" }
+
 // The word after "ERR", which is for programs.
 pub fn Refusal.code(self) -> Str {
   match self {

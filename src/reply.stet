@@ -1,14 +1,14 @@
 // What the server sends back, and how it writes a quantity.
 import ./notation
 import ./quantity { Quantity }
-import ./refusal { Refusal }
 import ./units { Scale, System }
 
 // A value has more digits than a double can hold, so every program rounds it to the same one.
 pub const value_digits = 20
 pub const uncertainty_digits = 6
 
-pub type Reply = ok(Text) | lines(List<Text>) | refused(Refusal) | goodbye
+// The reply to a request that was carried out. One that's refused fails with a Refusal instead.
+pub type Reply = ok(Text) | lines(List<Text>) | goodbye
 
 pub fn Reply.encode(self) -> Text {
   // A listing has its count, and then all of its lines.
@@ -23,7 +23,6 @@ pub fn Reply.encode(self) -> Text {
       for line in lines { listing.add("{line}\n") }
       listing
     }
-    :refused(reason) => "ERR {reason.code()} {reason.message()}\n"
     :goodbye => "OK goodbye\n"
   }
 }

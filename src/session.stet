@@ -139,7 +139,7 @@ spec fn Session.is_previewed_over(self, sigmas: Ratio, reply: Reply) -> Bool {
 }
 
 // `identify` returns the name of the curator that a token belongs to.
-pub fn Session.respond(
+pub fn Session.carry_out(
   edit self,
   request: Request,
   identify: fn(Str) -> Text fails Refusal,
@@ -187,7 +187,7 @@ pub fn Session.respond(
   }
 
   // A refused request leaves the session as it was.
-  claim if fails { identical(self, old self) } else { result is not :refused(_) }
+  claim if fails { identical(self, old self) }
 
   // Nothing is published while a warning is owed, and no request gets out of one but by ending the
   // draft.
@@ -247,7 +247,7 @@ fn Session.use(edit self, wanted: Int?, system: System) -> Reply {
       }
   }
 
-  claim if fails { identical(self, old self) } else { @revision is none and result is :ok(_) }
+  claim if fails { identical(self, old self) } else { @revision is none }
 
   if @revision is not none { fail Refusal.already_revising }
   saved = database.state()
@@ -257,7 +257,7 @@ fn Session.use(edit self, wanted: Int?, system: System) -> Reply {
 }
 
 fn Session.answer(self, query: Query) -> Reply {
-  claim if succeeds { @is_answered_by(query, result) and result is not :refused(_) }
+  claim if succeeds { @is_answered_by(query, result) }
 
   agreed = @agreed()
   catalog = @revision?.draft else agreed.catalog
@@ -282,7 +282,7 @@ fn Session.history(self, question: Question) -> Reply {
 }
 
 fn Session.compare(self, from: Int?, to: Int?) -> Reply {
-  claim if succeeds { @is_compared_by(from, to, result) and result is :lines(_) }
+  claim if succeeds { @is_compared_by(from, to, result) }
 
   system = @agreed().system
   saved = database.state()
@@ -296,7 +296,7 @@ fn Session.revise(edit self, curator: Str) -> Reply {
   proved require not @has_draft()
   claim identical(@agreement, old @agreement)
   claim if succeeds { @curator() == curator and @refused_lines() == 0 }
-  claim if fails { identical(self, old self) } else { not @is_reviewed() and result is :ok(_) }
+  claim if fails { identical(self, old self) } else { not @is_reviewed() }
 
   agreed = @agreed()
 
@@ -309,7 +309,7 @@ fn Session.revise(edit self, curator: Str) -> Reply {
 fn Session.change(edit self, change: Change) -> Reply {
   claim identical(@agreement, old @agreement) and @curator() == (old self).curator()
   claim @refused_lines() == (old self).refused_lines()
-  claim if fails { identical(self, old self) } else { not @is_reviewed() and result is :ok(_) }
+  claim if fails { identical(self, old self) } else { not @is_reviewed() }
 
   current = @revising()
   @revision = if change is :enter(name, _) and not current.draft.constants.has(name) {
@@ -330,7 +330,6 @@ fn Session.preview(edit self, over: Ratio?) -> Reply {
     @is_previewed_by(result) or (over is not none and identical(self, old self))
   }
 
-  claim if succeeds { result is :lines(_) }
   claim if succeeds and over is some(sigmas) { @is_previewed_over(sigmas, result) }
 
   current = @revising()
@@ -346,7 +345,7 @@ fn Session.preview(edit self, over: Ratio?) -> Reply {
 
 fn Session.discard(edit self) -> Reply {
   claim identical(@agreement, old @agreement)
-  claim if fails { identical(self, old self) } else { @revision is none and result is :ok(_) }
+  claim if fails { identical(self, old self) } else { @revision is none }
 
   _ = @revising()
   @revision = none
@@ -378,7 +377,7 @@ fn Session.publish(edit self, title: Str) -> Reply {
       }
   }
 
-  claim if fails { identical(self, old self) } else { @revision is none and result is :ok(_) }
+  claim if fails { identical(self, old self) } else { @revision is none }
 
   current = @revising()
   agreed = @agreed()

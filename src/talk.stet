@@ -76,14 +76,24 @@ spec fn is_verified(name: Text, curators: config.Tokens) -> Bool {
 
 spec fn has_sent_preview(session: Session) -> Bool {
   (any answer_line(_, _, _, _) returned answer {
-    session.is_previewed_by(answer.reply)
-      and any listener.Connection.send(_, sent) returned _ { sent == answer.reply.encode().bytes }
+    answer.outcome is :carried_out(reply)
+      and session.is_previewed_by(reply)
+      and any listener.Connection.send(_, sent) returned _ { sent == reply.encode().bytes }
   }) and after listener.Connection.send(_, _) returned _ { listener.Connection.flush returned _ }
 }
 
-// A reply that's ready to send. Its text is frozen, so that it isn't copied into the connection's
-// task, and doesn't count as that task's memory.
-data Answer { text: Frozen<Text>, is_last: Bool, reply: ProofOnly<Reply> }
+type Outcome = carried_out(Reply) | refused(Refusal)
+
+fn Outcome.encode(self) -> Text {
+  match self {
+    :carried_out(reply) => reply.encode()
+    :refused(reason) => reason.encode()
+  }
+}
+
+// An outcome that's ready to send. Its text is frozen, so that it isn't copied into the
+// connection's task, and doesn't count as that task's memory.
+data Answer { text: Frozen<Text>, is_last: Bool, outcome: ProofOnly<Outcome> }
 
 // A task that runs out of memory is stopped, and the connection's task holds the draft. So all that
 // can be large, from reading the line to writing out its reply, is done in another task, on a copy
@@ -94,23 +104,24 @@ fn answer_line(
   socket: net.Conn,
   curators: config.Tokens,
 ) -> Answer {
-  claim result.text.value == result.reply.encode()
+  claim result.text.value == result.outcome.encode()
 
   // A refused line never costs the draft or its preview, even if it was stopped partway.
-  claim if result.reply is :refused(_) { session.differs_only_in_refused_lines(old session) }
+  claim if result.outcome is :refused(_) { session.differs_only_in_refused_lines(old session) }
 
   // A draft lives in its connection, so no reply but the one to QUIT may be the last.
-  claim if result.is_last and session.has_draft() { result.reply is :goodbye }
+  claim if result.is_last and session.has_draft() { result.outcome is :carried_out(:goodbye) }
 
   // A draft becomes reviewed only by a reply that shows all of its moves.
   claim if session.is_reviewed() {
-    session.is_previewed_by(result.reply) or session.differs_only_in_refused_lines(old session)
+    (result.outcome is :carried_out(reply) and session.is_previewed_by(reply))
+      or session.differs_only_in_refused_lines(old session)
   }
 
   // A draft counts each refused line but a PUBLISH, and only the warning clears that count. Nothing
   // is published until it's clear.
   claim if session.has_draft() {
-    session.refused_lines() == match result.reply {
+    session.refused_lines() == match result.outcome {
       :refused(:lines_were_refused(_)) => 0
       :refused(_) if not is_publish(line) => (old session).refused_lines() + 1
       else => (old session).refused_lines()
@@ -123,8 +134,13 @@ fn answer_line(
   command = protocol.command_in(text)
   (changed, answer) = work.run_apart(may_save: command is some(:publish), () => {
     var own = copy session
-    reply: Reply = respond(edit own, text, socket, curators) catch reason { :refused(reason) }
-    given = conclude(edit own, reply, command)
+    outcome = Outcome.carried_out(
+      parse_and_carry_out(edit own, text, socket, curators)
+    ) catch reason {
+      :refused(reason)
+    }
+
+    given = conclude(edit own, outcome, command)
     (own, given)
   }) catch reason {
     return conclude(edit session, :refused(reason), command)
@@ -138,27 +154,32 @@ spec fn is_publish(line: List<u8>?) -> Bool {
   line is some(text) and protocol.command_in(text) is some(:publish)
 }
 
-fn conclude(edit session: Session, reply: Reply, command: Command?) -> Answer {
-  claim identical(result.reply, reply) and result.text.value == reply.encode()
+fn conclude(edit session: Session, outcome: Outcome, command: Command?) -> Answer {
+  claim identical(result.outcome, outcome) and result.text.value == outcome.encode()
   claim session.differs_only_in_refused_lines(old session)
-  claim if reply is not :refused(_) { identical(session, old session) }
+  claim if outcome is not :refused(_) { identical(session, old session) }
 
-  if reply is :refused(reason) { session.record_refusal(reason, command) }
+  if outcome is :refused(reason) { session.record_refusal(reason, command) }
   Answer {
-    text: Frozen.of(reply.encode()),
-    is_last: is_last(reply, session),
-    reply: proof_only(reply),
+    text: Frozen.of(outcome.encode()),
+    is_last: is_last(outcome, session),
+    outcome: proof_only(outcome),
   }
 }
 
-fn respond(edit session: Session, line: [u8], socket: net.Conn, curators: config.Tokens) -> Reply {
+fn parse_and_carry_out(
+  edit session: Session,
+  line: [u8],
+  socket: net.Conn,
+  curators: config.Tokens,
+) -> Reply {
   // A session gets a curator only from the token in its own REVISE.
   claim if session.curator() is some(name) {
     (old session).curator() == name or is_verified(name, curators)
   }
 
   // A refused line leaves the draft, and its preview, as they were.
-  claim if fails { identical(session, old session) } else { result is not :refused(_) }
+  claim if fails { identical(session, old session) }
 
   claim if session.is_reviewed() and not identical(session, old session) {
     succeeds and session.is_previewed_by(result)
@@ -169,29 +190,32 @@ fn respond(edit session: Session, line: [u8], socket: net.Conn, curators: config
   }
 
   request = work.run(() => protocol.parse(line))
-  session.respond(request, token => match auth_throttle.verify_token_text(socket, token, curators) {
-    :valid(curator) => curator
-    :invalid => fail Refusal.wrong_token
-    :try_later => fail Refusal.busy
-  })
+  session.carry_out(
+    request,
+    token => match auth_throttle.verify_token_text(socket, token, curators) {
+      :valid(curator) => curator
+      :invalid => fail Refusal.wrong_token
+      :try_later => fail Refusal.busy
+    },
+  )
 }
 
-fn is_last(reply: Reply, session: Session) -> Bool {
-  match reply {
-    :goodbye => true
+fn is_last(outcome: Outcome, session: Session) -> Bool {
+  match outcome {
+    :carried_out(reply) => reply is :goodbye
     :refused(:wrong_token) => not session.has_draft()
 
     // Until its USE, the client may be speaking another protocol, whose later lines mustn't run as
     // commands. After it, this is only a typing mistake.
     :refused(:unknown_command) => not session.has_agreed()
-    :ok(_) | :lines(_) | :refused(_) => false
+    :refused(_) => false
   }
 }
 
 pub fn send_goodbye(socket: net.Conn, reason: listener.EndReason) {
   match reason {
     :full => _ = Net.write(socket, "ERR busy the server is full\n")
-    :too_long => _ = Net.write(socket, Reply.refused(:line_too_long(max_line_size)).encode())
+    :too_long => _ = Net.write(socket, Refusal.line_too_long(max_line_size).encode())
     :draining | :idle | :stopped(_) | :closed | :aborted => {}
   }
 }

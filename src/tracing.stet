@@ -7,7 +7,6 @@ import ./protocol { Question }
 import ./quantity { Quantity }
 import ./queries
 import ./ratio { Scientific }
-import ./reply { Reply }
 import ./runs
 import ./units { System }
 
@@ -37,11 +36,11 @@ fn reply_to_get(catalog: Catalog, system: System, question: Question) -> Text {
   }
 
   claim if queries.answer(catalog, system, :get(question)) fails reason {
-    "{result}\n" == Reply.refused(reason).encode()
+    "{result}\n" == reason.encode()
   }
 
-  given: Reply = queries.answer(catalog, system, :get(question)) catch reason { :refused(reason) }
-  given.encode().trim_suffix("\n")
+  sent = queries.answer(catalog, system, :get(question)).encode() catch reason { reason.encode() }
+  sent.trim_suffix("\n")
 }
 
 // Returns the line of a CHECK. `own` is the session's draft, or else its edition.
