@@ -15,6 +15,8 @@ pub fn answer(catalog: Catalog, system: System, query: Query) -> Reply {
       and (if question.target is some(target) { units_work_out(target.formula.steps, catalog) })
   }
 
+  claim if succeeds { result is :ok(_) | :lines(_) }
+
   // A formula minus itself is given as zero, in any units.
   claim if succeeds
       and query is :get(question)

@@ -1,5 +1,5 @@
 // Why a request was refused. A refused request changes nothing, except as `maybe_saved` says, and
-// that a draft counts it.
+// that it counts toward PUBLISH's warning.
 import ./dimension { Dimension }
 
 pub type Refusal =
@@ -31,7 +31,6 @@ pub type Refusal =
   | wrong_token
   | unreviewed
   | nothing_to_publish
-  | lines_were_refused(count: Int)
   | too_large_to_save(max_mib: Int)
   | not_saved
   | maybe_saved
@@ -55,7 +54,7 @@ pub fn Refusal.code(self) -> Str {
     :breaks(_, _) | :in_use(_, _) => "dependent"
     :stale(_) => "stale"
     :no_edition_chosen | :not_revising | :already_revising => "state"
-    :unreviewed | :nothing_to_publish | :lines_were_refused(_) => "state"
+    :unreviewed | :nothing_to_publish => "state"
     :not_saved => "unsaved"
     :maybe_saved => "unconfirmed"
     :wrong_token => "denied"
@@ -94,10 +93,6 @@ pub fn Refusal.message(self) -> Text {
     :wrong_token => "that isn't a curator's token"
     :unreviewed => "PREVIEW the draft as it is now first"
     :nothing_to_publish => "the draft changes nothing"
-    :lines_were_refused(count) => {
-      lines = if count == 1 { "1 line was" } else { "{count} lines were" }
-      "{lines} refused, so send PUBLISH again if the draft is right"
-    }
     :too_large_to_save(max_mib) =>
       "an edition may take {max_mib} MiB when it's saved, so make the draft smaller"
     :not_saved => "the server couldn't save the edition, but your draft is kept"

@@ -7,8 +7,12 @@ import ./units { Scale, System }
 pub const value_digits = 20
 pub const uncertainty_digits = 6
 
-// The reply to a request that was carried out. One that's refused fails with a Refusal instead.
-pub type Reply = ok(Text) | lines(List<Text>) | goodbye
+// The reply to a request that wasn't refused. One that is fails with a Refusal instead.
+pub type Reply =
+  | ok(Text)
+  | lines(List<Text>)
+  | warning(refused_lines: Size)  // PUBLISH's. It's written as an ERR, since nothing was saved.
+  | goodbye
 
 pub fn Reply.encode(self) -> Text {
   // A listing has its count, and then all of its lines.
@@ -22,6 +26,10 @@ pub fn Reply.encode(self) -> Text {
       var listing = "LINES {lines.size}\n"
       for line in lines { listing.add("{line}\n") }
       listing
+    }
+    :warning(count) => {
+      lines = if count == 1 { "1 line was" } else { "{count} lines were" }
+      "ERR state {lines} refused, so send PUBLISH again if the draft is right\n"
     }
     :goodbye => "OK goodbye\n"
   }

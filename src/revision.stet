@@ -17,7 +17,6 @@ pub type Revision {
   pub readonly original: Frozen<Catalog>,
   pub readonly draft: Frozen<Catalog>,
   review: Review = :not_done,
-  pub readonly refused_lines: Size = 0,  // This counts those that PUBLISH hasn't warned of yet.
 }
   claim if @original.is_up_to_date() { @draft.is_up_to_date() }
 
@@ -25,7 +24,6 @@ pub spec fn Revision.is_reviewed(self) -> Bool { @review is :done }
 
 pub fn Revision.new(curator: Str, original: Frozen<Catalog>) -> Revision {
   claim result.review is :not_done
-    and result.refused_lines == 0
     and identical(result.draft, original)
     and identical(result.original, original)
 
@@ -34,9 +32,7 @@ pub fn Revision.new(curator: Str, original: Frozen<Catalog>) -> Revision {
 
 pub fn Revision.after(self, change: Change) -> Revision {
   claim if succeeds {
-    result.review is :not_done
-      and identical(result.original, @original)
-      and result.refused_lines == @refused_lines
+    result.review is :not_done and identical(result.original, @original)
   }
 
   draft = match change {
@@ -50,9 +46,7 @@ pub fn Revision.after(self, change: Change) -> Revision {
 // Returns the lines to show the curator, and the revision as it is once they've been shown.
 pub fn Revision.preview(self, system: System, over: Ratio?) -> (List<Text>, Revision) {
   claim if succeeds {
-    identical(result.1.draft, @draft)
-      and identical(result.1.original, @original)
-      and result.1.refused_lines == @refused_lines
+    identical(result.1.draft, @draft) and identical(result.1.original, @original)
   }
 
   // Only OVER can leave a move out, and then it doesn't count as a review.
@@ -79,17 +73,13 @@ pub fn Revision.preview(self, system: System, over: Ratio?) -> (List<Text>, Revi
   (listing.lines, Revision { ..self, review })
 }
 
-pub fn Revision.with_refused_lines(self, count: Size) -> Revision {
-  Revision { ..self, refused_lines: count }
-}
-
-pub fn Revision.check_can_publish(self) {
-  claim succeeds == (@review is :done and @refused_lines == 0)
+pub fn Revision.check_is_reviewed(self) {
+  claim succeeds == (@review is :done)
 
   match @review {
     :not_done => fail Refusal.unreviewed
     :no_changes => fail Refusal.nothing_to_publish
-    :done => if @refused_lines > 0 { fail Refusal.lines_were_refused(@refused_lines) }
+    :done => {}
   }
 }
 

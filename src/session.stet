@@ -19,7 +19,15 @@ import ./work
 // the store, where a later edition may have arrived.
 data Agreement { edition: Int, catalog: Frozen<Catalog>, system: System }
 
-pub type Session { agreement: Agreement? = none, revision: Revision? = none }
+pub type Session {
+  agreement: Agreement? = none,
+  revision: Revision? = none,
+
+  // How many of the lines that were refused during the draft PUBLISH has yet to warn of.
+  pub readonly refused_lines: Size = 0,
+}
+  claim if @revision is none { @refused_lines == 0 }
+
   // A draft revises the session's own edition.
   claim if @revision is some(current) {
     @agreement is some(agreed) and identical(current.original, agreed.catalog)
@@ -37,16 +45,9 @@ pub spec fn Session.is_reviewed(self) -> Bool {
   @revision is some(current) and current.is_reviewed()
 }
 
-// How many of the lines that were refused during the draft PUBLISH has yet to warn of.
-pub spec fn Session.refused_lines(self) -> Int { @revision?.refused_lines else 0 }
-
 // True if the two have the same edition, units, draft and preview.
 pub spec fn Session.differs_only_in_refused_lines(self, other: Session) -> Bool {
-  identical(@agreement, other.agreement)
-    and identical(
-      @revision.map(current => current.with_refused_lines(0)),
-      other.revision.map(current => current.with_refused_lines(0)),
-    )
+  identical(@agreement, other.agreement) and identical(@revision, other.revision)
 }
 
 // True if these are the session's units, and its draft or else its edition.
@@ -161,7 +162,7 @@ pub fn Session.carry_out(
   // Plain PREVIEW's reply shows every value that the draft moves. Nothing else counts as a review,
   // except a PREVIEW OVER that shows them all too.
   claim if succeeds and request is :preview(none) { @is_previewed_by(result) }
-  claim if @is_reviewed() and not identical(self, old self) {
+  claim if @is_reviewed() and not @differs_only_in_refused_lines(old self) {
     succeeds and request is :preview(_) and @is_previewed_by(result)
   }
 
@@ -191,8 +192,15 @@ pub fn Session.carry_out(
 
   // Nothing is published while a warning is owed, and no request gets out of one but by ending the
   // draft.
-  claim before State.publish(_, _, _) { (old self).refused_lines() == 0 }
-  claim if @has_draft() { @refused_lines() == (old self).refused_lines() }
+  claim before State.publish(_, _, _) { old @refused_lines == 0 }
+  claim if @has_draft() and not (succeeds and result is :warning(_)) {
+    @refused_lines == old @refused_lines
+  }
+
+  // The warning clears the count, and changes nothing else.
+  claim if succeeds and result is :warning(_) {
+    @refused_lines == 0 and @differs_only_in_refused_lines(old self)
+  }
 
   // The connection stays open if there's a draft, so the reply mustn't tell whether a token is
   // right.
@@ -202,41 +210,33 @@ pub fn Session.carry_out(
     :help => :lines(Command.all.map(command => "{command.usage()} - {command.purpose}"))
     :editions => :lines(list_editions())
     :units => :lines(units.describe())
-    :use(edition, system) => @use(edition, system)
+    :use(edition, system) => :ok(@use(edition, system))
     :query(query) => @answer(query)
-    :check(question, number) => @check(question, number)
-    :history(question) => @history(question)
-    :compare(from, to) => @compare(from, to)
+    :check(question, number) => :ok(@check(question, number))
+    :history(question) => :lines(@history(question))
+    :compare(from, to) => :lines(@compare(from, to))
     :revise(token) => {
       if @has_draft() { fail Refusal.already_revising }
-      @revise(identify(token))
+      :ok(@revise(identify(token)))
     }
-    :change(change) => @change(change)
-    :preview(over) => @preview(over)
+    :change(change) => :ok(@change(change))
+    :preview(over) => :lines(@preview(over))
     :publish(title) => @publish(title)
-    :discard => @discard()
+    :discard => :ok(@discard())
     :quit => :goodbye
   }
 }
 
 // A refused line may have been meant for the draft, so it's counted until PUBLISH has warned of it.
-pub fn Session.record_refusal(edit self, reason: Refusal, command: Command?) {
-  claim @differs_only_in_refused_lines(old self)
-
-  if @revision is some(current) {
-    if reason is :lines_were_refused(_) {
-      @revision = current.with_refused_lines(0)
-    } else if command is not some(:publish) {
-      @revision = current.with_refused_lines(current.refused_lines + 1)
-    }
-  }
+pub fn Session.count_refused_line(edit self) {
+  if @has_draft() { @refused_lines += 1 }
 }
 
 fn Session.agreed(self) -> Agreement { @agreement else fail Refusal.no_edition_chosen }
 
 fn Session.revising(self) -> Revision { @revision else fail Refusal.not_revising }
 
-fn Session.use(edit self, wanted: Int?, system: System) -> Reply {
+fn Session.use(edit self, wanted: Int?, system: System) -> Text {
   // The session gets the constants that the store has under the number that it asked for.
   claim if succeeds {
     @agreement is some(agreed)
@@ -253,49 +253,50 @@ fn Session.use(edit self, wanted: Int?, system: System) -> Reply {
   saved = database.state()
   number = wanted else saved.latest()
   @agreement = Agreement { edition: number, catalog: saved.catalog_of(number), system }
-  :ok("edition {number} {system.name.upper_ascii()}")
+  "edition {number} {system.name.upper_ascii()}"
 }
 
 fn Session.answer(self, query: Query) -> Reply {
   claim if succeeds { @is_answered_by(query, result) }
+  claim if succeeds { result is :ok(_) | :lines(_) }
 
   agreed = @agreed()
   catalog = @revision?.draft else agreed.catalog
   work.run(() => queries.answer(catalog.value, agreed.system, query))
 }
 
-fn Session.check(self, question: Question, number: Scientific) -> Reply {
-  claim if succeeds { @is_checked_by(question, number, result) }
+fn Session.check(self, question: Question, number: Scientific) -> Text {
+  claim if succeeds { @is_checked_by(question, number, :ok(result)) }
 
   agreed = @agreed()
   own = @revision?.draft else agreed.catalog
   editions = database.state().catalogs()
-  :ok(work.run(() => tracing.check(own.value, editions, agreed.system, question, number)))
+  work.run(() => tracing.check(own.value, editions, agreed.system, question, number))
 }
 
-fn Session.history(self, question: Question) -> Reply {
-  claim if succeeds { @is_history_given_by(question, result) }
+fn Session.history(self, question: Question) -> List<Text> {
+  claim if succeeds { @is_history_given_by(question, :lines(result)) }
 
   system = @agreed().system
   editions = database.state().catalogs()
-  :lines(work.run(() => tracing.history(editions, system, question)))
+  work.run(() => tracing.history(editions, system, question))
 }
 
-fn Session.compare(self, from: Int?, to: Int?) -> Reply {
-  claim if succeeds { @is_compared_by(from, to, result) }
+fn Session.compare(self, from: Int?, to: Int?) -> List<Text> {
+  claim if succeeds { @is_compared_by(from, to, :lines(result)) }
 
   system = @agreed().system
   saved = database.state()
   (before, after) = (saved.catalog_of(from), saved.catalog_of(to))
   lines = work.run(() => preview.describe(before.value, after.value, system))
   prove preview.shows_every_move(lines, before, after, system)
-  :lines(lines)
+  lines
 }
 
-fn Session.revise(edit self, curator: Str) -> Reply {
+fn Session.revise(edit self, curator: Str) -> Text {
   proved require not @has_draft()
   claim identical(@agreement, old @agreement)
-  claim if succeeds { @curator() == curator and @refused_lines() == 0 }
+  claim if succeeds { @curator() == curator and @refused_lines == 0 }
   claim if fails { identical(self, old self) } else { not @is_reviewed() }
 
   agreed = @agreed()
@@ -303,12 +304,11 @@ fn Session.revise(edit self, curator: Str) -> Reply {
   // Publishing checks this again. Here it saves the curator from wasted work.
   database.state().check_is_latest(agreed.edition)
   @revision = Revision.new(curator, agreed.catalog)
-  :ok("revising edition {agreed.edition} as {curator}")
+  "revising edition {agreed.edition} as {curator}"
 }
 
-fn Session.change(edit self, change: Change) -> Reply {
+fn Session.change(edit self, change: Change) -> Text {
   claim identical(@agreement, old @agreement) and @curator() == (old self).curator()
-  claim @refused_lines() == (old self).refused_lines()
   claim if fails { identical(self, old self) } else { not @is_reviewed() }
 
   current = @revising()
@@ -318,19 +318,18 @@ fn Session.change(edit self, change: Change) -> Reply {
     work.run_to_end(() => current.after(change))
   }
 
-  :ok("drafted")
+  "drafted"
 }
 
-fn Session.preview(edit self, over: Ratio?) -> Reply {
+fn Session.preview(edit self, over: Ratio?) -> List<Text> {
   claim identical(@agreement, old @agreement) and @curator() == (old self).curator()
-  claim @refused_lines() == (old self).refused_lines()
   claim if fails {
     identical(self, old self)
   } else {
-    @is_previewed_by(result) or (over is not none and identical(self, old self))
+    @is_previewed_by(:lines(result)) or (over is not none and identical(self, old self))
   }
 
-  claim if succeeds and over is some(sigmas) { @is_previewed_over(sigmas, result) }
+  claim if succeeds and over is some(sigmas) { @is_previewed_over(sigmas, :lines(result)) }
 
   current = @revising()
   system = @agreed().system
@@ -340,16 +339,16 @@ fn Session.preview(edit self, over: Ratio?) -> Reply {
   }
 
   @revision = reviewed
-  :lines(lines)
+  lines
 }
 
-fn Session.discard(edit self) -> Reply {
+fn Session.discard(edit self) -> Text {
   claim identical(@agreement, old @agreement)
   claim if fails { identical(self, old self) } else { @revision is none }
 
   _ = @revising()
-  @revision = none
-  :ok("discarded")
+  self = Session { agreement: @agreement }
+  "discarded"
 }
 
 // Replies once the edition is on disk. If the outcome is unknown it's safe to try again, because a
@@ -360,7 +359,7 @@ fn Session.publish(edit self, title: Str) -> Reply {
     old @agreement is some(agreed)
       and old @revision is some(current)
       and current.is_reviewed()
-      and current.refused_lines == 0
+      and old @refused_lines == 0
       and base == agreed.edition
       and identical(edition.catalog, current.draft)
       and edition.curator == current.curator
@@ -368,8 +367,9 @@ fn Session.publish(edit self, title: Str) -> Reply {
   }
 
   // The session moves to the edition that was saved, and keeps its units.
-  claim if succeeds {
+  claim if succeeds and result is not :warning(_) {
     old @agreement is some(was)
+      and @revision is none
       and @agreement is some(now)
       and now.system == was.system
       and any State.publish(_, _, edition) returned number {
@@ -377,11 +377,19 @@ fn Session.publish(edit self, title: Str) -> Reply {
       }
   }
 
-  claim if fails { identical(self, old self) } else { @revision is none }
+  claim if succeeds and result is :warning(_) {
+    @refused_lines == 0 and @differs_only_in_refused_lines(old self)
+  }
+
+  claim if fails { identical(self, old self) }
 
   current = @revising()
   agreed = @agreed()
-  current.check_can_publish()
+  current.check_is_reviewed()
+
+  // The count is cleared as it's reported, so sending PUBLISH again goes ahead.
+  if @refused_lines > 0 { return :warning(replace(edit @refused_lines, 0)) }
+
   number = database.change(rules.no_caller(), (state, tx) => {
     state.publish(agreed.edition, current.to_edition(title, tx.now))
   }) catch error.Error(failure) {

@@ -1,9 +1,12 @@
-// Handles one connection: it reads each line, and sends the reply.
+// Handles one connection: it reads each line, and sends the answer.
+//
+// A refusal is a failure, from wherever it's found until `answer_in_own_task` catches it and writes
+// it out. `answer_line` then counts it toward PUBLISH's warning, which `Session.publish` gives.
 import net
 import server/auth_throttle
 import server/config
 import server/listener
-import ./protocol { Command }
+import ./protocol
 import ./refusal { Refusal }
 import ./reply { Reply }
 import ./session { Session }
@@ -76,28 +79,37 @@ spec fn is_verified(name: Text, curators: config.Tokens) -> Bool {
 
 spec fn has_sent_preview(session: Session) -> Bool {
   (any answer_line(_, _, _, _) returned answer {
-    answer.outcome is :carried_out(reply)
+    answer.outcome is :replied(reply)
       and session.is_previewed_by(reply)
       and any listener.Connection.send(_, sent) returned _ { sent == reply.encode().bytes }
   }) and after listener.Connection.send(_, _) returned _ { listener.Connection.flush returned _ }
 }
 
-type Outcome = carried_out(Reply) | refused(Refusal)
+type Outcome = replied(Reply) | refused(Refusal)
 
 fn Outcome.encode(self) -> Text {
   match self {
-    :carried_out(reply) => reply.encode()
+    :replied(reply) => reply.encode()
     :refused(reason) => reason.encode()
   }
 }
 
 // An outcome that's ready to send. Its text is frozen, so that it isn't copied into the
 // connection's task, and doesn't count as that task's memory.
-data Answer { text: Frozen<Text>, is_last: Bool, outcome: ProofOnly<Outcome> }
+data Answer { text: Frozen<Text>, is_refusal: Bool, is_last: Bool, outcome: ProofOnly<Outcome> }
 
-// A task that runs out of memory is stopped, and the connection's task holds the draft. So all that
-// can be large, from reading the line to writing out its reply, is done in another task, on a copy
-// of the session. `line` is none if it was too long.
+fn Answer.new(outcome: Outcome, session: Session) -> Answer {
+  claim identical(result.outcome, outcome) and result.text.value == outcome.encode()
+
+  Answer {
+    text: Frozen.of(outcome.encode()),
+    is_refusal: outcome is :refused(_),
+    is_last: is_last(outcome, session),
+    outcome: proof_only(outcome),
+  }
+}
+
+// `line` is none if it was too long.
 fn answer_line(
   edit session: Session,
   line: List<u8>?,
@@ -106,65 +118,73 @@ fn answer_line(
 ) -> Answer {
   claim result.text.value == result.outcome.encode()
 
-  // A refused line never costs the draft or its preview, even if it was stopped partway.
-  claim if result.outcome is :refused(_) { session.differs_only_in_refused_lines(old session) }
+  // Neither the warning nor a refused line costs the draft or its preview, even if the line was
+  // stopped partway.
+  claim if result.outcome is :refused(_) | :replied(:warning(_)) {
+    session.differs_only_in_refused_lines(old session)
+  }
 
   // A draft lives in its connection, so no reply but the one to QUIT may be the last.
-  claim if result.is_last and session.has_draft() { result.outcome is :carried_out(:goodbye) }
+  claim if result.is_last and session.has_draft() { result.outcome is :replied(:goodbye) }
 
   // A draft becomes reviewed only by a reply that shows all of its moves.
   claim if session.is_reviewed() {
-    (result.outcome is :carried_out(reply) and session.is_previewed_by(reply))
+    (result.outcome is :replied(reply) and session.is_previewed_by(reply))
       or session.differs_only_in_refused_lines(old session)
   }
 
   // A draft counts each refused line but a PUBLISH, and only the warning clears that count. Nothing
   // is published until it's clear.
   claim if session.has_draft() {
-    session.refused_lines() == match result.outcome {
-      :refused(:lines_were_refused(_)) => 0
-      :refused(_) if not is_publish(line) => (old session).refused_lines() + 1
-      else => (old session).refused_lines()
+    session.refused_lines == match result.outcome {
+      :replied(:warning(_)) => 0
+      :refused(_) if not is_publish_line(line) => old session.refused_lines + 1
+      else => old session.refused_lines
     }
   }
 
-  claim before State.publish(_, _, _) { (old session).refused_lines() == 0 }
+  claim before State.publish(_, _, _) { old session.refused_lines == 0 }
 
-  text = line else return conclude(edit session, :refused(:line_too_long(max_line_size)), none)
-  command = protocol.command_in(text)
-  (changed, answer) = work.run_apart(may_save: command is some(:publish), () => {
+  is_publish = line is some(text) and protocol.command_in(text) is some(:publish)
+  answer = match line {
+    some(text) => answer_in_own_task(edit session, text, socket, curators, may_save: is_publish)
+    none => Answer(:refused(:line_too_long(max_line_size)), session)
+  }
+
+  if answer.is_refusal and not is_publish { session.count_refused_line() }
+  answer
+}
+
+spec fn is_publish_line(line: List<u8>?) -> Bool {
+  line is some(text) and protocol.command_in(text) is some(:publish)
+}
+
+// A task that runs out of memory is stopped, and the connection's task holds the draft. So all that
+// can be large, from parsing the line to writing out its answer, is done in another task, on a copy
+// of the session.
+fn answer_in_own_task(
+  edit session: Session,
+  line: [u8],
+  socket: net.Conn,
+  curators: config.Tokens,
+  may_save: Bool,
+) -> Answer {
+  (changed, answer) = work.run_apart(may_save, () => {
     var own = copy session
-    outcome = Outcome.carried_out(
-      parse_and_carry_out(edit own, text, socket, curators)
-    ) catch reason {
+    outcome: Outcome = {
+      :replied(parse_and_carry_out(edit own, line, socket, curators))
+    } catch reason {
       :refused(reason)
     }
 
-    given = conclude(edit own, outcome, command)
+    given = Answer(outcome, own)
     (own, given)
   }) catch reason {
-    return conclude(edit session, :refused(reason), command)
+    return Answer(:refused(reason), session)
   }
 
   session = changed
   answer
-}
-
-spec fn is_publish(line: List<u8>?) -> Bool {
-  line is some(text) and protocol.command_in(text) is some(:publish)
-}
-
-fn conclude(edit session: Session, outcome: Outcome, command: Command?) -> Answer {
-  claim identical(result.outcome, outcome) and result.text.value == outcome.encode()
-  claim session.differs_only_in_refused_lines(old session)
-  claim if outcome is not :refused(_) { identical(session, old session) }
-
-  if outcome is :refused(reason) { session.record_refusal(reason, command) }
-  Answer {
-    text: Frozen.of(outcome.encode()),
-    is_last: is_last(outcome, session),
-    outcome: proof_only(outcome),
-  }
 }
 
 fn parse_and_carry_out(
@@ -181,7 +201,7 @@ fn parse_and_carry_out(
   // A refused line leaves the draft, and its preview, as they were.
   claim if fails { identical(session, old session) }
 
-  claim if session.is_reviewed() and not identical(session, old session) {
+  claim if session.is_reviewed() and not session.differs_only_in_refused_lines(old session) {
     succeeds and session.is_previewed_by(result)
   }
 
@@ -202,7 +222,7 @@ fn parse_and_carry_out(
 
 fn is_last(outcome: Outcome, session: Session) -> Bool {
   match outcome {
-    :carried_out(reply) => reply is :goodbye
+    :replied(reply) => reply is :goodbye
     :refused(:wrong_token) => not session.has_draft()
 
     // Until its USE, the client may be speaking another protocol, whose later lines mustn't run as
