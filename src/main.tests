@@ -4,6 +4,30 @@ import server/scenarios { kill, power_loss, set_disk_fault, start, wait, write_b
 
 with scenarios
 
+// ## Lines and replies that several tests use
+
+const old_g = "OK 6.6743e-11 +- 1.5e-15 [kg^-1 m^3 s^-2]"
+const new_g = "OK 6.6746e-11 +- 1e-15 [kg^-1 m^3 s^-2]"
+const measure_new_g = "MEASURE G = 6.6746e-11 +- 1e-15 [m^3/kg/s^2]"
+const older_alpha = "MEASURE alpha = 7.2973525693e-3 +- 1.1e-12"
+const newer_neutron = "MEASURE Ar_n = 1.0086649165 +- 3e-10"
+
+const unknown_command = "ERR command there's no such command, and HELP lists them"
+const line_too_long = "ERR limit a line may have 4096 bytes"
+const no_edition_chosen = "ERR state choose an edition and units first, as in USE latest SI"
+const wrong_token = "ERR denied that isn't a curator's token"
+const no_draft = "ERR state that needs a draft, which REVISE starts"
+const has_draft_already = "ERR state PUBLISH or DISCARD your draft first"
+const unreviewed = "ERR state PREVIEW the draft as it is now first"
+const stale = "ERR stale only the latest edition can be revised, and that's now 2"
+
+fn warning_of(count: Int) -> Text {
+  lines = if count == 1 { "1 line was" } else { "{count} lines were" }
+  "ERR state {lines} refused, so send PUBLISH again if the draft is right"
+}
+
+// ## Talking to the server
+
 fn token_of(curator: Str) -> Text { "{curator}-0123456789abcdef" }
 
 fn with_server(scenario: fn()) {
@@ -17,10 +41,53 @@ fn send(connection: Str, request: Str) -> Text {
   write_bytes(connection, "{request}\n", 10s).bytes().utf8_lossy().trim_end()
 }
 
+// Returns the first two words of each line.
+fn outline(reply: Str) -> List<Text> {
+  reply.lines().map(line => line.words().list()[..2].join(" "))
+}
+
+// Returns the curator and the title of each edition after the first.
+fn revisions(connection: Str) -> List<Text> {
+  send(connection, "EDITIONS").lines()[2..].map(line => line.words().list()[2..].join(" "))
+}
+
+// ## Drafts
+
+// Starts a draft that has these changes, on a connection named for the curator.
+fn start_draft(curator: Str, changes: [Str], edition: Int = 1, system: Str = "SI") {
+  expect send(curator, "USE {edition} {system}") == "OK edition {edition} {system}"
+  expect send(curator, "REVISE {token_of(curator)}") == "OK revising edition {edition} as {curator}"
+  for change in changes { expect send(curator, change) == "OK drafted" }
+}
+
+// "ann" begins with a draft of edition 1 that has these changes.
+fn with_draft(changes: [Str], scenario: fn()) {
+  with_server(() => {
+    start_draft("ann", changes)
+    scenario()
+  })
+}
+
+// Leaves the curator with a draft in which G has changed, and that's ready to publish.
+fn review_new_g(curator: Str) {
+  start_draft(curator, [measure_new_g])
+  expect send(curator, "PREVIEW").starts_with("LINES 4\n")
+}
+
+// Has ann publish the changes as the next edition, and returns their preview.
+fn publish(changes: [Str]) -> Text {
+  latest = revisions("ann").size + 1
+  start_draft("ann", changes, edition: latest)
+  shown = send("ann", "PREVIEW")
+  expect send("ann", "PUBLISH next") == "OK published edition {latest + 1}"
+  shown
+}
+
+// ## Connections
+
 test "each caller chooses an edition and units before looking anything up" {
   with_server(() => {
-    expect send("ann", "GET c")
-      == "ERR state choose an edition and units first, as in USE latest SI"
+    expect send("ann", "GET c") == no_edition_chosen
     expect send("ann", "USE 2 SI") == "ERR unknown there's no edition 2"
     expect send("ann", "USE latest SI") == "OK edition 1 SI"
     expect send("bo", "USE 1 CGS") == "OK edition 1 CGS"
@@ -33,7 +100,7 @@ test "a session goes on after a mistake, until it quits" {
   with_server(() => {
     expect send("ann", "USE 1 SI\r\n\nGTE c\nGET c + 1 [kg]\nGET 1 + 1").lines() == [
       "OK edition 1 SI",
-      "ERR command there's no such command, and HELP lists them",
+      unknown_command,
       "ERR dimension [m s^-1] and [kg] are different dimensions",
       "OK 2 +- 0 [1]",
     ]
@@ -66,7 +133,7 @@ test "a new store gets one edition, and keeps it through a power failure" {
 test "a stranger's line closes the connection, and the lines after it aren't run" {
   with_server(() => {
     reply = write_bytes("stranger", "EHLO there\nEDITIONS\n", 1s)
-    expect reply.bytes() == "ERR command there's no such command, and HELP lists them\n"
+    expect reply.bytes() == "{unknown_command}\n"
     expect reply.is_closed()
   })
 }
@@ -74,7 +141,7 @@ test "a stranger's line closes the connection, and the lines after it aren't run
 test "a line that's too long closes the connection before USE" {
   with_server(() => {
     reply = write_bytes("client", "GET {"1".repeat(5_000)}\n", 1s)
-    expect reply.bytes() == "ERR limit a line may have 4096 bytes\n"
+    expect reply.bytes() == "{line_too_long}\n"
     expect reply.is_closed()
   })
 }
@@ -87,7 +154,7 @@ test "a line that's malformed is refused for that, whatever else is wrong with i
       "SOURCES [hbar] )",
       "HISTORY c^100 IN",
     ] {
-      expect outline(malformed) == ["ERR syntax"]
+      expect outline(send("ann", malformed)) == ["ERR syntax"]
     }
   })
 }
@@ -96,15 +163,17 @@ test "the first bad number or unit is the one that's reported, ahead of any unkn
   with_server(() => {
     expect send("ann", "USE 1 SI") == "OK edition 1 SI"
     expect send("ann", "GET 1 [furlong] + 1e5000") == "ERR unknown there's no unit named furlong"
-    expect outline("GET 1e5000 + 1 [furlong]") == ["ERR math"]
-    expect outline("GET nothing + 1e5000") == ["ERR math"]
+    expect outline(send("ann", "GET 1e5000 + 1 [furlong]")) == ["ERR math"]
+    expect outline(send("ann", "GET nothing + 1e5000")) == ["ERR math"]
   })
 }
 
 test "a name begins with a letter, may have 64 characters, and isn't a word of the language" {
   with_draft(["DEFINE PI = 3", "DEFINE {"a".repeat(64)} = 1"], () => {
     expect send("ann", "GET PI") == "OK 3 +- 0 [1]"
-    for name in ["In", "sqrt", "_x"] { expect outline("DEFINE {name} = 1") == ["ERR syntax"] }
+    for name in ["In", "sqrt", "_x"] {
+      expect outline(send("ann", "DEFINE {name} = 1")) == ["ERR syntax"]
+    }
   })
 }
 
@@ -118,51 +187,36 @@ test "CGS keeps the ampere, and a radian is a plain number" {
 
 test "a value that's out of range in the session's units is refused by GET, and listed in SI" {
   with_server(() => {
-    _ = send("ann", "USE 1 CGS\nREVISE {token_of("ann")}")
-    expect send("ann", "DEFINE huge = 1e1000 [m^9]") == "OK drafted"
-    expect outline("GET huge") == ["ERR math"]
+    start_draft("ann", ["DEFINE huge = 1e1000 [m^9]"], system: "CGS")
+    expect outline(send("ann", "GET huge")) == ["ERR math"]
     expect send("ann", "LIST").lines().has("huge 1e1000 +- 0 [m^9]")
   })
 }
 
 // ## Revising
 
-const old_g = "OK 6.6743e-11 +- 1.5e-15 [kg^-1 m^3 s^-2]"
-const new_g = "OK 6.6746e-11 +- 1e-15 [kg^-1 m^3 s^-2]"
-
-// Starts a draft of edition 1 in which G has changed, on a connection named for the curator.
-fn draft_new_g(curator: Str) {
-  expect send(curator, "USE 1 SI") == "OK edition 1 SI"
-  expect send(curator, "REVISE {token_of(curator)}") == "OK revising edition 1 as {curator}"
-  expect send(curator, "MEASURE G = 6.6746e-11 +- 1e-15 [m^3/kg/s^2]") == "OK drafted"
-}
-
 test "only its curator sees a draft, and DISCARD drops it" {
-  with_server(() => {
-    draft_new_g("ann")
+  with_draft([measure_new_g], () => {
     expect send("ann", "REMOVE t_P") == "OK drafted"
     expect send("ann", "GET G") == new_g
     expect send("reader", "USE latest SI\nGET G") == "OK edition 1 SI\n{old_g}"
 
-    expect send("ann", "USE 1 CGS") == "ERR state PUBLISH or DISCARD your draft first"
-    expect send("ann", "REVISE {token_of("ann")}")
-      == "ERR state PUBLISH or DISCARD your draft first"
+    expect send("ann", "USE 1 CGS") == has_draft_already
+    expect send("ann", "REVISE {token_of("ann")}") == has_draft_already
     expect send("ann", "DISCARD") == "OK discarded"
     expect send("ann", "GET G") == old_g
   })
 }
 
 test "a preview lists the measurement, and the values that move with it" {
-  with_server(() => {
-    draft_new_g("ann")
-    expect send("ann", "PREVIEW").lines().map(line => line.words().list()[..2].join(" "))
+  with_draft([measure_new_g], () => {
+    expect outline(send("ann", "PREVIEW"))
       == ["LINES 4", "edited G", "moved l_P", "moved m_P", "moved t_P"]
   })
 }
 
 test "a refused change leaves the draft as it was" {
-  with_server(() => {
-    draft_new_g("ann")
+  with_draft([measure_new_g], () => {
     before = send("ann", "LIST")
     expect send("ann", "DEFINE G = t_P^2 * c^5 / hbar")
       == "ERR cycle a constant can't depend on itself: G -> t_P -> l_P -> G"
@@ -229,11 +283,11 @@ test "nothing can be changed without a curator's token" {
     for request in [
       "DEFINE x = 1", "MEASURE x = 1 +- 1", "REMOVE t_P", "PREVIEW", "PUBLISH mine", "DISCARD",
     ] {
-      expect send("reader", request) == "ERR state that needs a draft, which REVISE starts"
+      expect send("reader", request) == no_draft
     }
 
     reply = write_bytes("reader", "REVISE {token_of("eve")}\nDEFINE x = 1\n", 1s)
-    expect reply.bytes() == "ERR denied that isn't a curator's token\n"
+    expect reply.bytes() == "{wrong_token}\n"
     expect reply.is_closed()
   })
 }
@@ -250,7 +304,7 @@ test "a token has to be exact" {
       "{token} {token}",
     ] {
       reply = write_bytes("guesser {i}", "USE 1 SI\nREVISE {guess}\nDEFINE x = 1\n", 1s)
-      expect reply.bytes() == "OK edition 1 SI\nERR denied that isn't a curator's token\n"
+      expect reply.bytes() == "OK edition 1 SI\n{wrong_token}\n"
       expect reply.is_closed()
     }
   })
@@ -297,31 +351,26 @@ test "an outsider can't tell what the tokens are, or what's in a draft" {
     seen = outsider_sees("first")
     expect seen.all(reply => not reply.is_empty())
 
-    draft_new_g("ann")
+    start_draft("ann", [measure_new_g])
     expect send("ann", "DEFINE secret = 42\nREMOVE t_P\nPREVIEW").contains("\nadded secret 42 ")
     expect outsider_sees("second") == seen
 
     kill()
     start(["CURATORS=cy:{token_of("cy")}"])
     expect outsider_sees("third") == seen
-    expect send("cy", "USE 1 SI\nREVISE {token_of("cy")}").ends_with("revising edition 1 as cy")
-    expect send("former", "REVISE {token_of("ann")}") == "ERR denied that isn't a curator's token"
+    start_draft("cy", [])
+    expect send("former", "REVISE {token_of("ann")}") == wrong_token
   })
 }
 
 test "a server with no curators can only be read" {
   scenarios.run(main, settings: ["--listen", "127.0.0.1:8090"], () => {
     expect send("ann", "USE 1 SI\nGET G") == "OK edition 1 SI\n{old_g}"
-    expect send("ann", "REVISE {token_of("ann")}") == "ERR denied that isn't a curator's token"
+    expect send("ann", "REVISE {token_of("ann")}") == wrong_token
   })
 }
 
 // ## Publishing
-
-fn review_new_g(curator: Str) {
-  draft_new_g(curator)
-  expect send(curator, "PREVIEW").starts_with("LINES 4\n")
-}
 
 test "a session keeps its edition when someone else publishes" {
   with_server(() => {
@@ -339,11 +388,10 @@ test "a session keeps its edition when someone else publishes" {
 }
 
 test "a draft can't be published until its last change has been previewed" {
-  with_server(() => {
-    draft_new_g("ann")
-    expect send("ann", "PUBLISH early") == "ERR state PREVIEW the draft as it is now first"
+  with_draft([measure_new_g], () => {
+    expect send("ann", "PUBLISH early") == unreviewed
     _ = send("ann", "PREVIEW\nDEFINE two = 2")
-    expect send("ann", "PUBLISH early") == "ERR state PREVIEW the draft as it is now first"
+    expect send("ann", "PUBLISH early") == unreviewed
     expect send("ann", "PREVIEW\nPUBLISH ready").ends_with("\nOK published edition 2")
 
     _ = send("ann", "REVISE {token_of("ann")}")
@@ -352,8 +400,7 @@ test "a draft can't be published until its last change has been previewed" {
 }
 
 test "a preview goes out before the edition is saved, even if PUBLISH came right behind it" {
-  with_server(() => {
-    draft_new_g("ann")
+  with_draft([measure_new_g], () => {
     set_disk_fault(:slow(3s))
     while_saving = write_bytes("ann", "PREVIEW\nPUBLISH New G\n", 1s).bytes().utf8_lossy()
     expect while_saving.starts_with("LINES 4\n") and while_saving.lines().size == 5
@@ -365,7 +412,6 @@ test "when two curators publish at once, one is told to start again" {
   with_server(() => {
     for curator in ["ann", "bo"] { review_new_g(curator) }
     replies = simulate(only: [], () => tasks.map(["ann", "bo"], name => send(name, "PUBLISH mine")))
-    stale = "ERR stale only the latest edition can be revised, and that's now 2"
     expect replies.sorted() == [stale, "OK published edition 2"]
     expect send("late", "USE 1 SI\nREVISE {token_of("bo")}") == "OK edition 1 SI\n{stale}"
   })
@@ -381,14 +427,13 @@ test "editions survive a power failure, and can be revised again" {
     start([])
     expect send("after", "USE 1 SI\nGET G") == "OK edition 1 SI\n{old_g}"
     expect send("after", "USE latest SI\nLIST") == "OK edition 2 SI\n{before}"
-    _ = send("after", "REVISE {token_of("bo")}\nMEASURE G = 6.6743e-11 +- 1.5e-15 [m^3/kg/s^2]")
-    expect send("after", "LIST") == send("first", "USE 1 SI\nLIST").trim_prefix("OK edition 1 SI\n")
+    start_draft("bo", ["MEASURE G = 6.6743e-11 +- 1.5e-15 [m^3/kg/s^2]"], edition: 2)
+    expect send("bo", "LIST") == send("first", "USE 1 SI\nLIST").trim_prefix("OK edition 1 SI\n")
   })
 }
 
 test "rounding cancels in a published constant, and a tiny uncertainty is kept" {
-  with_server(() => {
-    _ = send("ann", "USE 1 SI\nREVISE {token_of("ann")}\nMEASURE z = 0 +- 1e-70")
+  with_draft(["MEASURE z = 0 +- 1e-70"], () => {
     expect send("ann", "GET sqrt(2) + z - sqrt(8) / 2") == "OK 0 +- 1e-70 [1]"
     expect send("ann", "DEFINE r = sqrt(2)\nPREVIEW\nPUBLISH A root")
       .ends_with("\nOK published edition 2")
@@ -430,12 +475,9 @@ test "whatever fails, an edition is published whole or not at all, and a confirm
 
 // ## Slips while there's a draft
 
-const line_too_long = "ERR limit a line may have 4096 bytes"
-const has_draft_already = "ERR state PUBLISH or DISCARD your draft first"
-
 test "a line that's too long isn't run, and the draft keeps its preview" {
-  with_server(() => {
-    _ = send("ann", "USE 1 SI\nREVISE {token_of("ann")}\nMEASURE z = 1 +- 1\nPREVIEW")
+  with_draft(["MEASURE z = 1 +- 1"], () => {
+    _ = send("ann", "PREVIEW")
     for size in [4_097, 65_536] {
       expect send("ann", "DISCARD".pad_start(size)) == line_too_long
     }
@@ -446,14 +488,13 @@ test "a line that's too long isn't run, and the draft keeps its preview" {
 }
 
 test "a wrong token closes the connection only if there's no draft" {
-  with_server(() => {
-    draft_new_g("ann")
+  with_draft([measure_new_g], () => {
     expect send("ann", "REVISE wrong") == has_draft_already
     expect send("ann", "PREVIEW").starts_with("LINES 4\nedited G ")
     expect send("ann", "DISCARD") == "OK discarded"
 
     reply = write_bytes("ann", "REVISE wrong\n", 1s)
-    expect reply.bytes() == "ERR denied that isn't a curator's token\n"
+    expect reply.bytes() == "{wrong_token}\n"
     expect reply.is_closed()
   })
 }
@@ -501,8 +542,7 @@ test "each slip gets one refusal, and leaves the draft and its preview" (slips: 
 }
 
 test "a line that's being skipped has 30 s in all to arrive" {
-  with_server(() => {
-    draft_new_g("ann")
+  with_draft([measure_new_g], () => {
     for _ in 0..4 {
       expect not write_bytes("ann", " ".repeat(8_192), 7s).is_closed()
     }
@@ -534,11 +574,6 @@ test "a line closes the connection if it's over 65,536 bytes, or over 4,096 befo
 
 const unconfirmed = "ERR unconfirmed the edition may have been saved, so look at EDITIONS"
 
-// Returns the curator and the title of each edition after the first.
-fn revisions(connection: Str) -> List<Text> {
-  send(connection, "EDITIONS").lines()[2..].map(line => line.words().list()[2..].join(" "))
-}
-
 test "PUBLISH can be sent again after it's unconfirmed, and saves one edition" {
   with_server(() => {
     review_new_g("ann")
@@ -550,7 +585,7 @@ test "PUBLISH can be sent again after it's unconfirmed, and saves one edition" {
     set_disk_fault(:ok)
     wait(1m)
     expect send("ann", "PUBLISH third try") == "OK published edition 2"
-    expect send("ann", "PUBLISH fourth try") == "ERR state that needs a draft, which REVISE starts"
+    expect send("ann", "PUBLISH fourth try") == no_draft
 
     power_loss()
     start([])
@@ -567,8 +602,7 @@ test "an unconfirmed draft can't go on top of an edition that was published sinc
     set_disk_fault(:ok)
     wait(1m)
     expect send("bo", "PUBLISH mine") == "OK published edition 2"
-    expect send("ann", "PUBLISH mine")
-      == "ERR stale only the latest edition can be revised, and that's now 2"
+    expect send("ann", "PUBLISH mine") == stale
 
     kill()
     start([])
@@ -594,19 +628,6 @@ test "whatever fails, sending PUBLISH again never saves it twice" {
 }
 
 // ## Asking about editions
-
-const no_edition_chosen = "ERR state choose an edition and units first, as in USE latest SI"
-
-// Has ann publish the changes as the next edition, and returns their preview.
-fn publish(changes: [Str]) -> Text {
-  _ = send("ann", "USE latest SI\nREVISE {token_of("ann")}")
-  for change in changes { expect send("ann", change) == "OK drafted" }
-  shown = send("ann", "PREVIEW")
-  expect send("ann", "PUBLISH next").starts_with("OK published edition ")
-  shown
-}
-
-const older_alpha = "MEASURE alpha = 7.2973525693e-3 +- 1.1e-12"
 
 // Edition 4 puts alpha back without its note, and gives x another dimension. "ann" and "reader"
 // begin with that edition, in SI.
@@ -802,14 +823,14 @@ test "CHECK reports how its line is written ahead of a number's size" {
 
 test "only CHECK's verdict reads a draft, and asking neither gives nor takes a preview" {
   with_four_editions(() => {
-    _ = send("ann", "REVISE {token_of("ann")}\nMEASURE x = 2.7 +- 0.1 [s]")
+    start_draft("ann", ["MEASURE x = 2.7 +- 0.1 [s]"], edition: 4)
     expect send("ann", "CHECK x = 2.7") == "OK matches (same value); editions none"
     expect send("ann", "HISTORY x").ends_with("\n4 OK 2.5 +- 0.1 [s]")
     expect send("ann", "COMPARE 4 latest") == "LINES 0"
     expect check("x = 2.7") == "OK differs (up, 0.08 relative, 2 sigma); editions none"
 
     _ = send("ann", "COMPARE 3 4")
-    expect send("ann", "PUBLISH t") == "ERR state PREVIEW the draft as it is now first"
+    expect send("ann", "PUBLISH t") == unreviewed
     _ = send("ann", "PREVIEW\nCHECK x = 2.7\nHISTORY x\nCOMPARE 3 4")
     expect send("ann", "PUBLISH t") == "OK published edition 5"
     expect check("x = 2.7") == "OK differs (up, 0.08 relative, 2 sigma); editions 5"
@@ -831,8 +852,9 @@ test "HELP lists the commands that ask about editions" {
 
 test "callers who ask while an edition is published see all of it or none, and no draft" {
   with_four_editions(() => {
-    _ = send("bo", "USE 4 SI\nREVISE {token_of("bo")}\nMEASURE x = 9 +- 1 [s]")
-    _ = send("ann", "REVISE {token_of("ann")}\nMEASURE x = 2.7 +- 0.1 [s]\nPREVIEW")
+    start_draft("bo", ["MEASURE x = 9 +- 1 [s]"], edition: 4)
+    start_draft("ann", ["MEASURE x = 2.7 +- 0.1 [s]"], edition: 4)
+    _ = send("ann", "PREVIEW")
     questions = ["CHECK x = 2.7", "HISTORY x", "COMPARE 4 latest"]
     for question in questions { _ = send(question, "USE 4 SI") }
     before = questions.map(question => send(question, question))
@@ -928,8 +950,8 @@ test "CHECK lists the editions in which it would say that the number matches" (r
 test "COMPARE says what PREVIEW does of a draft that goes back to an edition" (readings: Readings) {
   with_readings(readings, () => {
     for at, reading in readings {
-      _ = send("bo", "USE latest FPS\nREVISE {token_of("bo")}")
-      _ = send("bo", changes_between(readings[readings.size - 1], reading, at + 2).join("\n"))
+      changes = changes_between(readings[readings.size - 1], reading, at + 2)
+      start_draft("bo", changes, edition: readings.size + 1, system: "FPS")
       expect send("bo", "COMPARE latest {at + 2}") == send("bo", "PREVIEW")
       expect send("bo", "DISCARD") == "OK discarded"
     }
@@ -938,23 +960,6 @@ test "COMPARE says what PREVIEW does of a draft that goes back to an edition" (r
 
 // ## Previewing only the large moves
 
-const unreviewed = "ERR state PREVIEW the draft as it is now first"
-const newer_neutron = "MEASURE Ar_n = 1.0086649165 +- 3e-10"
-
-// "ann" begins with a draft of edition 1 that has these changes.
-fn with_draft(changes: [Str], scenario: fn()) {
-  with_server(() => {
-    expect send("ann", "USE 1 SI\nREVISE {token_of("ann")}").ends_with("revising edition 1 as ann")
-    for change in changes { expect send("ann", change) == "OK drafted" }
-    scenario()
-  })
-}
-
-// Returns the first two words of each line of the reply to ann.
-fn outline(request: Str) -> List<Text> {
-  send("ann", request).lines().map(line => line.words().list()[..2].join(" "))
-}
-
 test "PREVIEW OVER leaves out a small move" {
   with_draft([newer_neutron], () => {
     expect send("ann", "PREVIEW OVER 1").lines() == [
@@ -962,7 +967,7 @@ test "PREVIEW OVER leaves out a small move" {
       "edited Ar_n 1.00866491606 +- 4e-10 [1] -> 1.0086649165 +- 3e-10 [1] (up, 4.36e-10 relative, 1.1 sigma); {newer_neutron}",
     ]
 
-    expect outline("preview over 0.5") == ["LINES 2", "edited Ar_n", "moved m_n"]
+    expect outline(send("ann", "preview over 0.5")) == ["LINES 2", "edited Ar_n", "moved m_n"]
   })
 }
 
@@ -979,30 +984,29 @@ test "PREVIEW OVER gives PREVIEW's lines, without the moves of that many sigmas 
     })
 
     expect send("ann", "PREVIEW OVER 4.54") == "LINES 7\n{larger.join("\n")}"
-    expect outline("PREVIEW OVER 4.55") == ["LINES 1", "edited alpha"]
+    expect outline(send("ann", "PREVIEW OVER 4.55")) == ["LINES 1", "edited alpha"]
   })
 }
 
 test "PREVIEW OVER leaves out a new uncertainty, so that isn't published unseen" {
   with_draft(["MEASURE G = 6.6743e-11 +- 1e-15 [m^3/(kg s^2)]"], () => {
-    expect outline("PREVIEW OVER 0") == ["LINES 1", "edited G"]
+    expect outline(send("ann", "PREVIEW OVER 0")) == ["LINES 1", "edited G"]
     expect send("ann", "PUBLISH A finer G") == unreviewed
   })
 }
 
 test "PREVIEW OVER lists an exact constant's move, and all that's added, removed or edited" {
   with_draft(["DEFINE N_A = 6.02214077e23 [1/mol]", "REMOVE g_n", "DEFINE two = 2"], () => {
-    expect outline("PREVIEW OVER 1e6")
+    expect outline(send("ann", "PREVIEW OVER 1e6"))
       == ["LINES 5", "moved F", "edited N_A", "moved R", "removed g_n", "added two"]
   })
 }
 
 test "a PREVIEW OVER that leaves nothing out is enough to publish" {
   with_draft(["MEASURE G = 6.6755e-11 +- 1e-15 [m^3/(kg s^2)]"], () => {
-    lines = send("ann", "PREVIEW OVER 5").lines()
-    expect lines.map(line => line.words().list()[..2].join(" "))
-      == ["LINES 4", "edited G", "moved l_P", "moved m_P", "moved t_P"]
-    expect lines[1..].all(line => line.contains(", 8 sigma)"))
+    shown = send("ann", "PREVIEW OVER 5")
+    expect outline(shown) == ["LINES 4", "edited G", "moved l_P", "moved m_P", "moved t_P"]
+    expect shown.lines()[1..].all(line => line.contains(", 8 sigma)"))
     expect send("ann", "PUBLISH A new G") == "OK published edition 2"
   })
 }
@@ -1026,27 +1030,21 @@ test "PREVIEW OVER needs a draft and one plain number, and COMPARE doesn't take 
       "PREVIEW OVER", "PREVIEW 3", "PREVIEW OVER -1", "PREVIEW OVER 1 [m]", "PREVIEW OVER 1/2",
       "COMPARE 1 1 OVER 1",
     ] {
-      expect outline(malformed) == ["ERR syntax"]
+      expect outline(send("ann", malformed)) == ["ERR syntax"]
     }
 
-    expect outline("PREVIEW OVER 1e5000") == ["ERR math"]
-    expect send("ann", "DISCARD\nPREVIEW OVER 1")
-      == "OK discarded\nERR state that needs a draft, which REVISE starts"
+    expect outline(send("ann", "PREVIEW OVER 1e5000")) == ["ERR math"]
+    expect send("ann", "DISCARD\nPREVIEW OVER 1") == "OK discarded\n{no_draft}"
     expect send("ann", "HELP").contains("\nPREVIEW [OVER n] - ")
   })
 }
 
 // ## Publishing after a refused line
 
-fn warning_of(count: Int) -> Text {
-  lines = if count == 1 { "1 line was" } else { "{count} lines were" }
-  "ERR state {lines} refused, so send PUBLISH again if the draft is right"
-}
-
 test "a file of commands doesn't publish half of a revision" {
   with_draft([], () => {
     new_g_line = "MEASURE G = 6.6755e-11 +- 1e-15 [m^3/kg s^2]"
-    expect outline("{new_g_line}\n{newer_neutron}\nPREVIEW\nPUBLISH New G and neutron")
+    expect outline(send("ann", "{new_g_line}\n{newer_neutron}\nPREVIEW\nPUBLISH New G and neutron"))
       == ["ERR syntax", "OK drafted", "LINES 2", "edited Ar_n", "moved m_n", "ERR state"]
     expect revisions("ann") == []
     expect send("ann", "PUBLISH New neutron") == "OK published edition 2"
@@ -1090,11 +1088,11 @@ test "a draft that changes nothing is refused first, and that doesn't use up the
 
 test "the warning comes before a draft is refused as stale, and the draft is kept" {
   with_draft(["DEFINE two = 2"], () => {
-    _ = send("bo", "USE 1 SI\nREVISE {token_of("bo")}\nDEFINE three = 3\nGET nothing\nPREVIEW")
+    start_draft("bo", ["DEFINE three = 3"])
+    _ = send("bo", "GET nothing\nPREVIEW")
     expect send("ann", "PREVIEW\nPUBLISH Two").ends_with("\nOK published edition 2")
     expect send("bo", "PUBLISH Three") == warning_of(1)
-    expect send("bo", "PUBLISH Three")
-      == "ERR stale only the latest edition can be revised, and that's now 2"
+    expect send("bo", "PUBLISH Three") == stale
     expect send("bo", "GET three") == "OK 3 +- 0 [1]"
   })
 }
@@ -1273,8 +1271,7 @@ fn expect_masses(connection: Str, masses: Masses) {
 
 test "two curators see what a model says, and every edition is kept" (actions: Actions) {
   with_server(() => {
-    _ = send("ann", "USE 1 SI\nREVISE {token_of("ann")}")
-    _ = send("ann", "MEASURE Ar_n = 2 +- 1\nMEASURE Ar_p = 2 +- 1\nPREVIEW\nPUBLISH round")
+    _ = publish(["MEASURE Ar_n = 2 +- 1", "MEASURE Ar_p = 2 +- 1"])
     expect send("bo", "USE latest SI") == "OK edition 2 SI"
     var model = Model {
       editions: Map.of_pairs([(2, [2, 2])]),
@@ -1296,8 +1293,7 @@ test "two curators see what a model says, and every edition is kept" (actions: A
 
       for request in requests {
         reply = send(curator.name, request.written(curator))
-        expect reply.lines().map(line => line.words().list()[..2].join(" "))
-          == model.respond(curator, request)
+        expect outline(reply) == model.respond(curator, request)
       }
 
       for i, session in model.sessions {
