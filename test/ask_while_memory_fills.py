@@ -3,9 +3,7 @@
 
 However little is left, a request gets its whole reply or is refused, and the draft is kept.
 """
-import os
-
-from console import OTHER_TOKEN, SHORT_OF_MEMORY, TOKEN, Client, start_server, warning_of
+from console import SHORT_OF_MEMORY, Server, start_draft, warning_of
 
 LINKS, LATEST = 700, 150
 NOTE = "x" * 3000
@@ -35,26 +33,20 @@ REQUESTS = [
 ]
 
 
-def start_draft(token):
-    curator = Client()
-    assert curator.ask(f"REVISE {token}").startswith("OK revising")
-    return curator
-
-
-def publish(changes):
-    curator = start_draft(TOKEN)
+def publish(changes, edition):
+    curator = start_draft(edition - 1)
     for change in changes:
-        curator.expect(change, "OK drafted")
+        curator.enter(change)
     curator.ask("PREVIEW")
-    assert curator.ask(f"PUBLISH {NOTE}").startswith("OK published")
+    curator.expect(f"PUBLISH {NOTE}", f"OK published edition {edition}")
     curator.expect("QUIT", "OK goodbye")
 
 
 def start_long_draft():
-    curator = start_draft(TOKEN)
-    curator.expect(f"MEASURE {link(0)} = 2 +- 1", "OK drafted")
+    curator = start_draft(LATEST)
+    curator.enter(f"MEASURE {link(0)} = 2 +- 1")
     for i in range(300):
-        curator.expect(f"DEFINE new{i} = 1 # {NOTE}", "OK drafted")
+        curator.enter(f"DEFINE new{i} = 1 # {NOTE}")
     return curator
 
 
@@ -71,14 +63,12 @@ def fill_memory(others):
         yield
 
 
-os.environ["STET_MEMORY"] = "64M"
-server = start_server()
-try:
-    others = [start_draft(OTHER_TOKEN) for _ in range(200)]
+with Server(STET_MEMORY="64M"):
+    others = [start_draft(curator="bo") for _ in range(200)]
     for number in range(2, LATEST):
-        publish([f"DEFINE number = {number}"])
+        publish([f"DEFINE number = {number}"], number)
     chain = [f"DEFINE {link(i + 1)} = {link(i)} # {NOTE}" for i in range(LINKS)]
-    publish([f"MEASURE {link(0)} = 1 +- 1"] + chain)
+    publish([f"MEASURE {link(0)} = 1 +- 1"] + chain, LATEST)
 
     curator, latecomer = start_long_draft(), start_long_draft()
     whole = [curator.ask(request) for request in REQUESTS]
@@ -100,5 +90,3 @@ try:
     curator.expect("PUBLISH Kept", warning_of(f"{refused} lines were"))
     curator.expect("PUBLISH Kept", f"OK published edition {LATEST + 1}")
     curator.expect(f"COMPARE {LATEST} latest", whole[0])
-finally:
-    server.kill()

@@ -7,7 +7,7 @@ dy, each 0 +- 1 mm, and the two constants that are shown below.
 import tarfile
 from pathlib import Path
 
-from console import TOKEN, Client, start_server, warning_of
+from console import Client, Server, start_draft, warning_of
 
 
 def read_old_edition():
@@ -25,12 +25,11 @@ def expect_revised(client):
 
 
 def revise_old_edition():
-    curator = Client()
-    curator.expect(f"REVISE {TOKEN}", "OK revising edition 2 as ann")
-    curator.expect("MEASURE Ar_n = 1.0086649165 +- 3e-10", "OK drafted")
+    curator = start_draft(edition=2)
+    curator.enter("MEASURE Ar_n = 1.0086649165 +- 3e-10")
     curator.expect("GET r", "OK 0 +- 0 [m]")
     assert curator.ask("MEASURE dx = 0 +- 2 [mm]").startswith("ERR dependent r ")
-    curator.expect("MEASURE dx = 3 +- 1 [mm]", "OK drafted")
+    curator.enter("MEASURE dx = 3 +- 1 [mm]")
     expect_revised(curator)
     assert len(curator.ask("PREVIEW")) == 5
     curator.expect("PUBLISH Revised", warning_of("1 line was"))
@@ -40,15 +39,10 @@ def revise_old_edition():
 with tarfile.open(Path(__file__).parent / "since_refused" / "data.tar.xz") as archive:
     archive.extractall()
 
-server = start_server()
-try:
+with Server() as server:
     read_old_edition()
     revise_old_edition()
 
-    server.kill()
-    server.wait()
-    server = start_server()
+    server.kill_and_restart()
     read_old_edition()
     expect_revised(Client())
-finally:
-    server.kill()

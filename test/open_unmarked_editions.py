@@ -7,7 +7,7 @@ gave for LIST. Edition 2 adds `gap = sqrt(2)^2 - 2`, and edition 3 adds the cons
 import tarfile
 from pathlib import Path
 
-from console import TOKEN, Client, start_server
+from console import Client, Server, start_draft
 
 FOLDER = Path(__file__).parent / "unmarked"
 GAP = "OK -2.0873530055533913461e-60 +- 0 [1]"
@@ -47,17 +47,16 @@ def read_old_editions():
 
 def revise_old_edition():
     """A constant moves only if it's worked out again, and then the preview shows it."""
-    curator = Client()
-    curator.expect(f"REVISE {TOKEN}", "OK revising edition 3 as ann")
+    curator = start_draft(edition=3)
     for name in ("long_value", "long_unit", "long_literal"):
-        curator.expect(curator.ask(f"SHOW {name}").removeprefix("OK "), "OK drafted")
+        curator.enter(curator.ask(f"SHOW {name}").removeprefix("OK "))
     curator.expect("PREVIEW", [])
 
-    curator.expect("MEASURE y = 5 +- 1", "OK drafted")
+    curator.enter("MEASURE y = 5 +- 1")
     curator.expect("GET gap", GAP)
     curator.expect("GET long_literal / long_literal + 1e-70 - 1", "OK 0 +- 0 [1]")
-    curator.expect("MEASURE y = 3 +- 1", "OK drafted")
-    curator.expect("DEFINE gap = sqrt(2)^2 - 2", "OK drafted")
+    curator.enter("MEASURE y = 3 +- 1")
+    curator.enter("DEFINE gap = sqrt(2)^2 - 2")
     shift = "-2.0873530055533913461e-60 +- 0 [1] -> 0 +- 0 [1] (up, 1 relative)"
     curator.expect("PREVIEW", [f"moved gap {shift}"])
     curator.expect("PUBLISH No gap", "OK published edition 4")
@@ -66,15 +65,10 @@ def revise_old_edition():
 with tarfile.open(FOLDER / "data.tar.xz") as archive:
     archive.extractall()
 
-server = start_server()
-try:
+with Server() as server:
     read_old_editions()
     revise_old_edition()
 
-    server.kill()
-    server.wait()
-    server = start_server()
+    server.kill_and_restart()
     read_old_editions()
     Client().expect("GET gap", "OK 0 +- 0 [1]")
-finally:
-    server.kill()

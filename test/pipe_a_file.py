@@ -2,12 +2,12 @@
 """Pipes in a file of commands whose last line has no newline, and so isn't run."""
 import socket
 
-from console import TOKEN, Client, start_server
+from console import TOKENS, Client, Server
 
-server = start_server()
-try:
+with Server():
     curator = Client()
-    curator.socket.sendall(f"REVISE {TOKEN}\nDEFINE two = 2\nPREVIEW\nPUBLISH Two".encode())
+    commands = f"REVISE {TOKENS['ann']}\nDEFINE two = 2\nPREVIEW\nPUBLISH Two"
+    curator.socket.sendall(commands.encode())
     curator.socket.shutdown(socket.SHUT_WR)
     assert curator.replies.read().splitlines() == [
         "OK revising edition 1 as ann",
@@ -16,5 +16,3 @@ try:
         "added two 2 +- 0 [1]; DEFINE two = 2",
     ]
     assert len(Client().ask("EDITIONS")) == 1
-finally:
-    server.kill()

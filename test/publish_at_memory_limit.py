@@ -1,28 +1,17 @@
 #!/usr/bin/env python3
 """Publishes a draft that fits in memory, though saving it doesn't, and then a smaller one."""
-import os
+from console import SHORT_OF_MEMORY, Client, Server, enter_wide_draft, start_draft
 
-from console import SHORT_OF_MEMORY, TOKEN, Client, start_server
-
-os.environ["STET_MEMORY"] = "104M"
-server = start_server()
-try:
-    curator = Client()
-    curator.expect(f"REVISE {TOKEN}", "OK revising edition 1 as ann")
-    for i in range(400):
-        curator.expect(f"MEASURE y{i} = 2 +- 0.1", "OK drafted")
-    curator.expect("DEFINE total = y0", "OK drafted")
-    for i in range(1, 400):
-        curator.expect(f"DEFINE x{i} = {i} * total", "OK drafted")
-    curator.expect("DEFINE total = " + "+".join(f"y{i}" for i in range(400)), "OK drafted")
+with Server(STET_MEMORY="104M"):
+    curator = start_draft()
+    total = enter_wide_draft(curator, measurements=400, dependents=399)
+    curator.enter(f"DEFINE hub = {total}")
 
     assert len(curator.ask("PREVIEW")) == 800
     reply = curator.ask("PUBLISH Too much")
     assert reply in SHORT_OF_MEMORY, reply
     assert len(Client().ask("EDITIONS")) == 1
 
-    curator.expect("DEFINE total = y0 + y1", "OK drafted")
+    curator.enter("DEFINE hub = y0 + y1")
     assert len(curator.ask("PREVIEW")) == 800
     curator.expect("PUBLISH Less", "OK published edition 2")
-finally:
-    server.kill()

@@ -1,20 +1,13 @@
 #!/usr/bin/env python3
 """Publishes a draft that's too large to save, and then a smaller one."""
-from console import TOKEN, Client, start_server
+from console import Client, Server, enter_wide_draft, start_draft
 
-server = start_server()
-try:
-    curator = Client()
-    curator.expect(f"REVISE {TOKEN}", "OK revising edition 1 as ann")
-    for i in range(500):
-        curator.expect(f"MEASURE y{i} = 2 +- 0.1", "OK drafted")
+with Server():
+    curator = start_draft()
+    total = enter_wide_draft(curator, measurements=500, dependents=400)
 
     # Each dependent will have a long fraction for each of the measurements.
-    curator.expect("DEFINE total = y0", "OK drafted")
-    for i in range(1, 401):
-        curator.expect(f"DEFINE x{i} = {i} * total", "OK drafted")
-    total = "+".join(f"y{i}" for i in range(500))
-    curator.expect(f"DEFINE total = ({total}) * pi^9", "OK drafted")
+    curator.enter(f"DEFINE hub = ({total}) * pi^9")
 
     assert len(curator.ask("PREVIEW")) == 901
     curator.expect(
@@ -23,8 +16,6 @@ try:
     )
     assert len(Client().ask("EDITIONS")) == 1
 
-    curator.expect("DEFINE total = y0 + y1", "OK drafted")
+    curator.enter("DEFINE hub = y0 + y1")
     assert len(curator.ask("PREVIEW")) == 901
     curator.expect("PUBLISH Less", "OK published edition 2")
-finally:
-    server.kill()

@@ -3,7 +3,7 @@
 import time
 from concurrent.futures import ThreadPoolExecutor
 
-from console import TOKEN, Client, start_server, warning_of
+from console import TOO_COSTLY, Client, Server, start_draft, warning_of
 
 
 def try_the_longest_lines():
@@ -24,11 +24,10 @@ def try_the_longest_lines():
 
 def try_a_costly_formula():
     """It's stopped, and meanwhile other callers are answered."""
-    costly, other = Client(), Client()
-    costly.expect(f"REVISE {TOKEN}", "OK revising edition 1 as ann")
+    costly, other = start_draft(), Client()
     for i in range(800):
-        costly.expect(f"MEASURE y{i} = 0.001{i}37 +- 1e-9", "OK drafted")
-    costly.expect("DEFINE total = " + "+".join(f"y{i}" for i in range(800)), "OK drafted")
+        costly.enter(f"MEASURE y{i} = 0.001{i}37 +- 1e-9")
+    costly.enter("DEFINE total = " + "+".join(f"y{i}" for i in range(800)))
     assert len(costly.ask("SOURCES total")) == 800
 
     costly.send("GET " + "+".join(["(sqrt(total)^9)^99"] * 200))
@@ -37,18 +36,17 @@ def try_a_costly_formula():
     other.expect("GET c", "OK 299792458 +- 0 [m s^-1]")
     assert time.monotonic() - began < 3, "a lookup waited for someone else's formula"
     reply = costly.receive()
-    assert reply == "ERR limit that takes too much time or memory to work out", reply
+    assert reply == TOO_COSTLY, reply
     costly.expect("GET 1 + 1", "OK 2 +- 0 [1]")
 
 
 def publish_the_largest_edition():
     """Fills an edition with one long chain, and then moves all of it."""
-    curator = Client()
-    curator.expect(f"REVISE {TOKEN}", "OK revising edition 1 as ann")
+    curator = start_draft()
     links = 2000 - len(curator.ask("LIST")) - 1
-    curator.expect("MEASURE x0 = 1 +- 0.5 [kg]", "OK drafted")
+    curator.enter("MEASURE x0 = 1 +- 0.5 [kg]")
     for i in range(1, links + 1):
-        curator.expect(f"DEFINE x{i} = x{i - 1} + m_p", "OK drafted")
+        curator.enter(f"DEFINE x{i} = x{i - 1} + m_p")
     curator.expect("DEFINE more = 1", "ERR limit an edition may have 2000 constants")
     assert curator.ask(f"DEFINE x0 = x{links}").count("->") == links + 1
     assert len(curator.ask("PREVIEW")) == links + 1
@@ -56,8 +54,8 @@ def publish_the_largest_edition():
     curator.expect("PUBLISH A long chain", "OK published edition 2")
 
     readers = [Client() for _ in range(200)]
-    curator.expect(f"REVISE {TOKEN}", "OK revising edition 2 as ann")
-    curator.expect("MEASURE x0 = 2 +- 0.25 [kg]", "OK drafted")
+    curator.revise(edition=2)
+    curator.enter("MEASURE x0 = 2 +- 0.25 [kg]")
     large = curator.ask("PREVIEW OVER 1." + "9" * 4081)
     assert len(curator.ask("PREVIEW OVER 2")) == 1
     preview = curator.ask("PREVIEW")
@@ -76,18 +74,13 @@ def publish_the_largest_edition():
     return curator.ask("LIST")
 
 
-server = start_server()
-try:
+with Server() as server:
     try_the_longest_lines()
     try_a_costly_formula()
     listing = publish_the_largest_edition()
 
-    server.kill()
-    server.wait()
-    server = start_server()
+    server.kill_and_restart()
     assert len(listing) == 2000 and Client().ask("LIST") == listing, "a kill changed the edition"
 
-    server.terminate()
-    assert server.wait(20) == 0, "the server didn't stop cleanly"
-finally:
-    server.kill()
+    server.process.terminate()
+    assert server.process.wait(20) == 0, "the server didn't stop cleanly"

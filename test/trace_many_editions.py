@@ -2,10 +2,9 @@
 """Traces a number through 1,000 editions of 30 constants, in each of which it's different."""
 import time
 
-from console import TOKEN, Client, start_server
+from console import TOO_COSTLY, Client, Server
 
 EDITIONS = 1000
-TOO_COSTLY = "ERR limit that takes too much time or memory to work out"
 
 
 def publish_editions():
@@ -13,10 +12,10 @@ def publish_editions():
     curator = Client()
     replies = [curator.ask("GET m_p")]
     for number in range(2, EDITIONS + 1):
-        curator.expect(f"REVISE {TOKEN}", f"OK revising edition {number - 1} as ann")
+        curator.revise(number - 1)
         if number == 2:
-            curator.expect("DEFINE heavy = m_n / m_p + m_e / m_P", "OK drafted")
-        curator.expect(f"MEASURE Ar_p = 1.{number:04} +- 1e-9", "OK drafted")
+            curator.enter("DEFINE heavy = m_n / m_p + m_e / m_P")
+        curator.enter(f"MEASURE Ar_p = 1.{number:04} +- 1e-9")
         curator.ask("PREVIEW")
         curator.expect("PUBLISH Next", f"OK published edition {number}")
         replies.append(curator.ask("GET m_p"))
@@ -53,9 +52,6 @@ def trace_a_costly_formula():
         client.expect("GET 1 + 1", "OK 2 +- 0 [1]")
 
 
-server = start_server()
-try:
+with Server():
     trace(publish_editions())
     trace_a_costly_formula()
-finally:
-    server.kill()
