@@ -6,6 +6,8 @@ import ./formula { Scope }
 import ./quantity { Quantity }
 import ./refusal { Refusal }
 
+part old_editions
+
 const max_constants = 2_000
 
 pub data Constant {
@@ -266,43 +268,6 @@ fn Catalog.path_back(self, name: Str, input: Str, affected: Affected) -> List<Te
   }
 
   path
-}
-
-// ## Editions that were saved before quantities were marked as rounded
-
-// Returns the catalog with its rounded constants marked.
-pub fn Catalog.with_marks(self) -> Catalog {
-  // Each constant keeps the value and the uncertainty that it was published with.
-  claim every name: Text {
-    (was, now) = (@quantity_of(name), result.quantity_of(name))
-    was?.value == now?.value and was?.dimension == now?.dimension and was?.sources == now?.sources
-  }
-
-  var marked = Catalog {}
-  for name, saved in @constants {
-    // The server never saved a definition that can't be read or worked out. But the saved type
-    // allows one, and it mustn't cost an edition, so that constant would just go unmarked.
-    constant = marked.mark(name, saved) else saved
-    marked.append(name, constant.definition, constant.quantity)
-  }
-
-  marked
-}
-
-// Marks a constant whose inputs are marked already.
-fn Catalog.mark(self, name: Str, saved: Constant) -> Constant? {
-  // Only its text shows whether a number in a definition was shortened.
-  definition = try saved.definition.read_again(name)
-  is_rounded = {
-    match definition.origin {
-      :measured(_, _, _) => @work_out(name, definition).is_rounded
-      :derived(formula) => formula.is_rounded(self)
-    }
-  } catch _ {
-    return none
-  }
-
-  Constant { ..saved, definition, quantity: saved.quantity.with_mark(is_rounded) }
 }
 
 // ## No quantity is out of date

@@ -33,78 +33,67 @@ pub fn Definition.as_command(self, name: Str) -> Text {
   "{verb} {name} = {@written}"
 }
 
-// Reads a published definition's text again. Returns none if it's refused, or names other
-// constants.
-pub fn Definition.read_again(self, name: Str) -> Definition? {
-  claim if result is some(again) { again.inputs() == @inputs() }
-
-  text = "{name} = {@written}"
-  (_, again) = {
-    if @origin is :derived(_) {
-      read_derived(text, is_published: true)
-    } else {
-      read_measured(text, is_published: true)
-    }
-  } catch _ {
-    return none
-  }
-
-  if again.inputs() == @inputs() { again } else { none }
-}
-
 // Reads "name = value +- uncertainty [units] # note", where the units and the note are optional.
-pub fn read_measured(text: Str, is_published: Bool = false) -> (Text, Definition) {
-  read_with(text, is_published, (input, reading) => {
-    is_negative = input.eat_token("-")
-    size = read_number(edit input, edit reading)
-    skip_symbol(edit input, "+-")
-    uncertainty = read_number(edit input, edit reading)
-    has_units = input.skip_to_token() == '['
-    unit = if has_units {
-      units.read(edit input, edit reading)
-    } else {
-      Quantity.exact(Ratio.whole(1))
-    }
-
-    :measured(if is_negative { size.negated() } else { size }, uncertainty, unit)
-  })
+pub fn read_measured(edit input: Scanner, edit reading: Reading) -> (Text, Definition) {
+  read_with(edit input, edit reading, read_measurement)
 }
 
 // Reads "name = formula # note", where the note is optional.
-pub fn read_derived(text: Str, is_published: Bool = false) -> (Text, Definition) {
-  read_with(
-    text,
-    is_published,
-    (input, reading) => :derived(formula.read(edit input, edit reading)),
-  )
+pub fn read_derived(edit input: Scanner, edit reading: Reading) -> (Text, Definition) {
+  read_with(edit input, edit reading, read_formula)
 }
 
 fn read_with<E>(
-  text: Str,
-  is_published: Bool,
+  edit input: Scanner,
+  edit reading: Reading,
   read_origin: fn(edit Scanner, edit Reading) -> Origin fails E,
 ) -> (Text, Definition) {
-  notation.read_text(text, is_published: is_published, read: (input, reading) => {
-    name = formula.read_name(edit input)
-    skip_symbol(edit input, "=")
-    written: Text = input.rest.trim()
-    origin = read_origin(edit input, edit reading)
-    if input.skip_to_token() is some(next) and next != '#' {
-      fail expected(input, "# or the end of the line")
-    }
+  name = formula.read_name(edit input)
+  skip_symbol(edit input, "=")
+  written: Text = input.rest.trim()
+  origin = read_origin(edit input, edit reading)
+  if input.skip_to_token() is some(next) and next != '#' {
+    fail expected(input, "# or the end of the line")
+  }
 
-    (name, Definition { origin, written })
-  })
+  (name, Definition { origin, written })
+}
+
+fn read_measurement(edit input: Scanner, edit reading: Reading) -> Origin {
+  is_negative = input.eat_token("-")
+  size = read_number(edit input, edit reading)
+  skip_symbol(edit input, "+-")
+  uncertainty = read_number(edit input, edit reading)
+  has_units = input.skip_to_token() == '['
+  unit = if has_units {
+    units.read(edit input, edit reading)
+  } else {
+    Quantity.exact(Ratio.whole(1))
+  }
+
+  :measured(if is_negative { size.negated() } else { size }, uncertainty, unit)
+}
+
+fn read_formula(edit input: Scanner, edit reading: Reading) -> Origin {
+  :derived(formula.read(edit input, edit reading))
 }
 
 test "a definition is shown as it was entered" {
-  (name, entered) = read_measured("g_e =  -2.002 +- 1e-3 # the electron's g-factor ")
+  (name, entered) =
+    notation.read_text("g_e =  -2.002 +- 1e-3 # the electron's g-factor ", read_measured)
   expect entered.as_command(name) == "MEASURE g_e = -2.002 +- 1e-3 # the electron's g-factor"
   expect entered.origin is :measured(value, _, _) and value.is_negative()
 }
 
-expect read_derived("E = m * c^2").1.inputs() == ["m", "c"]
-expect read_derived("pi = 3") fails :syntax("pi can't be the name of a constant")
-expect read_derived("x = 1 2") fails :syntax("expected # or the end of the line at \"2\"")
-expect read_measured("x = 1 [m]") fails :syntax("expected +- at \"[m]\"")
-expect read_measured("x = 1 +- -1") fails :syntax("expected a number at \"-1\"")
+expect notation.read_text("E = m * c^2", read_derived).1.inputs() == ["m", "c"]
+
+expect notation.read_text("pi = 3", read_derived) fails :syntax(
+  "pi can't be the name of a constant"
+)
+
+expect notation.read_text("x = 1 2", read_derived) fails :syntax(
+  "expected # or the end of the line at \"2\""
+)
+
+expect notation.read_text("x = 1 [m]", read_measured) fails :syntax("expected +- at \"[m]\"")
+expect notation.read_text("x = 1 +- -1", read_measured) fails :syntax("expected a number at \"-1\"")

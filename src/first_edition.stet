@@ -2,6 +2,7 @@
 // 2022, and values derived from those.
 import ./catalog { Catalog }
 import ./definition
+import ./notation
 
 pub const title = "SI and CODATA 2022"
 
@@ -13,8 +14,8 @@ pub fn build() -> Catalog {
   var built = Catalog.new()
   for line in commands.lines() {
     (name, entered) = match line.cut(' ') {
-      ("MEASURE", some(rest)) => definition.read_measured(rest)
-      ("DEFINE", some(rest)) => definition.read_derived(rest)
+      ("MEASURE", some(rest)) => notation.read_text(rest, definition.read_measured)
+      ("DEFINE", some(rest)) => notation.read_text(rest, definition.read_derived)
       ("", none) => continue
       else => panic("first_edition.txt has a line that isn't a definition")
     }

@@ -141,19 +141,7 @@ fn Step.takes_root_of_zero(self, stack: [Quantity]) -> Bool {
   self is :sqrt and stack.last() is some(under) and under.value.is_zero()
 }
 
-// This stops at the first rounded step. That's quicker than `evaluate`, and it works for an old
-// definition that divides by rounding which is now called zero, or has a root that's now refused.
-pub fn Formula.is_rounded<S: Scope>(self, scope: S) -> Bool {
-  var stack = List<Quantity>()
-  for step in @steps {
-    step.apply(edit stack, scope)
-    if stack[stack.size - 1].is_rounded { return true }
-  }
-
-  false
-}
-
-fn Step.apply<S: Scope>(self, edit stack: List<Quantity>, scope: S) {
+pub fn Step.apply<S: Scope>(self, edit stack: List<Quantity>, scope: S) {
   claim if succeeds {
     take_step(old stack, self, scope) returns next and identical(next, stack)
   }

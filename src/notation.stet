@@ -14,25 +14,28 @@ const max_written_exponent = 9_999
 // One reading of a text. A fault in how the text is written comes first, wherever it is. So a
 // reader holds any other, such as a number that's out of range, and goes on with some value in its
 // place.
-pub type Reading {
-  pub readonly is_published: Bool,  // The text is an edition's, and means what it did then.
-  held: Refusal? = none,
-}
+pub type Reading { held: List<Refusal> = [] }
 
-pub fn Reading.hold(edit self, fault: Refusal) {
-  if @held is none { @held = fault }
-}
+pub fn Reading.hold(edit self, fault: Refusal) { @held.push(fault) }
 
-// This is the only way to start a reading, so no value gets out of one that has held a fault.
+// Fails with the first fault that was held, if the text is well written.
 pub fn read_text<T, E>(
   text: Str,
   read: fn(edit Scanner, edit Reading) -> T fails E | Refusal,
-  is_published: Bool = false,
 ) -> T {
-  var input = scan.new(text), reading = Reading { is_published }
-  found = read(edit input, edit reading)
-  if reading.held is some(fault) { fail fault }
+  (found, faults) = read_with_faults(text, read)
+  if faults.first() is some(fault) { fail fault }
   found
+}
+
+// This is the only way to start a reading, so no value gets out of one without its faults.
+pub fn read_with_faults<T, E>(
+  text: Str,
+  read: fn(edit Scanner, edit Reading) -> T fails E | Refusal,
+) -> (T, List<Refusal>) {
+  var input = scan.new(text), reading = Reading {}
+  found = read(edit input, edit reading)
+  (found, reading.held)
 }
 
 // Returns a failure that says what should have come next.

@@ -86,8 +86,8 @@ pub fn parse(line: [u8]) -> Request {
     :history => :history(read_text(rest, read_question))
     :compare => parse_compare(rest) else fail misuse(command)
     :revise => :revise(rest)
-    :measure => entering(definition.read_measured(rest))
-    :define => entering(definition.read_derived(rest))
+    :measure => entering(read_text(rest, definition.read_measured))
+    :define => entering(read_text(rest, definition.read_derived))
     :remove => :change(:remove(parse_name(rest)))
     :preview => parse_preview(rest) else fail misuse(command)
     :publish => :publish(rest)

@@ -57,7 +57,8 @@ pub fn Quantity.has_same_figures(self, other: Quantity) -> Bool {
   @value == other.value and @dimension == other.dimension and @sources == other.sources
 }
 
-// This is for a quantity that was saved before it had a mark of its own.
+// Only old_editions.stet needs this. It's here because no other module can write a quantity's
+// fields.
 pub fn Quantity.with_mark(self, is_rounded: Bool) -> Quantity { Quantity { ..self, is_rounded } }
 
 // ## Arithmetic

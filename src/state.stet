@@ -7,8 +7,9 @@ import ./refusal { Refusal }
 // Every session that uses an edition shares its catalog.
 pub data Edition { title: Text, curator: Text, published: Moment, catalog: Frozen<Catalog> }
 
-// An edition from before quantities were marked as rounded gets its marks as it's read. This isn't
-// an `upgrade`, since that may not call code that could panic, as the arithmetic does.
+// An edition from before quantities were marked as rounded gets its marks as it's read, from
+// old_editions.stet. This isn't an `upgrade`, since that may not call code that could panic, as the
+// arithmetic does.
 //
 // So `stet accept` asks you to vouch for any change to the parser, the arithmetic or Refusal.
 // The scripts test/open_*.py show whether old editions still read as they did.

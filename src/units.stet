@@ -130,12 +130,12 @@ fn read_product(edit input: Scanner, edit reading: Reading, units: Units) -> Qua
   var product = read_factor(edit input, edit reading, units)
   while input.eat_token("*") or (input.skip_to_token() is some(next) and starts_factor(next)) {
     factor = read_factor(edit input, edit reading, units)
-    product = product.times(factor) catch fault { stand_in(edit reading, fault) }
+    product = product.times(factor) catch fault { placeholder_after(edit reading, fault) }
   }
 
   while input.eat_token("/") {
     divisor = read_factor(edit input, edit reading, units)
-    product = product.over(divisor) catch fault { stand_in(edit reading, fault) }
+    product = product.over(divisor) catch fault { placeholder_after(edit reading, fault) }
   }
 
   product
@@ -152,20 +152,22 @@ fn read_factor(edit input: Scanner, edit reading: Reading, units: Units) -> Quan
     match input.eat_word(notation.name_characters) {
       "" => fail expected(input, "a unit")
       "1" => Quantity.exact(Ratio.whole(1))
-
-      // By its prefix this is a hectobar, which nobody means.
-      "hbar" if not reading.is_published => stand_in(edit reading, :hbar_as_unit)
-      symbol => look_up(symbol, units) catch fault { stand_in(edit reading, fault) }
+      symbol => {
+        // By its prefix this is a hectobar, which nobody means. It's still read as one, since
+        // old_editions.stet overlooks this fault.
+        if symbol == "hbar" { reading.hold(:hbar_as_unit) }
+        look_up(symbol, units) catch fault { placeholder_after(edit reading, fault) }
+      }
     }
   }
 
   if not input.eat_token("^") { return base }
   exponent = read_power(edit input, edit reading)
-  base.power(exponent) catch fault { stand_in(edit reading, fault) }
+  base.power(exponent) catch fault { placeholder_after(edit reading, fault) }
 }
 
 // Holds a fault, and returns a unit to go on with.
-fn stand_in(edit reading: Reading, fault: Refusal) -> Quantity {
+fn placeholder_after(edit reading: Reading, fault: Refusal) -> Quantity {
   reading.hold(fault)
   Quantity.exact(Ratio.whole(1))
 }
