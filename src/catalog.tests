@@ -144,8 +144,8 @@ table Shape  | pattern: Str {
   converted  | "-X * 3 [ft] / Y"
 }
 
-type Reading = Int where -1 <= it <= 3
-type Entry = plain(Reading) | length(Reading) | derived(Shape, Name, Name)
+type SmallValue = Int where -1 <= it <= 3
+type Entry = plain(SmallValue) | length(SmallValue) | derived(Shape, Name, Name)
 type Edits = List<(Name, Entry)> where it.size <= 30
 
 fn Entry.written(self, spell: fn(Name) -> Text) -> Text {

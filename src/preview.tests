@@ -121,18 +121,18 @@ fn is_left_out_by_hand(line: Str, sigmas: F64) -> Bool {
 }
 
 type Spread = Int where 0 <= it <= 9
-data Reading { value: i8, spread: Spread, is_time: Bool }
+data Sample { value: i8, spread: Spread, is_time: Bool }
 
-fn Reading.entered(self) -> Text {
+fn Sample.entered(self) -> Text {
   units = if @is_time { "[s]" } else { "[m]" }
   if @spread == 0 { return "DEFINE x = {@value} {units}" }
   "MEASURE x = {@value} +- {@spread} {units} # (same value)"
 }
 
 // Returns a catalog in which each of the other constants follows x in its own way.
-fn around(reading: Reading, extra: Str) -> Catalog {
+fn around(sample: Sample, extra: Str) -> Catalog {
   Catalog.new().after([
-    reading.entered(),
+    sample.entered(),
     "MEASURE other = 3 +- 0.7",
     "DEFINE sigma = -x",
     "DEFINE product = x * other",
@@ -142,7 +142,7 @@ fn around(reading: Reading, extra: Str) -> Catalog {
   ])
 }
 
-test "the large moves are those that a reader would pick out" (was: Reading, now: Reading, n: u8) {
+test "the large moves are those that a reader would pick out" (was: Sample, now: Sample, n: u8) {
   (before, after) = (around(was, "first"), around(now, each("first", "second")))
   all = describe(before, after, :cgs)
 

@@ -261,11 +261,11 @@ test "callers who ask while an edition is published see all of it or none, and n
 // ## Against using each edition
 
 type Amount = Int where 1 <= it <= 3
-type Reading = absent | length(Amount) | time(Amount)
-type Readings = List<Reading> where it.size <= 6
+type Version = absent | length(Amount) | time(Amount)
+type Versions = List<Version> where it.size <= 6
 
-// Returns the changes that turn a draft into the edition with this reading and this number.
-fn changes_between(was: Reading, now: Reading, number: Int) -> List<Text> {
+// Returns the changes that turn a draft into the edition with this version of x and this number.
+fn changes_between(was: Version, now: Version, number: Int) -> List<Text> {
   var changes: List<Text> = if was is :absent { [] } else { ["REMOVE y", "REMOVE x"] }
   match now {
     :absent => {}
@@ -277,11 +277,11 @@ fn changes_between(was: Reading, now: Reading, number: Int) -> List<Text> {
   changes + ["DEFINE number = {number}"]
 }
 
-// Publishes an edition for each reading, from edition 2 on, and then runs the scenario.
-fn with_readings(readings: [Reading], scenario: fn()) {
+// Publishes an edition for each version of x, from edition 2 on, and then runs the scenario.
+fn with_versions(versions: [Version], scenario: fn()) {
   with_server(() => {
-    for at, reading in readings {
-      _ = publish(changes_between(readings.get(at - 1) else :absent, reading, at + 2))
+    for at, version in versions {
+      _ = publish(changes_between(versions.get(at - 1) else :absent, version, at + 2))
     }
 
     scenario()
@@ -300,8 +300,8 @@ fn reply_in_each(count: Size, system: Str, request: Str) -> List<Text> {
   List.filled_by(count, at => send("by hand", "USE {at + 1} {system}\n{request}").lines()[1])
 }
 
-test "HISTORY says what GET does in each edition" (readings: Readings) {
-  with_readings(readings, () => {
+test "HISTORY says what GET does in each edition" (versions: Versions) {
+  with_versions(versions, () => {
     _ = send("reader", "USE 1 CGS")
     for asked in ["y", "1 / (x - 2 [m])", "x IN y"] {
       var replies = List<Text>()
@@ -314,30 +314,30 @@ test "HISTORY says what GET does in each edition" (readings: Readings) {
         }
       }
 
-      expect replies == reply_in_each(readings.size + 1, "CGS", "GET {asked}")
+      expect replies == reply_in_each(versions.size + 1, "CGS", "GET {asked}")
     }
   })
 }
 
-test "CHECK lists the editions in which it would say that the number matches" (readings: Readings) {
-  with_readings(readings + [:length(1)], () => {
+test "CHECK lists the editions in which it would say that the number matches" (versions: Versions) {
+  with_versions(versions + [:length(1)], () => {
     _ = send("reader", "USE latest CGS")
     for asked in ["y = 4e2", "1 [m^2] / (x - 2 [m]) = 100"] {
       listed = check(asked).cut_text("; editions ").1 else panic("it was refused")
       found = if listed == "none" { [] } else { listed.split(',').list().flat_map(spelled_out) }
 
-      verdicts = reply_in_each(readings.size + 2, "SI", "CHECK {asked} [cm]")
+      verdicts = reply_in_each(versions.size + 2, "SI", "CHECK {asked} [cm]")
       numbers = List.filled_by(verdicts.size, at => at + 1)
       expect found == numbers.filter(number => verdicts[number - 1].starts_with("OK matches "))
     }
   })
 }
 
-test "COMPARE says what PREVIEW does of a draft that goes back to an edition" (readings: Readings) {
-  with_readings(readings, () => {
-    for at, reading in readings {
-      changes = changes_between(readings[readings.size - 1], reading, at + 2)
-      start_draft("bo", changes, edition: readings.size + 1, system: "FPS")
+test "COMPARE says what PREVIEW does of a draft that goes back to an edition" (versions: Versions) {
+  with_versions(versions, () => {
+    for at, version in versions {
+      changes = changes_between(versions[versions.size - 1], version, at + 2)
+      start_draft("bo", changes, edition: versions.size + 1, system: "FPS")
       expect send("bo", "COMPARE latest {at + 2}") == send("bo", "PREVIEW")
       expect send("bo", "DISCARD") == "OK discarded"
     }
