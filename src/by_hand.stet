@@ -147,43 +147,43 @@ pub proof fn same_names_same_result<S: Scope>(steps: [Step], one: S, other: S) {
 // For each quantity that some steps leave, says whether what's written for it anywhere multiplies
 // two uncertain zeros, or raises one to a power of 2 or more. Returns none if the steps take the
 // root of such a quantity that comes to zero.
-pub spec fn products_after<S: Scope>(steps: [Step], scope: S) -> [Bool]? {
-  claim if result is some(products) and stack_after(steps, scope) returns stack {
-    products.size == stack.size
+pub spec fn multiplied_zeros_after<S: Scope>(steps: [Step], scope: S) -> [Bool]? {
+  claim if result is some(has_zeros) and stack_after(steps, scope) returns stack {
+    has_zeros.size == stack.size
   }
 
   step = steps.last() else return some([])
   earlier = steps[..steps.size - 1]
   if stack_after(earlier, scope) returns stack {
-    step_products(try products_after(earlier, scope), step, stack)
+    step_multiplied_zeros(try multiplied_zeros_after(earlier, scope), step, stack)
   } else {
     none
   }
 }
 
-pub spec fn step_products(products: [Bool], step: Step, stack: [Quantity]) -> [Bool]? {
+pub spec fn step_multiplied_zeros(has_zeros: [Bool], step: Step, stack: [Quantity]) -> [Bool]? {
   opaque
 
   claim if result is some(next) {
-    products.size == stack.size and next.size == stack.size - operand_count(step) + 1
+    has_zeros.size == stack.size and next.size == stack.size - operand_count(step) + 1
   }
 
   kept = stack.size - operand_count(step)
-  if kept < 0 or products.size != stack.size { return none }
-  products[..kept] + [
+  if kept < 0 or has_zeros.size != stack.size { return none }
+  has_zeros[..kept] + [
     match step {
       :literal(_) | :constant(_) => false
-      :binary(operator) => products[kept]
-        or products[kept + 1]
+      :binary(operator) => has_zeros[kept]
+        or has_zeros[kept + 1]
         or (operator is :times
           and stack[kept].is_uncertain_zero()
           and stack[kept + 1].is_uncertain_zero())
-      :negate => products[kept]
-      :power(exponent) => products[kept] or (exponent >= 2 and stack[kept].is_uncertain_zero())
-      :sqrt => if products[kept] and stack[kept].value.is_zero() {
+      :negate => has_zeros[kept]
+      :power(exponent) => has_zeros[kept] or (exponent >= 2 and stack[kept].is_uncertain_zero())
+      :sqrt => if has_zeros[kept] and stack[kept].value.is_zero() {
         return none
       } else {
-        products[kept]
+        has_zeros[kept]
       }
     },
   ]
@@ -193,7 +193,9 @@ pub spec fn step_products(products: [Bool], step: Step, stack: [Quantity]) -> [B
 pub proof fn refused_roots_stay<S: Scope>(steps: [Step], done: Int, scope: S) {
   require 0 <= done <= steps.size
 
-  claim if products_after(steps[..done], scope) is none { products_after(steps, scope) is none }
+  claim if multiplied_zeros_after(steps[..done], scope) is none {
+    multiplied_zeros_after(steps, scope) is none
+  }
 
   if done < steps.size { refused_roots_stay(steps[..steps.size - 1], done, scope) }
 }
@@ -206,7 +208,7 @@ pub spec fn is_minus_itself<S: Scope>(steps: [Step], scope: S) -> Bool {
   identical(steps, half + half + [:binary(:minus)])
     and stack_after(half, scope) returns stack
     and stack.size == 1
-    and products_after(half, scope) is not none
+    and multiplied_zeros_after(half, scope) is not none
 }
 
 pub proof fn ends_on_equal_operands<S: Scope>(steps: [Step], scope: S) {
@@ -215,12 +217,12 @@ pub proof fn ends_on_equal_operands<S: Scope>(steps: [Step], scope: S) {
       and stack_after(steps[..steps.size - 1], scope) returns stack
       and stack.size == 2
       and identical(stack[0], stack[1])
-      and products_after(steps, scope) is not none
+      and multiplied_zeros_after(steps, scope) is not none
   }
 
   half = steps[..steps.size / 2]
   steps_stack_up(half, half, scope)
-  products_stack_up(half, half, scope)
+  multiplied_zeros_stack_up(half, half, scope)
 }
 
 // Steps that have a value by themselves put it on top of whatever came before them.
@@ -232,15 +234,15 @@ proof fn steps_stack_up<S: Scope>(first: [Step], second: [Step], scope: S) {
   if second.size > 0 { steps_stack_up(first, second[..second.size - 1], scope) }
 }
 
-proof fn products_stack_up<S: Scope>(first: [Step], second: [Step], scope: S) {
+proof fn multiplied_zeros_stack_up<S: Scope>(first: [Step], second: [Step], scope: S) {
   claim if stack_after(first, scope) returns _
-      and products_after(first, scope) is some(below)
-      and products_after(second, scope) is some(above) {
-    products_after(first + second, scope) == below + above
+      and multiplied_zeros_after(first, scope) is some(below)
+      and multiplied_zeros_after(second, scope) is some(above) {
+    multiplied_zeros_after(first + second, scope) == below + above
   }
 
   if second.size > 0 {
     steps_stack_up(first, second[..second.size - 1], scope)
-    products_stack_up(first, second[..second.size - 1], scope)
+    multiplied_zeros_stack_up(first, second[..second.size - 1], scope)
   }
 }

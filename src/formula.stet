@@ -1,11 +1,13 @@
 // Formulas, and how they're worked out. formula_reader.stet reads them from text.
 import server/store
 import ./by_hand {
-  is_minus_itself, powers_after, powers_in, products_after, stack_after, step_powers, take_step,
+  is_minus_itself, multiplied_zeros_after, powers_after, powers_in, stack_after, step_powers,
+  take_step,
 }
 import ./dimension { Exponent }
 import ./quantity { Quantity }
 import ./refusal { Refusal }
+import ./roots { RootCheck }
 
 part formula_reader
 
@@ -50,11 +52,11 @@ pub fn Formula.evaluate<S: Scope>(self, scope: S) -> Quantity {
   }
 
   claim if fails {
-    stack_after(@steps, scope) fails _ or products_after(@steps, scope) is none
+    stack_after(@steps, scope) fails _ or multiplied_zeros_after(@steps, scope) is none
   }
 
   // It never takes the root of a zero in which uncertain zeros are multiplied.
-  claim if succeeds { products_after(@steps, scope) is not none }
+  claim if succeeds { multiplied_zeros_after(@steps, scope) is not none }
 
   // A catalog relies on these two, to keep its constants in order and to report only real cycles.
   claim if succeeds {
@@ -80,22 +82,16 @@ pub fn Formula.evaluate<S: Scope>(self, scope: S) -> Quantity {
   claim if is_minus_itself(@steps, scope) { succeeds and result.is_exactly_zero() }
 
   proof by_hand.ends_on_equal_operands(@steps, scope)
-  var stack = List<Quantity>()
-
-  // How far up the stack the last quantity is that has a product of uncertain zeros written in it.
-  // To first order that product is exact, but its root wouldn't be.
-  var product_height = 0
+  var stack = List<Quantity>(), root_check = RootCheck.new()
   for done, step in @steps {
     invariant stack_after(@steps[..done], scope) returns expected and identical(expected, stack)
     invariant every base in 0..7 {
       powers_after(@steps[..done], base, scope) == powers_in(stack, base)
     }
 
-    invariant products_after(@steps[..done], scope) is some(products)
-      and products.size == stack.size
-      and 0 <= product_height <= stack.size
-      and (product_height == 0 or products[product_height - 1])
-      and every at in product_height..products.size { not products[at] }
+    invariant multiplied_zeros_after(@steps[..done], scope) is some(has_zeros)
+      and has_zeros.size == stack.size
+      and root_check.agrees_with(has_zeros)
 
     invariant if done == @steps.size and is_minus_itself(@steps, scope) {
       stack.last() is some(top) and top.is_exactly_zero()
@@ -114,26 +110,10 @@ pub fn Formula.evaluate<S: Scope>(self, scope: S) -> Quantity {
     }
 
     proof by_hand.refused_roots_stay(@steps, done + 1, scope)
-    is_product = step.multiplies_uncertain_zeros(stack)
-    hides_uncertainty = step.takes_root_of_zero(stack) and product_height == stack.size
-    step.apply(edit stack, scope)
-    if hides_uncertainty { fail Refusal.root_of_uncertain_zero }
-    product_height = if is_product { stack.size } else { min(product_height, stack.size) }
+    root_check.apply(step, edit stack, scope)
   }
 
   pop(edit stack)
-}
-
-fn Step.multiplies_uncertain_zeros(self, stack: [Quantity]) -> Bool {
-  match self {
-    :binary(:times) => stack.last_items(2).all(factor => factor.is_uncertain_zero())
-    :power(exponent) => exponent >= 2 and stack.last() is some(base) and base.is_uncertain_zero()
-    :literal(_) | :constant(_) | :binary(_) | :negate | :sqrt => false
-  }
-}
-
-fn Step.takes_root_of_zero(self, stack: [Quantity]) -> Bool {
-  self is :sqrt and stack.last() is some(under) and under.value.is_zero()
 }
 
 pub fn Step.apply<S: Scope>(self, edit stack: List<Quantity>, scope: S) {
