@@ -1,13 +1,10 @@
 // Compares a draft with the edition that it revises, or one edition with another.
 import ./catalog { Catalog, Constant }
-import ./notation
+import ./moves
 import ./quantity { Quantity }
 import ./ratio { Ratio }
 import ./reply
 import ./units { System }
-
-// How many digits a line gives of how far a value moved.
-const figure_digits = 3
 
 // A constant differs even if only its wording, or the sources of its uncertainty, have changed.
 fn differs(before: Catalog, after: Catalog, name: Str) -> Bool {
@@ -88,8 +85,8 @@ fn is_small_move(before: Catalog, after: Catalog, name: Str, sigmas: Ratio) -> B
   if shift.is_zero() { return true }
 
   // It's the figure as it's written that counts, so 4.544 sigma isn't over 4.54.
-  figure = size_in(shift, was.quantity.uncertainty()) else return false
-  figure.rounded(figure_digits).to_ratio().is_at_most(sigmas)
+  figure = moves.sigma_figure(was.quantity, shift) else return false
+  figure.is_at_most(sigmas)
 }
 
 fn describe_one(before: Catalog, after: Catalog, name: Str, system: System) -> Text {
@@ -115,24 +112,8 @@ fn describe_shift(was: Quantity, now: Quantity) -> Text {
   claim if was.dimension != now.dimension { result == "new dimension" }
 
   if was.dimension != now.dimension { return "new dimension" }
-  describe_move(was, now.value.minus(was.value))
+  moves.describe(was, now.value.minus(was.value))
 }
-
-// Says how far a value moved, as a fraction of its old size and in its old standard uncertainties.
-pub fn describe_move(was: Quantity, shift: Ratio) -> Text {
-  if shift.is_zero() { return "same value" }
-
-  var parts: List<Text> = [if shift.is_negative() { "down" } else { "up" }]
-  for (yardstick, label) in [(was.value, "relative"), (was.uncertainty(), "sigma")] {
-    figure = size_in(shift, yardstick) else continue
-    parts.push("{notation.format(figure, figure_digits)} {label}")
-  }
-
-  parts.join(", ")
-}
-
-// Returns how many yardsticks long a shift is, up or down, or none for a yardstick of 0.
-fn size_in(shift: Ratio, yardstick: Ratio) -> Ratio? { shift.times(try yardstick.inverse()).abs() }
 
 // ## Every value that moves is shown
 

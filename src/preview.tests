@@ -1,4 +1,5 @@
 import ./protocol
+import ./notation
 
 fn Catalog.after(self, lines: [Str]) -> Catalog {
   var changed = copy self

@@ -2,7 +2,7 @@
 import ./catalog { Catalog }
 import ./formula { Formula }
 import ./matching
-import ./preview
+import ./moves
 import ./protocol { Question }
 import ./quantity { Quantity }
 import ./queries
@@ -83,7 +83,7 @@ pub fn check(
   (quantity, scale) = queries.work_out(own, system, question)
   given = quantity.in_terms_of(scale.unit)
   verdict = if matching.matches(number, given.value) { "matches" } else { "differs" }
-  move = preview.describe_move(given, given.shift_to(Quantity.exact(number.to_ratio())))
+  move = moves.describe(given, given.shift_to(Quantity.exact(number.to_ratio())))
 
   found = editions.map(catalog => matches_in(catalog.value, question.formula, scale.unit, number))
   "{verdict} ({move}); editions {list_editions(found)}"
