@@ -25,41 +25,38 @@ fn changed_names(before: Catalog, after: Catalog) -> List<Text> {
   (before.constants.keys() + added).filter(name => differs(before, after, name))
 }
 
-// Returns a line for each constant that differs, in order of name.
-pub fn describe(before: Catalog, after: Catalog, system: System) -> List<Text> {
-  claim if succeeds { result.size == changed_names(before, after).size }
-  claim if succeeds { shows_every_move(result, before, after, system) }
-
-  changed_names(before, after).sorted().map(name => describe_one(before, after, name, system))
-}
-
-// The lines of a preview, and whether they're all that `describe` gives.
+// Some lines, and whether none was left out.
 pub data Listing { lines: List<Text>, is_whole: Bool }
 
-// Leaves out the `moved` lines of `sigmas` or less, and those that say "same value".
-pub fn describe_over(before: Catalog, after: Catalog, system: System, sigmas: Ratio) -> Listing {
-  // Every line is just as a plain preview gives it.
-  claim if succeeds and describe(before, after, system) returns all {
-    result.lines.size <= all.size and every line in result.lines { all.has(line) }
-  }
-
-  // Only a small move is ever left out.
-  claim if succeeds {
-    shows_every_move_over(result.lines, before, after, system, sigmas)
+// Lists each constant that differs, in order of name. With `over`, it leaves out the `moved` lines
+// of that many sigmas or less, and those that say "same value".
+pub fn describe(before: Catalog, after: Catalog, system: System, over: Ratio? = none) -> Listing {
+  // Without `over`, there's a line for each constant that differs.
+  claim if succeeds and over is none {
+    result.is_whole and result.lines.size == changed_names(before, after).size
   }
 
   // A listing that counts as a review hides nothing, however small.
   claim if succeeds and result.is_whole { shows_every_move(result.lines, before, after, system) }
 
+  // Only a small move is ever left out.
+  claim if succeeds and over is some(sigmas) {
+    shows_every_move_over(result.lines, before, after, system, sigmas)
+  }
+
   changed = changed_names(before, after).sorted()
-  listed = changed.filter(name => not is_small_move(before, after, name, sigmas))
+  listed = changed.filter(
+    name => not (over is some(sigmas) and is_small_move(before, after, name, sigmas))
+  )
   lines = listed.map(name => describe_one(before, after, name, system))
   prove every name: Text {
     is_unmoved(before.quantity_of(name), after.quantity_of(name)) or changed.has(name)
   }
 
-  prove every name in changed {
-    listed.has(name) or may_be_left_out(before, after, name, sigmas)
+  prove if over is some(sigmas) {
+    every name in changed {
+      listed.has(name) or may_be_left_out(before, after, name, sigmas)
+    }
   }
 
   prove if listed.size == changed.size { listed == changed }
@@ -69,7 +66,7 @@ pub fn describe_over(before: Catalog, after: Catalog, system: System, sigmas: Ra
     }
   }
 
-  proof lists_every_move(lines, listed, before, after, system, sigmas)
+  proof lists_every_move(lines, listed, before, after, system, over)
   Listing { lines, is_whole: listed.size == changed.size }
 }
 
@@ -151,6 +148,19 @@ pub spec fn shows_every_move_over(
   }
 }
 
+// With `over`, every line is just as it would be without.
+pub proof fn over_only_leaves_lines_out(
+  before: Catalog,
+  after: Catalog,
+  system: System,
+  sigmas: Ratio,
+) {
+  claim if describe(before, after, system, sigmas) returns picked
+      and describe(before, after, system) returns all {
+    picked.lines.size <= all.lines.size and every line in picked.lines { all.lines.has(line) }
+  }
+}
+
 // A line for each name that's listed is enough, if the list has every constant that it should.
 proof fn lists_every_move(
   lines: [Text],
@@ -158,7 +168,7 @@ proof fn lists_every_move(
   before: Catalog,
   after: Catalog,
   system: System,
-  sigmas: Ratio,
+  over: Ratio?,
 ) {
   require every name in listed {
     any line in lines {
@@ -172,11 +182,12 @@ proof fn lists_every_move(
     shows_every_move(lines, before, after, system)
   }
 
-  claim if (every name: Text {
-    is_unmoved(before.quantity_of(name), after.quantity_of(name))
-      or listed.has(name)
-      or may_be_left_out(before, after, name, sigmas)
-  }) {
+  claim if over is some(sigmas)
+      and (every name: Text {
+        is_unmoved(before.quantity_of(name), after.quantity_of(name))
+          or listed.has(name)
+          or may_be_left_out(before, after, name, sigmas)
+      }) {
     shows_every_move_over(lines, before, after, system, sigmas)
   }
 }

@@ -24,7 +24,7 @@ fn square() -> Catalog {
 }
 
 fn preview_of(lines: [Str], system: System = :si) -> List<Text> {
-  describe(square(), square().after(lines), system)
+  describe(square(), square().after(lines), system).lines
 }
 
 test "everything that moves is listed, but not a value that the change cancels out of" {
@@ -74,7 +74,7 @@ fn number(text: Str) -> Ratio { notation.read_text(text, notation.read_signed).t
 
 // Returns the first two words of each line that's listed.
 fn listed_over(sigmas: Str, lines: [Str], before: Catalog = square()) -> List<Text> {
-  listing = describe_over(before, before.after(lines), :si, number(sigmas))
+  listing = describe(before, before.after(lines), :si, number(sigmas))
   listing.lines.map(line => line.words().list()[..2].join(" "))
 }
 
@@ -90,7 +90,7 @@ test "a move is judged by its figure as it's written, whether it's up or down" {
   )
 
   changes = ["MEASURE x = {each("", "-")}{moved} +- 7"]
-  expect describe(line, line.after(changes), :si)[1].ends_with(", {written} sigma)")
+  expect describe(line, line.after(changes), :si).lines[1].ends_with(", {written} sigma)")
   expect listed_over(written, changes, line) == ["edited x"]
   expect listed_over(just_under, changes, line) == ["edited x", "moved y"]
 }
@@ -145,14 +145,14 @@ fn around(sample: Sample, extra: Str) -> Catalog {
 
 test "the large moves are those that a reader would pick out" (was: Sample, now: Sample, n: u8) {
   (before, after) = (around(was, "first"), around(now, each("first", "second")))
-  all = describe(before, after, :cgs)
+  all = describe(before, after, :cgs).lines
 
   // Each line's own figure is tried too, as that's where the line drops out.
   figures = all.filter_map(line => sigma_figure(line))
   for sigmas in figures + ["0", "{n}e-1"] {
     limit = sigmas.to_float() else panic("that isn't a number")
     lines = all.filter(line => not is_left_out_by_hand(line, limit))
-    expect describe_over(before, after, :cgs, number(sigmas))
+    expect describe(before, after, :cgs, number(sigmas))
       == Listing { lines, is_whole: lines == all }
   }
 }

@@ -1,7 +1,7 @@
 // A curator's draft of the next edition. It lives in their session, and nobody else sees it.
 import ./catalog { Catalog }
 import ./definition { Definition }
-import ./preview { Listing }
+import ./preview
 import ./ratio { Ratio }
 import ./refusal { Refusal }
 import ./state { Edition }
@@ -59,13 +59,7 @@ pub fn Revision.preview(self, system: System, over: Ratio?) -> (List<Text>, Revi
     preview.shows_every_move_over(result.0, @original, @draft, system, sigmas)
   }
 
-  listing = match over {
-    none => Listing {
-      lines: preview.describe(@original.value, @draft.value, system),
-      is_whole: true,
-    }
-    some(sigmas) => preview.describe_over(@original.value, @draft.value, system, sigmas)
-  }
+  listing = preview.describe(@original.value, @draft.value, system, over)
 
   // Nothing is published until its curator has been shown every value that moves.
   if not listing.is_whole { return (listing.lines, self) }

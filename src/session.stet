@@ -288,7 +288,7 @@ fn Session.compare(self, from: Int?, to: Int?) -> List<Text> {
   system = @agreed().system
   saved = database.state()
   (before, after) = (saved.catalog_of(from), saved.catalog_of(to))
-  lines = work.run(() => preview.describe(before.value, after.value, system))
+  lines = work.run(() => preview.describe(before.value, after.value, system).lines)
   prove preview.shows_every_move(lines, before, after, system)
   lines
 }
