@@ -21,8 +21,12 @@ data Options is cli.Cli {
   data: cli.File?,      // the folder that holds the editions (data by default)
 }
 
-// Only the first start and a caller's PUBLISH can save anything.
+// Apart from the first start, nothing is saved outside a caller's connection, whose claims say who
+// may publish.
 claim never uses saved_state.Database.change except [publish_first_edition, talk.handle_connection]
+
+// That lets off all that a connection does. This adds that only its PUBLISH saves, but wouldn't by
+// itself stop other code from calling `Session.publish`.
 claim never uses saved_state.Database.change except [publish_first_edition, Session.publish]
 
 fn publish_first_edition() {

@@ -1,6 +1,6 @@
 // Decides whether a number that was found in a program stands for a value.
 import big { Integer }
-import ./ratio { Ratio, Scientific }
+import ./ratio { power_of_ten, Ratio, Scientific }
 import ./reply
 
 // Programs work in doubles, so a number may be off by one part in this many.
@@ -16,11 +16,10 @@ pub fn matches(number: Scientific, value: Ratio) -> Bool {
   // All three become whole numbers, by counting in the finer of the two last places.
   shown = value.rounded(reply.value_digits)
   finest = min(number.exponent, shown.exponent)
-  place = power_of_ten(number.exponent - finest)
-  agrees(number.digits.mul(place), shown.digits.mul(power_of_ten(shown.exponent - finest)), place)
+  place = power_of_ten(number.exponent - finest).to_integer()
+  shown_place = power_of_ten(shown.exponent - finest).to_integer()
+  agrees(number.digits.mul(place), shown.digits.mul(shown_place), place)
 }
-
-fn power_of_ten(exponent: Size) -> Integer { Integer.from_int(10).pow(exponent) }
 
 // `place` is what a 1 in the number's last written digit is worth.
 fn agrees(number: Integer, value: Integer, place: Integer) -> Bool {

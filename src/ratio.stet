@@ -150,7 +150,7 @@ fn scaled(above: Integer, below: Nat, exponent: Int) -> (Integer, Nat) {
   (above.mul(power_of_ten(exponent).to_integer()), below)
 }
 
-fn power_of_ten(exponent: Size) -> Nat { Nat.from_u64(10).pow(exponent) }
+pub fn power_of_ten(exponent: Size) -> Nat { Nat.from_u64(10).pow(exponent) }
 
 // ## Limits
 

@@ -4,7 +4,7 @@ import scan { Scanner }
 import ./dimension { BaseUnits, Dimension }
 import ./notation { expected, read_power, Reading, skip_symbol }
 import ./quantity { Quantity }
-import ./ratio { Ratio, Scientific }
+import ./ratio { Ratio }
 import ./refusal { Refusal }
 
 // Each of these is a symbol, a factor and the earlier units that it's made of.
@@ -174,7 +174,6 @@ fn placeholder_after(edit reading: Reading, fault: Refusal) -> Quantity {
 
 // ## Systems
 
-// All of these keep SI's other four base units.
 pub table System | mass: Str | length: Str | time: Str {
   si             | "kg"      | "m"         | "s"
   cgs            | "g"       | "cm"        | "s"
@@ -182,19 +181,26 @@ pub table System | mass: Str | length: Str | time: Str {
   astro          | "kg"      | "au"        | "d"
 }
 
+// Every system keeps SI's other four base units.
+fn System.base_units(self) -> BaseUnits {
+  var symbols = copy dimension.si_units
+  (symbols[0], symbols[1], symbols[2]) = (@mass, @length, @time)
+  symbols
+}
+
 // A unit that an answer is given in, and how the answer writes it.
 pub data Scale { unit: Quantity, label: Text }
 
 // The unit is read from its label, so the two can't disagree.
 pub fn System.scale_for(self, kind: Dimension) -> Scale {
-  label = kind.in_units([@mass, @length, @time, "A", "K", "mol", "cd"])
+  label = kind.in_units(@base_units())
   Scale { unit: notation.read_text(label, read), label }
 }
 
 // Returns a line for each system, and then lines that list the units and the prefixes.
 pub fn describe() -> List<Text> {
   systems = System.all.map(system => {
-    "system {system.name.upper_ascii()} {system.mass} {system.length} {system.time} A K mol cd"
+    "system {system.name.upper_ascii()} {system.base_units().join(" ")}"
   })
 
   symbols = known.keys()
