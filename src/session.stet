@@ -190,9 +190,9 @@ fn Session.compare(self, from: Int?, to: Int?) -> List<Text> {
   system = @agreed().system
   saved = database.state()
   (before, after) = (saved.catalog_of(from), saved.catalog_of(to))
-  lines = work.run(() => preview.describe(before.value, after.value, system).lines)
-  prove preview.shows_every_move(lines, before, after, system)
-  lines
+  listing = work.run(() => preview.describe(before.value, after.value, system))
+  prove listing.is_whole
+  listing.lines
 }
 
 fn Session.revise(edit self, curator: Str) -> Text {
