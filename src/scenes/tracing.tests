@@ -137,12 +137,18 @@ test "CHECK at the edges of matching" {
     expect check("hbar = 1.0545718176461565e-34")
       == "OK matches (up, 1.03e-16 relative); editions 1-4"
     expect check("c = 3e8") == "OK matches (up, 6.92e-4 relative); editions 1-4"
-    expect check("c = 2e8") == "OK matches (down, 0.333 relative); editions 1-4"
     expect check("c = 300000000") == "OK differs (up, 6.92e-4 relative); editions none"
     expect check("-e = -1.602e-19") == "OK matches (up, 1.1e-4 relative); editions 1-4"
     expect check("G = 0") == "OK differs (down, 1 relative, 44500 sigma); editions none"
     expect check("sqrt(2)^2 = 2") == "OK matches (same value); editions 1-4"
     expect check("sqrt(2)^2 = 1.999") == "OK differs (down, 5e-4 relative); editions none"
+  })
+}
+
+test "a number of one digit can match from far off" {
+  with_server(() => {
+    expect send("reader", "USE 1 SI") == "OK edition 1 SI"
+    expect check("c = 2e8") == "OK matches (down, 0.333 relative); editions 1"
   })
 }
 
